@@ -1,0 +1,54 @@
+// What each step means, one pixel at a time. This is the definition that the vector code is held
+// to, so that code must never call these functions.
+import ./recipes { Step }
+
+// With this many pixels on a side, a pixel's number fits in 32 bits, and a product of two in 64.
+pub const max_side = 32_768
+
+pub type Side = Int where 1 <= it <= max_side
+
+// x counts from the left, and y from the top.
+pub data Spot { x: Int, y: Int }
+
+pub fn is_inside(spot: Spot, side: Side) -> Bool { 0 <= spot.x < side and 0 <= spot.y < side }
+
+// Returns where a step puts the pixel that's at `spot`.
+pub fn destination(step: Step, side: Side, spot: Spot) -> Spot {
+  require is_inside(spot, side)
+
+  // No pixel falls off the board.
+  claim is_inside(result, side)
+
+  Spot { x, y } = spot
+  last = side - 1
+  match step {
+    :turn => Spot { x: last - y, y: x }
+    :flip => Spot { x: last - x, y }
+    :cut(at) => {
+      knife = side * at.part / at.whole
+      Spot { x: if x < knife { x + side - knife } else { x - knife }, y }
+    }
+    :stack | :fold => {
+      // An odd side's bottom row has no partner, and goes between the two layers as it is.
+      layer = side / 2
+      if y == 2 * layer { return Spot { x, y: layer } }
+
+      // Stretching merges each pair of rows into one that's twice as long.
+      long = Spot { x: 2 * x + y % 2, y: y / 2 }
+      if long.x < side {
+        Spot { x: long.x, y: side - layer + long.y }
+      } else if step is :stack {
+        Spot { x: long.x - side, y: long.y }
+      } else {
+        Spot { x: 2 * side - 1 - long.x, y: layer - 1 - long.y }
+      }
+    }
+  }
+}
+
+// No pixel lands on another. As none falls off either, a step only rearranges them.
+pub proof fn pixels_never_collide(step: Step, side: Side, one: Spot, other: Spot) {
+  require is_inside(one, side), is_inside(other, side), one != other
+
+  claim destination(step, side, one) != destination(step, side, other)
+}
