@@ -1,0 +1,62 @@
+import sim
+
+type SmallSide = Int where 1 <= it <= 6
+
+test "text, with any line endings" {
+  expected = Picture { format: :text, dough: Dough { side: 2, pixels: [97, 32, 233, 98] } }
+  expect decode(each("a \néb\n", "a \r\néb", "\u{feff}a \néb\n")) == expected
+  expect encode(expected) == "a \néb\n".bytes
+}
+
+test "both kinds of PPM" {
+  expected = Picture { format: :ppm(99), dough: Dough { side: 1, pixels: [0x0a_23_20] } }
+  expect decode(each("P3 # hi\n1 1\n99\n10 35 32\n# bye", "P6#a\n#b\n 1\t1 99\n\n# ")) == expected
+  expect encode(expected) == "P6\n1 1\n99\n\n# ".bytes
+}
+
+expect decode("P3\n1 \n").format == :text
+
+test "each kind of damage" {
+  expect decode("") fails :empty
+  expect decode([0x89, 'P', 'N', 'G']) fails :unknown_format
+  expect decode("ab\nc\n") fails :uneven_line(2, 1, 2)
+  expect decode("ab\nc\t\n") fails :control_character(2)
+  expect decode("ab\nc\u{feff}\n") fails :control_character(2)
+  expect decode("P6 2 1 255 abcdef") fails :not_square(2, 1)
+  expect decode("P6 0 0 255 ") fails :empty
+  expect decode("P6 32769 32769 255 abc") fails :too_large
+  expect decode("P6 32768 32768 255 abc") fails :cut_short
+  expect decode("P6 1 99999999999999999999 255 abc") fails :bad_header
+  expect decode("P6 1 1 255xabc") fails :bad_header
+  expect decode("P6 1 1 65535 aabbcc") fails :too_deep
+  expect decode("P6 1 1 98 abc") fails :bad_level
+  expect decode("P3 1 1 255 1 2 256") fails :bad_level
+  expect decode("P3 1 1 255 1 2 -3") fails :bad_level
+  expect decode("P3 1 1 255 1 2") fails :cut_short
+  expect decode("P6 1 1 255 abcd") fails :left_over
+}
+
+test "what's written reads back the same" (side: SmallSide, is_text: Bool) {
+  letters = "P36 1#é🥨".char_list()
+  pixels = List.filled_by(
+    side * side,
+    _ => u32(if is_text { Int(letters[Sim.below(letters.size)]) } else { Sim.below(1 << 24) }),
+  )
+  picture = Picture {
+    format: if is_text { :text } else { :ppm(255) },
+    dough: Dough { side, pixels },
+  }
+
+  expect decode(encode(picture)) == picture
+}
+
+test "a damaged file is refused, or read as a drawing that can be saved" (
+  position: u8,
+  new_byte: u8?,
+) {
+  var file = copy each("P3 #c\n1 1 9 1 2 3\n", "P6 2 2 255\nabcdefghijkl", "aé\ncd\n").bytes
+  at = Int(position) % file.size
+  if new_byte is some(byte) { file[at] = byte } else { file.truncate(at) }
+  picture = decode(file) catch _ { return }
+  expect decode(encode(picture)) == picture
+}
