@@ -1,7 +1,9 @@
 // The command line. Only this module reads or writes anything.
+import big { Nat }
 import cli
 import io
 import system
+import ./cycles
 import ./kneading
 import ./pictures { Picture }
 import ./recipes
@@ -22,9 +24,9 @@ type Command =
 Command is cli.Cli
 
 data RunOptions {
-  rounds: Size = 1,  // how many times to follow the recipe
-  backward: Bool,    // undo the recipe
-  out: cli.File?,    // save to this file instead of printing
+  rounds: Nat = Nat.from_u64(1),  // how many times to follow the recipe
+  backward: Bool,                 // undo the recipe
+  out: cli.File?,                 // save to this file instead of printing
 }
 
 RunOptions is cli.Cli { rounds as "-n --rounds", out as "-o --out" }
@@ -58,7 +60,7 @@ fn run(drawing: cli.FileOrDash, recipe: [recipes.Step], options: RunOptions) {
   Picture { format, dough } = read_drawing(drawing)
   refuse_to_overwrite(drawing, options.out)
   direction: kneading.Direction = if options.backward { :backward } else { :forward }
-  kneaded = kneading.knead(dough, recipe, options.rounds, direction)
+  kneaded = cycles.knead_far(dough, recipe, options.rounds, direction)
   write(pictures.encode(Picture { format, dough: kneaded }), options.out?.path())
 }
 

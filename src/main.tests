@@ -23,6 +23,14 @@ test "run kneads a drawing, and --backward restores it" with scenarios {
   })
 }
 
+test "run takes any number of rounds" with scenarios {
+  with_tool(() => {
+    expect run_command("run letters turn -n 1000000000000000000000000000001")
+      == CommandResult { stdout: "miea\nnjfb\nokgc\nplhd\n" }
+    expect run_command("run letters turn -n -1").exit_code == 2
+  })
+}
+
 test "the drawing is never overwritten" with scenarios {
   with_tool(() => {
     expect run_command("run letters fold -o ./letters")
