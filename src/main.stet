@@ -6,7 +6,8 @@ import system
 import ./cycles
 import ./kneading
 import ./pictures { Picture }
-import ./recipes
+import ./recipes { Step }
+import ./reports
 
 // Kneads a square drawing like dough, and predicts when it will come back.
 //
@@ -20,6 +21,7 @@ import ./recipes
 //   flip     turn over, left to right
 type Command =
   | run(drawing: cli.FileOrDash, recipe: Text, RunOptions)  // write the kneaded drawing
+  | predict(drawing: cli.FileOrDash, recipe: Text)          // say when the drawing comes back
 
 Command is cli.Cli
 
@@ -34,7 +36,7 @@ RunOptions is cli.Cli { rounds as "-n --rounds", out as "-o --out" }
 // The ways that a command can fail. Each holds the message for the user.
 type Failure = bad_request(Text) | bad_drawing(Text) | output_lost(Text)
 
-fn read_recipe(text: Str) -> List<recipes.Step> {
+fn read_recipe(text: Str) -> List<Step> {
   recipes.parse(text) catch e { fail Failure.bad_request("{e}") }
 }
 
@@ -56,7 +58,7 @@ fn refuse_to_overwrite(drawing: cli.FileOrDash, out: cli.File?) {
   }
 }
 
-fn run(drawing: cli.FileOrDash, recipe: [recipes.Step], options: RunOptions) {
+fn run(drawing: cli.FileOrDash, recipe: [Step], options: RunOptions) {
   Picture { format, dough } = read_drawing(drawing)
   refuse_to_overwrite(drawing, options.out)
   direction: kneading.Direction = if options.backward { :backward } else { :forward }
@@ -64,9 +66,14 @@ fn run(drawing: cli.FileOrDash, recipe: [recipes.Step], options: RunOptions) {
   write(pictures.encode(Picture { format, dough: kneaded }), options.out?.path())
 }
 
+fn predict(drawing: cli.FileOrDash, recipe: [Step]) {
+  write(reports.prediction(read_drawing(drawing).dough, recipe))
+}
+
 fn perform(command: Command) {
   match command {
     :run(drawing, recipe, options) => run(drawing, read_recipe(recipe), options)
+    :predict(drawing, recipe) => predict(drawing, read_recipe(recipe))
   }
 }
 

@@ -52,3 +52,23 @@ test "each exit code" with scenarios {
     expect run_command("run letters fold -o nowhere/mixed").exit_code == 3
   })
 }
+
+fn printed(lines: Str) -> CommandResult { CommandResult { stdout: "{lines}\n" } }
+
+test "predict tells every pixel's return from the drawing's" with scenarios {
+  with_tool(() => {
+    expect run_command("predict - turn", input: "#..\n.#.\n..#\n") == printed("""
+      Recipe turn on 3 x 3 pixels
+
+      cycle length      cycles
+                 4           2
+                 1           1
+
+      Every pixel is first home after 4 rounds.
+      The drawing reappears after 2 rounds, with pixels of one color swapped.
+      """)
+
+    expect run_command("predict letters stack").stdout
+      .ends_with("home after 8 rounds.\nThe drawing doesn't reappear any sooner.\n")
+  })
+}
