@@ -3,8 +3,11 @@ import big { Nat }
 import cli
 import io
 import system
+import ./charts
 import ./cycles
+import ./geometry { Side }
 import ./kneading
+import ./mixing { Measure }
 import ./pictures { Picture }
 import ./recipes { Step }
 import ./reports
@@ -20,8 +23,9 @@ import ./reports
 //   turn     a quarter turn clockwise
 //   flip     turn over, left to right
 type Command =
-  | run(drawing: cli.FileOrDash, recipe: Text, RunOptions)  // write the kneaded drawing
-  | predict(drawing: cli.FileOrDash, recipe: Text)          // say when the drawing comes back
+  | run(drawing: cli.FileOrDash, recipe: Text, RunOptions)      // write the kneaded drawing
+  | predict(drawing: cli.FileOrDash, recipe: Text)              // say when the drawing comes back
+  | chart(drawing: cli.FileOrDash, recipe: Text, ChartOptions)  // chart how the colors spread
 
 Command is cli.Cli
 
@@ -32,6 +36,26 @@ data RunOptions {
 }
 
 RunOptions is cli.Cli { rounds as "-n --rounds", out as "-o --out" }
+
+data ChartOptions {
+  rounds: charts.Rounds = 24,        // how many rounds to chart
+  measure: mixing.Tracer = :colors,  // follow the drawing's colors, or where each pixel started
+  grid: Side?,                       // the regions on a side (4 by default)
+  tolerance: mixing.Percent = 25,    // how uneven a mixed region may be, in percent
+}
+
+ChartOptions is cli.Cli { rounds as "-n --rounds", measure as "--measure" }
+
+const default_grid = 4
+
+fn ChartOptions.measure_for(self, side: Side) -> Measure {
+  grid = @grid else min(default_grid, side)
+  if grid > side {
+    fail Failure.bad_request("--grid can be at most the drawing's side, {side}")
+  }
+
+  Measure { tracer: @measure, grid, tolerance: @tolerance }
+}
 
 // The ways that a command can fail. Each holds the message for the user.
 type Failure = bad_request(Text) | bad_drawing(Text) | output_lost(Text)
@@ -70,10 +94,16 @@ fn predict(drawing: cli.FileOrDash, recipe: [Step]) {
   write(reports.prediction(read_drawing(drawing).dough, recipe))
 }
 
+fn chart(drawing: cli.FileOrDash, recipe: [Step], options: ChartOptions) {
+  dough = read_drawing(drawing).dough
+  write(charts.chart(dough, recipe, options.rounds, options.measure_for(dough.side)))
+}
+
 fn perform(command: Command) {
   match command {
     :run(drawing, recipe, options) => run(drawing, read_recipe(recipe), options)
     :predict(drawing, recipe) => predict(drawing, read_recipe(recipe))
+    :chart(drawing, recipe, options) => chart(drawing, read_recipe(recipe), options)
   }
 }
 

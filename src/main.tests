@@ -72,3 +72,33 @@ test "predict tells every pixel's return from the drawing's" with scenarios {
       .ends_with("home after 8 rounds.\nThe drawing doesn't reappear any sooner.\n")
   })
 }
+
+test "chart judges by the measure that's chosen" with scenarios {
+  checkers = "#.#.\n.#.#\n#.#.\n.#.#\n"
+  (arguments, verdict) = each(
+    ("turn --grid 2", "NO VERDICT"),
+    ("turn", "UNMIXED: at best, in round 1, it leaves 16 of 16"),
+    ("turn --grid 2 --measure origins", "UNMIXED: at best, in round 1, it leaves 4 of 4"),
+    (
+      "stack --grid 2 --measure origins",
+      "MIXED: all regions are first mixed in round 2, and are so in 6 of 24",
+    ),
+    (
+      "stack --grid 2 --measure origins --tolerance 70",
+      "MIXED: all regions are first mixed in round 1,",
+    ),
+  )
+
+  with_tool(() => {
+    expect run_command("chart - {arguments}", input: checkers).stdout.contains("\n{verdict}")
+  })
+}
+
+test "a region is at least a pixel, and a chart at least a round" with scenarios {
+  with_tool(() => {
+    expect run_command("chart letters fold --grid 5")
+      == refusal(2, "--grid can be at most the drawing's side, 4")
+    expect run_command("chart letters fold -n 0").exit_code == 2
+    expect run_command("chart - fold", input: "x").stdout.contains("NO VERDICT")
+  })
+}

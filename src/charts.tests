@@ -1,0 +1,33 @@
+expect bar(0, 4) == "····"
+expect bar(40, 4) == "█▌··"
+expect bar(100, 4) == "████"
+
+test "every bar fills its column" (length: Percent) { expect bar(length, 22).char_count() == 22 }
+
+// The top half is already a fine pattern. The bottom has one color on each side.
+const half_mixed = Dough { side: 4, pixels: [0, 1, 0, 1, 1, 0, 1, 0, 0, 0, 1, 1, 0, 0, 1, 1] }
+const quarters = Measure { tracer: :colors, grid: 2, tolerance: 25 }
+
+test "the unmixed regions are mapped" {
+  expect chart(half_mixed, [:flip], 2, quarters) == """
+    Spread of colors over 2 x 2 regions of a 4 x 4 drawing
+    A region is unmixed if it's more than 25% uneven.
+
+    round  flip                                               even unmixed
+        0  █████████████████████████·························  50%       2
+        1  █████████████████████████·························  50%       2
+        2  █████████████████████████·························  50%       2  back
+
+    UNMIXED: at best, in round 1, it leaves 2 of 4 regions unmixed.
+        . .
+        # #
+    (. mixed, + mixed only in other rounds, # mixed in no round)
+    It's back after 2 rounds, so no more kneading could mix it.
+
+    """
+}
+
+test "a verdict isn't final until the drawing is back" {
+  expect chart(half_mixed, [:flip], 1, quarters)
+    .ends_with("That covers 1 round. More might still mix it.\n")
+}
