@@ -1,22 +1,55 @@
 // Charts how evenly a recipe spreads the colors, and says what that shows.
+import ./cycles { Cycles }
 import ./kneading { Dough }
 import ./mixing { Measure, Percent, Reading }
 import ./recipes { Step }
-import ./verdicts { RegionState }
+import ./predictions
+import ./verdicts { RegionState, Verdict }
 
 pub type Rounds = Size where it >= 1
 
 pub fn chart(drawing: Dough, recipe: [Step], rounds: Rounds, measure: Measure) -> Text {
   readings = mixing.survey(drawing, recipe, rounds, measure)
-  width = 50
-  var report =
-    "{heading(drawing, measure)}\nround  {recipes.text(recipe).pad_end(width)} {figure_titles}\n"
-  for round, reading in readings {
-    note = if reading.is_back { "  back" } else { "" }
-    report.add("{"{round}".pad_start(5)}  {bar_and_figures(reading, width)}{note}\n")
+  var report = heading(drawing, measure)
+  report.add(line("round", [column_title(recipes.text(recipe), wide)]))
+  for round, reading in readings { report.add(line("{round}", [column(reading, wide)])) }
+  "{report}\n{verdict_text(readings, measure)}"
+}
+
+// Charts a recipe twice, side by side: once with every layering a fold, and once a stack.
+pub fn comparison(drawing: Dough, recipe: [Step], rounds: Rounds, measure: Measure) -> Text {
+  folding = recipes.layered_by(recipe, :fold)
+  stacking = recipes.layered_by(recipe, :stack)
+  folded = mixing.survey(drawing, folding, rounds, measure)
+  stacked = mixing.survey(drawing, stacking, rounds, measure)
+  var report = heading(drawing, measure)
+  report.add(line("round", [column_title("folding", narrow), column_title("stacking", narrow)]))
+  for round in 0..=rounds {
+    report.add(line("{round}", [column(folded[round], narrow), column(stacked[round], narrow)]))
   }
 
-  "{report}\n{verdict_text(readings, measure)}"
+  report.add("\nFolding {outcome_text(drawing, folding, folded, measure)}")
+  report.add("\nStacking {outcome_text(drawing, stacking, stacked, measure)}")
+  "{report}\n{winner_text(verdicts.judge(folded), verdicts.judge(stacked))}\n"
+}
+
+fn outcome_text(drawing: Dough, recipe: [Step], readings: [Reading], measure: Measure) -> Text {
+  returns = predictions.return_text(drawing, Cycles.of(recipe, drawing.side))
+  "({recipes.text(recipe)})\n{verdict_text(readings, measure)}{returns}"
+}
+
+fn winner_text(folded: Verdict, stacked: Verdict) -> Text {
+  match (folded, stacked) {
+    (:even_from_the_start, _) | (_, :even_from_the_start) => "This measure can't tell them apart."
+    (:unmixed(_), :unmixed(_)) => "Neither mixes every region in these rounds."
+    (:mixed(_), :unmixed(_)) => "Only folding mixes every region in these rounds."
+    (:unmixed(_), :mixed(_)) => "Only stacking mixes every region in these rounds."
+    (:mixed(folds), :mixed(stacks)) if folds < stacks =>
+      "Folding mixes {rounds_text(stacks - folds)} sooner."
+    (:mixed(folds), :mixed(stacks)) if stacks < folds =>
+      "Stacking mixes {rounds_text(folds - stacks)} sooner."
+    (:mixed(_), :mixed(_)) => "Folding and stacking mix equally soon."
+  }
 }
 
 fn heading(drawing: Dough, measure: Measure) -> Text {
@@ -24,15 +57,25 @@ fn heading(drawing: Dough, measure: Measure) -> Text {
     Spread of {measure.tracer} over {measure.grid} x {measure.grid} regions of a {drawing.side} x {drawing.side} drawing
     A region is unmixed if it's more than {measure.tolerance}% uneven.
 
+
     """
 }
 
-const figure_titles = "even unmixed"
+// With bars of these widths, one column or two fit on a terminal that's 80 wide.
+const wide = 50
+const narrow = 17
 
-fn bar_and_figures(reading: Reading, width: Int) -> Text {
+fn line(round: Str, columns: [Text]) -> Text {
+  "{round.pad_start(5)}  {columns.join("  ").trim_end()}\n"
+}
+
+fn column_title(title: Str, width: Int) -> Text { "{title.pad_end(width)} even unmixed     " }
+
+fn column(reading: Reading, width: Int) -> Text {
   evenness = "{reading.evenness}%".pad_start(5)
   unmixed = "{reading.unmixed_count()}".pad_start(7)
-  "{bar(reading.evenness, width)}{evenness} {unmixed}"
+  note = if reading.is_back { "back" } else { "    " }
+  "{bar(reading.evenness, width)}{evenness} {unmixed} {note}"
 }
 
 const partial_blocks: List<Text> = ["", "▏", "▎", "▍", "▌", "▋", "▊", "▉"]

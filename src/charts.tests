@@ -16,7 +16,7 @@ test "the unmixed regions are mapped" {
     round  flip                                               even unmixed
         0  █████████████████████████·························  50%       2
         1  █████████████████████████·························  50%       2
-        2  █████████████████████████·························  50%       2  back
+        2  █████████████████████████·························  50%       2 back
 
     UNMIXED: at best, in round 1, it leaves 2 of 4 regions unmixed.
         . .
@@ -31,3 +31,9 @@ test "a verdict isn't final until the drawing is back" {
   expect chart(half_mixed, [:flip], 1, quarters)
     .ends_with("That covers 1 round. More might still mix it.\n")
 }
+
+expect winner_text(:mixed(3), :mixed(5)) == "Folding mixes 2 rounds sooner."
+expect winner_text(:mixed(3), :mixed(2)) == "Stacking mixes 1 round sooner."
+expect winner_text(:mixed(3), :unmixed(2)).starts_with("Only folding")
+expect winner_text(:unmixed(1), :mixed(2)).starts_with("Only stacking")
+expect winner_text(:unmixed(1), :unmixed(2)).starts_with("Neither")

@@ -9,8 +9,8 @@ import ./geometry { Side }
 import ./kneading
 import ./mixing { Measure }
 import ./pictures { Picture }
+import ./predictions
 import ./recipes { Step }
-import ./reports
 
 // Kneads a square drawing like dough, and predicts when it will come back.
 //
@@ -23,9 +23,10 @@ import ./reports
 //   turn     a quarter turn clockwise
 //   flip     turn over, left to right
 type Command =
-  | run(drawing: cli.FileOrDash, recipe: Text, RunOptions)      // write the kneaded drawing
-  | predict(drawing: cli.FileOrDash, recipe: Text)              // say when the drawing comes back
+  | run(drawing: cli.FileOrDash, recipe: Text, RunOptions)  // write the kneaded drawing
+  | predict(drawing: cli.FileOrDash, recipe: Text)  // say when the drawing comes back
   | chart(drawing: cli.FileOrDash, recipe: Text, ChartOptions)  // chart how the colors spread
+  | compare(drawing: cli.FileOrDash, recipe: Text?, ChartOptions)  // chart folding beside stacking
 
 Command is cli.Cli
 
@@ -91,7 +92,7 @@ fn run(drawing: cli.FileOrDash, recipe: [Step], options: RunOptions) {
 }
 
 fn predict(drawing: cli.FileOrDash, recipe: [Step]) {
-  write(reports.prediction(read_drawing(drawing).dough, recipe))
+  write(predictions.report(read_drawing(drawing).dough, recipe))
 }
 
 fn chart(drawing: cli.FileOrDash, recipe: [Step], options: ChartOptions) {
@@ -99,11 +100,21 @@ fn chart(drawing: cli.FileOrDash, recipe: [Step], options: ChartOptions) {
   write(charts.chart(dough, recipe, options.rounds, options.measure_for(dough.side)))
 }
 
+fn compare(drawing: cli.FileOrDash, recipe: [Step], options: ChartOptions) {
+  if not recipe.any(step => step is :fold | :stack) {
+    fail Failure.bad_request("the recipe has no fold or stack to compare")
+  }
+
+  dough = read_drawing(drawing).dough
+  write(charts.comparison(dough, recipe, options.rounds, options.measure_for(dough.side)))
+}
+
 fn perform(command: Command) {
   match command {
     :run(drawing, recipe, options) => run(drawing, read_recipe(recipe), options)
     :predict(drawing, recipe) => predict(drawing, read_recipe(recipe))
     :chart(drawing, recipe, options) => chart(drawing, read_recipe(recipe), options)
+    :compare(drawing, recipe, options) => compare(drawing, read_recipe(recipe else "fold"), options)
   }
 }
 

@@ -102,3 +102,35 @@ test "a region is at least a pixel, and a chart at least a round" with scenarios
     expect run_command("chart - fold", input: "x").stdout.contains("NO VERDICT")
   })
 }
+
+test "compare sets folding beside stacking" with scenarios {
+  with_tool(() => {
+    expect run_command("compare - --grid 2 -n 5", input: "##..\n".repeat(4)) == printed("""
+      Spread of colors over 2 x 2 regions of a 4 x 4 drawing
+      A region is unmixed if it's more than 25% uneven.
+
+      round  folding           even unmixed       stacking          even unmixed
+          0  ·················   0%       4       ·················   0%       4
+          1  ·················   0%       4       ·················   0%       4
+          2  █████████████████ 100%       0       █████████████████ 100%       0
+          3  █████████████████ 100%       0       █████████████████ 100%       0
+          4  █████████████████ 100%       0       ·················   0%       4
+          5  ·················   0%       4 back  ·················   0%       4
+
+      Folding (fold)
+      MIXED: all regions are first mixed in round 2, and are so in 3 of 5 rounds.
+      Every pixel is first home after 5 rounds.
+      The drawing doesn't reappear any sooner.
+
+      Stacking (stack)
+      MIXED: all regions are first mixed in round 2, and are so in 2 of 5 rounds.
+      Every pixel is first home after 8 rounds.
+      The drawing doesn't reappear any sooner.
+
+      Folding and stacking mix equally soon.
+      """)
+
+    expect run_command("compare letters turn")
+      == refusal(2, "the recipe has no fold or stack to compare")
+  })
+}

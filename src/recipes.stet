@@ -72,3 +72,8 @@ fn step_text(step: Step) -> Text {
 }
 
 pub fn text(recipe: [Step]) -> Text { recipe.map(step_text).join(",") }
+
+// Returns the recipe with `layering` in place of each fold and each stack.
+pub fn layered_by(recipe: [Step], layering: Step) -> List<Step> {
+  recipe.map(step => if step is :fold | :stack { layering } else { step })
+}

@@ -12,3 +12,5 @@ test "a printed recipe reads back the same" (first: Step, rest: List<Step>) {
   recipe = [first] + rest
   expect parse(text(recipe)) == recipe
 }
+
+expect layered_by([:fold, :turn, :stack], :fold) == [:fold, :turn, :fold]

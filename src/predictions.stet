@@ -1,4 +1,4 @@
-// Puts what was found into words for a visitor.
+// Tells a visitor about a recipe's cycles, and when the drawing comes back.
 import big { Nat }
 import ./cycles { Cycles }
 import ./kneading { Dough }
@@ -6,19 +6,20 @@ import ./recipes { Step }
 
 const cycle_lengths_listed = 8
 
-// The counts have no commas, so that they can be pasted after `run --rounds`.
-pub fn prediction(drawing: Dough, recipe: [Step]) -> Text {
+pub fn report(drawing: Dough, recipe: [Step]) -> Text {
   found = Cycles.of(recipe, drawing.side)
+  heading = "Recipe {recipes.text(recipe)} on {drawing.side} x {drawing.side} pixels"
+  "{heading}\n\n{census_table(found.census())}\n{return_text(drawing, found)}"
+}
+
+// The counts have no commas, so that they can be pasted after `run --rounds`.
+pub fn return_text(drawing: Dough, found: Cycles) -> Text {
   home = found.return_count()
   lookalike = found.lookalike_count(drawing)
-  var report = heading(drawing, recipe)
-  report.add("\n{census_table(found.census())}\n")
-  report.add("Every pixel is first home after {rounds_text(home)}.\n")
-  if waiting_time(home) is some(wait) {
-    report.add("At a round a second, that's at least {wait}.\n")
-  }
+  var text = "Every pixel is first home after {rounds_text(home)}.\n"
+  if waiting_time(home) is some(wait) { text.add("At a round a second, that's at least {wait}.\n") }
 
-  report.add(
+  text.add(
     if lookalike == home {
       "The drawing doesn't reappear any sooner.\n"
     } else {
@@ -26,11 +27,7 @@ pub fn prediction(drawing: Dough, recipe: [Step]) -> Text {
     }
   )
 
-  report
-}
-
-fn heading(drawing: Dough, recipe: [Step]) -> Text {
-  "Recipe {recipes.text(recipe)} on {drawing.side} x {drawing.side} pixels\n"
+  text
 }
 
 fn census_table(census: Map<Int, Int>) -> Text {
