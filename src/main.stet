@@ -3,8 +3,10 @@ import big { Nat }
 import cli
 import io
 import system
+import terminal
 import ./charts
 import ./cycles
+import ./filmstrip
 import ./geometry { Side }
 import ./kneading
 import ./mixing { Measure }
@@ -23,12 +25,19 @@ import ./recipes { Step }
 //   turn     a quarter turn clockwise
 //   flip     turn over, left to right
 type Command =
+  | show(drawing: cli.FileOrDash, recipe: Text, ShowOptions)  // draw each round
   | run(drawing: cli.FileOrDash, recipe: Text, RunOptions)  // write the kneaded drawing
   | predict(drawing: cli.FileOrDash, recipe: Text)  // say when the drawing comes back
   | chart(drawing: cli.FileOrDash, recipe: Text, ChartOptions)  // chart how the colors spread
   | compare(drawing: cli.FileOrDash, recipe: Text?, ChartOptions)  // chart folding beside stacking
 
 Command is cli.Cli
+
+data ShowOptions {
+  rounds: Size = 5,  // how many rounds to draw
+}
+
+ShowOptions is cli.Cli { rounds as "-n --rounds" }
 
 data RunOptions {
   rounds: Nat = Nat.from_u64(1),  // how many times to follow the recipe
@@ -83,6 +92,12 @@ fn refuse_to_overwrite(drawing: cli.FileOrDash, out: cli.File?) {
   }
 }
 
+fn show(drawing: cli.FileOrDash, recipe: [Step], options: ShowOptions) {
+  columns = if Terminal.size(:output) is :ok(width, _) and width > 0 { width } else { 80 }
+  display = filmstrip.Display { columns, palette: terminal.palette(:output) }
+  write(filmstrip.draw(read_drawing(drawing), recipe, options.rounds, display))
+}
+
 fn run(drawing: cli.FileOrDash, recipe: [Step], options: RunOptions) {
   Picture { format, dough } = read_drawing(drawing)
   refuse_to_overwrite(drawing, options.out)
@@ -111,6 +126,7 @@ fn compare(drawing: cli.FileOrDash, recipe: [Step], options: ChartOptions) {
 
 fn perform(command: Command) {
   match command {
+    :show(drawing, recipe, options) => show(drawing, read_recipe(recipe), options)
     :run(drawing, recipe, options) => run(drawing, read_recipe(recipe), options)
     :predict(drawing, recipe) => predict(drawing, read_recipe(recipe))
     :chart(drawing, recipe, options) => chart(drawing, read_recipe(recipe), options)

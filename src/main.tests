@@ -134,3 +134,15 @@ test "compare sets folding beside stacking" with scenarios {
       == refusal(2, "the recipe has no fold or stack to compare")
   })
 }
+
+test "show draws each round" with scenarios {
+  with_tool(() => {
+    expect run_command("show letters stack -n 1") == printed("""
+      round 0  round 1
+      abcd     cgdh
+      efgh     kolp
+      ijkl     aebf
+      mnop     imjn
+      """)
+  })
+}

@@ -162,17 +162,23 @@ pub fn encode(picture: Picture) -> List<u8> {
   }
 }
 
-pub fn letter_of(pixel: u32) -> Char {
-  Char.of(pixel) else panic("a pixel of text came from a character")
+pub fn letters_of(row: [u32]) -> Text {
+  var letters = ""
+  for pixel in row {
+    letters.push_char(Char.of(pixel) else panic("a pixel of text is a character"))
+  }
+
+  letters
+}
+
+// Returns a PPM pixel's red, green and blue.
+pub fn levels_of(pixel: u32) -> [u8; 3] {
+  [u8.wrap(pixel >> 16), u8.wrap(pixel >> 8), u8.wrap(pixel)]
 }
 
 fn encode_text(dough: Dough) -> List<u8> {
   var text = ""
-  for row in dough.pixels.chunks(dough.side) {
-    for pixel in row { text.push_char(letter_of(pixel)) }
-    text.push('\n')
-  }
-
+  for row in dough.pixels.chunks(dough.side) { text.add("{letters_of(row)}\n") }
   text.into_bytes()
 }
 
@@ -182,9 +188,7 @@ simd fn encode_ppm(dough: Dough, brightest: Level) -> List<u8> {
   file.grow_by(3 * dough.pixels.size, 0)
   edit levels = file[header_size..]
   for i, pixel in dough.pixels {
-    levels[3 * i] = u8.wrap(pixel >> 16)
-    levels[3 * i + 1] = u8.wrap(pixel >> 8)
-    levels[3 * i + 2] = u8.wrap(pixel)
+    for k, level in levels_of(pixel) { levels[3 * i + k] = level }
   }
 
   file

@@ -1,0 +1,34 @@
+test "frames wrap at the terminal's edge" {
+  expect draw(pictures.decode("ab\ncd"), [:turn], 2, Display { columns: 16, palette: :plain })
+    == """
+      round 0  round 1
+      ab       ca
+      cd       db
+
+      round 2
+      dc
+      ba
+
+      """
+}
+
+const red_over_blue = "P3 2 2 1  1 0 0  1 0 0  0 0 1  0 0 1"
+
+fn first_line(file: Str, display: Display) -> Text {
+  draw(pictures.decode(file), [], 0, display).lines()[1]
+}
+
+test "a character shows one pixel above another, at full brightness" {
+  line = first_line(red_over_blue, Display { columns: 80, palette: :true_color })
+  expect line.contains("38;2;255;0;0") and line.contains("48;2;0;0;255") and line.count("▀") == 2
+}
+
+test "a picture that's too wide is averaged" {
+  line = first_line(red_over_blue, Display { columns: 1, palette: :true_color })
+  expect line.contains("38;2;127;0;127") and not line.contains("48;2")
+}
+
+test "without color, a pixel is a shade" {
+  black_and_white = "P3 2 2 1  0 0 0  1 1 1  0 0 0  0 0 0"
+  expect first_line(black_and_white, Display { columns: 80, palette: :plain }) == "@+"
+}
