@@ -3,6 +3,7 @@
 import big { Nat }
 import ./geometry { Side }
 import ./kneading { Direction, Dough }
+import ./multiples { least_common_multiple, remainder }
 import ./recipes { Step }
 
 // Where one cycle is in `Cycles.positions`.
@@ -86,21 +87,6 @@ fn repeats_after(shift: Int, ring: [u32], pixels: [u32]) -> Bool {
   }
 
   true
-}
-
-fn least_common_multiple(numbers: [Int]) -> Nat {
-  var multiple = Nat.from_u64(1)
-  for number in numbers {
-    missing = number / number.gcd(remainder(multiple, number))
-    multiple = multiple.mul(Nat.from_u64(u64(missing)))
-  }
-
-  multiple
-}
-
-fn remainder(dividend: Nat, divisor: Int) -> Int {
-  division = dividend.div_rem(Nat.from_u64(u64(divisor))) else panic("a cycle is never empty")
-  Int(division.remainder.to_u64() else panic("a remainder is less than its divisor"))
 }
 
 // Kneads any number of rounds at once, by rotating each cycle.

@@ -44,11 +44,6 @@ test "stacking a side of 2^k comes home after 4k rounds" {
   expect Cycles.of([:stack], 1 << k).return_count() == Nat.from_u64(u64(4 * k))
 }
 
-test "a return count can be too large for a machine word" {
-  expect least_common_multiple(List.filled_by(100, i => i + 1)).decimal()
-    == "69720375229712477164533808935312303556800"
-}
-
 test "a jump lands where kneading does" (
   side: SmallSide,
   a: Step,
