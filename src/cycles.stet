@@ -1,58 +1,167 @@
 // A recipe moves every pixel around a cycle of positions. Their lengths say when the pixels come
 // home, without kneading any round but the first.
+part proofs/cycles
+
 import big { Nat }
 import ./geometry { Side }
 import ./kneading { Direction, Dough }
-import ./multiples { least_common_multiple, remainder }
+import ./multiples { AnyCount, is_multiple, least_common_multiple, remainder }
 import ./recipes { Step }
 
 // Where one cycle is in `Cycles.positions`.
 data Span { start: u32, end: u32 }
 
-// `positions` has every position once, cycle by cycle. In a round, each position gets the pixel
-// from the next one in its cycle.
-pub type Cycles { positions: List<u32>, spans: List<Span> }
+// `sources` says, for each position, where its pixel comes from in one round. This is where the
+// pixel that's at `at` after some rounds started.
+spec fn source_after(sources: [u32], at: Int, rounds: Int) -> Int {
+  if rounds <= 0 { return at }
+  sources.get(source_after(sources, at, rounds - 1)) else 0
+}
+
+spec fn is_home(sources: [u32], at: Int, rounds: Int) -> Bool {
+  rounds >= 0 and source_after(sources, at, rounds) == at
+}
+
+spec fn are_all_home(sources: [u32], rounds: Int) -> Bool {
+  rounds >= 0 and every at in 0..sources.size { is_home(sources, at, rounds) }
+}
+
+spec fn ends_every_lap(census: Map<Int, Int>, rounds: Int) -> Bool {
+  rounds >= 0 and every length, _ in census { is_multiple(rounds, length) }
+}
+
+pub type Cycles {
+  // Every position once, cycle by cycle. In a round, each gets the pixel from the next in its
+  // cycle.
+  positions: List<u32>,
+  spans: List<Span>,
+  pub readonly census: Map<Int, Int>,  // How many cycles there are of each length.
+  sources: ProofOnly<List<u32>>,
+}
+  claim every length, _ in @census { length > 0 }
+  claim every k: AnyCount {
+    are_all_home(@sources, k.count) == ends_every_lap(@census, k.count)
+  }
 
 pub fn Cycles.of(recipe: [Step], side: Side) -> Cycles {
   follow(kneading.knead(Dough.numbered(side), recipe, 1).pixels)
 }
 
-// `sources` says, for each position, where its pixel comes from in one round.
 fn follow(sources: [u32]) -> Cycles {
+  claim result.sources == sources
+
   var seen = List.filled(sources.size, false), positions = List<u32>(), spans = List<Span>()
+  var census = Map<Int, Int>()
   positions.reserve(sources.size)
   for first in 0..sources.size {
+    invariant seen.size == sources.size
+    invariant every at in 0..first { seen[at] }
+    invariant every length, _ in census { length > 0 }
+    invariant every k: AnyCount {
+      are_home(sources, seen, k.count) == ends_every_lap(census, k.count)
+    }
+
     if seen[first] { continue }
     start = positions.size
     follow_one(sources, u32(first), edit seen, edit positions)
     spans.push(Span { start: u32(start), end: u32(positions.size) })
+    count_cycle(edit census, positions.size - start)
   }
 
-  Cycles { positions, spans }
+  prove every k: AnyCount {
+    are_home(sources, seen, k.count) == are_all_home(sources, k.count)
+  }
+
+  Cycles { positions, spans, census, sources: proof_only(sources) }
+}
+
+fn count_cycle(edit census: Map<Int, Int>, length: Int) {
+  claim every other: Int {
+    census.has(other) == ((old census).has(other) or other == length)
+  }
+
+  claim every k: AnyCount {
+    ends_every_lap(census, k.count)
+      == (ends_every_lap(old census, k.count) and is_multiple(k.count, length))
+  }
+
+  census.increment(length)
+}
+
+spec fn are_home(sources: [u32], seen: [Bool], rounds: Int) -> Bool {
+  rounds >= 0 and every at in 0..seen.size {
+    if seen[at] { is_home(sources, at, rounds) }
+  }
 }
 
 fn follow_one(sources: [u32], first: u32, edit seen: [Bool], edit positions: List<u32>) {
+  claim positions.size > old positions.size
+  claim seen[first] and every at in 0..seen.size {
+    if (old seen)[at] { seen[at] }
+  }
+
+  claim every k: AnyCount {
+    are_home(sources, seen, k.count)
+      == (are_home(sources, old seen, k.count)
+        and is_multiple(k.count, positions.size - old positions.size))
+  }
+
+  spec start = positions.size
+  spec seen_before = seen
   var at = first
   loop {
+    invariant positions.size >= start and at == source_after(sources, first, positions.size - start)
+    invariant every rounds in 1..=positions.size - start {
+      source_after(sources, first, rounds) != first
+    }
+
+    invariant at == first or (first < seen.size and seen[first])
+    invariant every other in 0..seen.size {
+      if seen_before[other] { seen[other] }
+    }
+
+    invariant every k: AnyCount {
+      if is_home(sources, first, k.count) { is_home(sources, at, k.count) }
+    }
+
+    invariant every k: AnyCount {
+      if is_home(sources, first, k.count) and are_home(sources, seen_before, k.count) {
+        are_home(sources, seen, k.count)
+      }
+    }
+
     if seen[at] { panic("a recipe sent one pixel to two places") }
     seen[at] = true
     positions.push(at)
-    at = sources[at]
-    if at == first { return }
+    next = sources[at]
+    proof neighbor_is_home(sources, at)
+    at = next
+    if at == first { break }
   }
+
+  proof home_after_whole_laps(sources, first, positions.size - start)
 }
 
 fn Cycles.ring(self, span: Span) -> [u32] { @positions[span.start..span.end] }
 
-// Returns how many cycles there are of each length.
-pub fn Cycles.census(self) -> Map<Int, Int> {
-  var counts = Map<Int, Int>()
-  for span in @spans { counts.increment(@ring(span).size) }
-  counts
-}
+pub fn Cycles.return_count(self) -> Nat {
+  // Every pixel is home after this many rounds, and after no earlier round.
+  claim result.value() > 0 and are_all_home(@sources, result.value())
+  claim every k: AnyCount {
+    if 0 < k.count < result.value() { not are_all_home(@sources, k.count) }
+  }
 
-// Returns the first round after which every pixel is where it started.
-pub fn Cycles.return_count(self) -> Nat { least_common_multiple(@census().keys()) }
+  count = least_common_multiple(@census.keys())
+  prove every k: AnyCount {
+    ends_every_lap(@census, k.count) == is_multiple(k.count, count.value())
+  }
+
+  spec announced = AnyCount { count: count.value() }
+  prove is_multiple(announced.count, count.value())
+  prove ends_every_lap(@census, announced.count)
+  prove are_all_home(@sources, announced.count)
+  count
+}
 
 // Returns the first round after which a drawing looks as it did. That can be before every pixel is
 // home, as pixels of one color can stand in for each other.

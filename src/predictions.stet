@@ -9,7 +9,7 @@ const cycle_lengths_listed = 8
 pub fn report(drawing: Dough, recipe: [Step]) -> Text {
   found = Cycles.of(recipe, drawing.side)
   heading = "Recipe {recipes.text(recipe)} on {drawing.side} x {drawing.side} pixels"
-  "{heading}\n\n{census_table(found.census())}\n{return_text(drawing, found)}"
+  "{heading}\n\n{census_table(found.census)}\n{return_text(drawing, found)}"
 }
 
 // The counts have no commas, so that they can be pasted after `run --rounds`.

@@ -1,0 +1,48 @@
+// Why a cycle's pixels are home after just the multiples of its length.
+part of cycles
+
+proof fn rounds_add(sources: [u32], at: Int, first: Int, more: Int) {
+  require first >= 0, more >= 0
+  decreases more
+
+  claim source_after(sources, source_after(sources, at, first), more)
+    == source_after(sources, at, first + more)
+
+  if more > 0 { rounds_add(sources, at, first, more - 1) }
+}
+
+// Whenever one pixel is home, so is the next in its cycle.
+proof fn neighbor_is_home(sources: [u32], at: Int) {
+  require 0 <= at < sources.size
+
+  claim every k: AnyCount {
+    if is_home(sources, at, k.count) { is_home(sources, sources[at], k.count) }
+  } by {
+    prove source_after(sources, at, 1) == sources[at]
+    rounds_add(sources, at, 1, k.count)
+  }
+}
+
+proof fn laps_cancel(sources: [u32], at: Int, length: Int, rounds: Int) {
+  require length > 0, rounds >= 0, is_home(sources, at, length)
+  decreases rounds
+
+  claim source_after(sources, at, rounds) == source_after(sources, at, rounds % length)
+
+  if rounds >= length {
+    laps_cancel(sources, at, length, rounds - length)
+    rounds_add(sources, at, length, rounds - length)
+    division_is_unique(rounds, length, (rounds - length) / length + 1, (rounds - length) % length)
+  }
+}
+
+proof fn home_after_whole_laps(sources: [u32], at: Int, length: Int) {
+  require length > 0, is_home(sources, at, length)
+  require every rounds in 1..length { source_after(sources, at, rounds) != at }
+
+  claim every k: AnyCount {
+    is_home(sources, at, k.count) == is_multiple(k.count, length)
+  } by {
+    if k.count >= 0 { laps_cancel(sources, at, length, k.count) }
+  }
+}
