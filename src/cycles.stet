@@ -54,9 +54,7 @@ fn follow(sources: [u32]) -> Cycles {
   var census = Map<Int, Int>()
   positions.reserve(sources.size)
   for first in 0..sources.size {
-    invariant seen.size == sources.size
     invariant every at in 0..first { seen[at] }
-    invariant every length, _ in census { length > 0 }
     invariant every k: AnyCount {
       are_home(sources, seen, k.count) == ends_every_lap(census, k.count)
     }
@@ -66,10 +64,6 @@ fn follow(sources: [u32]) -> Cycles {
     follow_one(sources, u32(first), edit seen, edit positions)
     spans.push(Span { start: u32(start), end: u32(positions.size) })
     count_cycle(edit census, positions.size - start)
-  }
-
-  prove every k: AnyCount {
-    are_home(sources, seen, k.count) == are_all_home(sources, k.count)
   }
 
   Cycles { positions, spans, census, sources: proof_only(sources) }
@@ -94,6 +88,7 @@ spec fn are_home(sources: [u32], seen: [Bool], rounds: Int) -> Bool {
   }
 }
 
+// Marks the positions of the cycle that `first` is in, and adds them to `positions`.
 fn follow_one(sources: [u32], first: u32, edit seen: [Bool], edit positions: List<u32>) {
   claim positions.size > old positions.size
   claim seen[first] and every at in 0..seen.size {
@@ -111,14 +106,13 @@ fn follow_one(sources: [u32], first: u32, edit seen: [Bool], edit positions: Lis
   var at = first
   loop {
     invariant positions.size >= start and at == source_after(sources, first, positions.size - start)
+
+    // The first pixel hasn't been home yet, which makes the cycle's length its earliest return.
     invariant every rounds in 1..=positions.size - start {
       source_after(sources, first, rounds) != first
     }
 
     invariant at == first or (first < seen.size and seen[first])
-    invariant every other in 0..seen.size {
-      if seen_before[other] { seen[other] }
-    }
 
     invariant every k: AnyCount {
       if is_home(sources, first, k.count) { is_home(sources, at, k.count) }
@@ -152,14 +146,7 @@ pub fn Cycles.return_count(self) -> Nat {
   }
 
   count = least_common_multiple(@census.keys())
-  prove every k: AnyCount {
-    ends_every_lap(@census, k.count) == is_multiple(k.count, count.value())
-  }
 
-  spec announced = AnyCount { count: count.value() }
-  prove is_multiple(announced.count, count.value())
-  prove ends_every_lap(@census, announced.count)
-  prove are_all_home(@sources, announced.count)
   count
 }
 

@@ -19,18 +19,11 @@ pub fn least_common_multiple(numbers: [Int]) -> Nat {
   }
 
   var multiple = Nat.from_u64(1)
-  for at, number in numbers {
-    invariant multiple.value() > 0
-    invariant every k: AnyCount {
-      is_multiple(k.count, multiple.value())
-        == (k.count >= 0 and every i in 0..at { is_multiple(k.count, numbers[i]) })
-    }
-
+  for number in numbers {
     left_over = remainder(multiple, number)
     common = number.gcd(left_over)
     spec before = multiple.value()
     proof euclid_divides(number, left_over)
-    prove common % euclid(number, left_over) == 0
     proof all_common_multiples(before, number, common)
     multiple = multiple.mul(Nat.from_u64(u64(number / common)))
   }

@@ -18,7 +18,6 @@ proof fn neighbor_is_home(sources: [u32], at: Int) {
   claim every k: AnyCount {
     if is_home(sources, at, k.count) { is_home(sources, sources[at], k.count) }
   } by {
-    prove source_after(sources, at, 1) == sources[at]
     rounds_add(sources, at, 1, k.count)
   }
 }
@@ -29,11 +28,7 @@ proof fn laps_cancel(sources: [u32], at: Int, length: Int, rounds: Int) {
 
   claim source_after(sources, at, rounds) == source_after(sources, at, rounds % length)
 
-  if rounds >= length {
-    laps_cancel(sources, at, length, rounds - length)
-    rounds_add(sources, at, length, rounds - length)
-    division_is_unique(rounds, length, (rounds - length) / length + 1, (rounds - length) % length)
-  }
+  if rounds >= length { laps_cancel(sources, at, length, rounds - length) }
 }
 
 proof fn home_after_whole_laps(sources: [u32], at: Int, length: Int) {

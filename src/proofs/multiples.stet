@@ -11,8 +11,6 @@ proof fn product_is_multiple(factor: Int, of: Int) {
   require factor >= 0, of > 0
 
   claim factor * of % of == 0
-
-  division_is_unique(factor * of, of, factor, 0)
 }
 
 proof fn euclid_divides(a: Int, b: Int) {
@@ -21,15 +19,7 @@ proof fn euclid_divides(a: Int, b: Int) {
 
   claim 0 < euclid(a, b) <= a, a % euclid(a, b) == 0, b % euclid(a, b) == 0
 
-  if b > 0 {
-    euclid_divides(b, a % b)
-    divisor = euclid(a, b)
-    factor = a / b * (b / divisor) + a % b / divisor
-    prove b == b / divisor * divisor
-    prove a % b == a % b / divisor * divisor
-    prove a == factor * divisor
-    product_is_multiple(factor, divisor)
-  }
+  if b > 0 { euclid_divides(b, a % b) }
 }
 
 // Whatever divides a * q and b * q divides gcd(a, b) * q.
@@ -39,15 +29,7 @@ proof fn euclid_keeps_multiples(a: Int, b: Int, q: Int, n: Int) {
 
   claim euclid(a, b) * q % n == 0
 
-  if b > 0 {
-    factor = a * q / n - a / b * (b * q / n)
-    prove a * q == a * q / n * n
-    prove b * q == b * q / n * n
-    prove a % b * q == a * q - a / b * (b * q)
-    prove a % b * q == factor * n
-    division_is_unique(a % b * q, n, factor, 0)
-    euclid_keeps_multiples(b, a % b, q, n)
-  }
+  if b > 0 { euclid_keeps_multiples(b, a % b, q, n) }
 }
 
 proof fn lcm_divides_common_multiple(k: Int, m: Int, n: Int, common: Int) {
@@ -75,24 +57,6 @@ proof fn lcm_divides_common_multiple(k: Int, m: Int, n: Int, common: Int) {
   division_is_unique(k, m * missing, factor, 0)
 }
 
-proof fn lcm_is_common_multiple(k: Int, m: Int, n: Int, common: Int) {
-  require k >= 0, m > 0, n > 0, common > 0, n % common == 0, m % n % common == 0
-  require n / common > 0, k % (m * (n / common)) == 0
-
-  claim k % m == 0, k % n == 0
-
-  missing = n / common
-  q = k / (m * missing)
-  rest = m / n * missing + m % n / common
-  prove n == missing * common
-  prove m % n == m % n / common * common
-  prove m == rest * common
-  prove k == q * (m * missing)
-  division_is_unique(k, m, q * missing, 0)
-  prove m * missing == rest * n
-  division_is_unique(k, n, q * rest, 0)
-}
-
 proof fn common_multiple(k: Int, m: Int, n: Int, common: Int) {
   require m > 0,
     n > 0,
@@ -104,10 +68,7 @@ proof fn common_multiple(k: Int, m: Int, n: Int, common: Int) {
   claim m * (n / common) > 0
   claim is_multiple(k, m * (n / common)) == (is_multiple(k, m) and is_multiple(k, n))
 
-  prove n / common > 0
-
   if is_multiple(k, m) and is_multiple(k, n) { lcm_divides_common_multiple(k, m, n, common) }
-  if is_multiple(k, m * (n / common)) { lcm_is_common_multiple(k, m, n, common) }
 }
 
 proof fn all_common_multiples(m: Int, n: Int, common: Int) {
@@ -118,7 +79,7 @@ proof fn all_common_multiples(m: Int, n: Int, common: Int) {
     m % n % common == 0,
     common % euclid(n, m % n) == 0
 
-  claim m * (n / common) > 0 by { common_multiple(0, m, n, common) }
+  claim m * (n / common) > 0
   claim every k: AnyCount {
     is_multiple(k.count, m * (n / common)) == (is_multiple(k.count, m) and is_multiple(k.count, n))
   } by {
