@@ -74,22 +74,29 @@ fn read_recipe(text: Str) -> List<Step> {
   recipes.parse(text) catch e { fail Failure.bad_request("{e}") }
 }
 
-fn read_drawing(file: cli.FileOrDash) -> Picture {
-  bytes = io.reader_or_stdin(file.path()).read_all() catch e { fail Failure.bad_drawing("{e}") }
-  pictures.decode(bytes) catch e { fail Failure.bad_drawing("{file}: {e}") }
+// Also returns which file was read, if any. Standard input may be redirected from one.
+fn read_source(source: cli.FileOrDash) -> (List<u8>, io.Stat?) {
+  if source.path() is some(path) { return (io.reader(path).read_all(), io.stat(path)) }
+  if io.open_stdin() is some(file) { return (file.read_all(), file.stat()) }
+  (io.read_stdin(), none)
+}
+
+// `out` is the file that the command will save, which mustn't be the drawing's own.
+fn read_drawing(source: cli.FileOrDash, out: cli.File? = none) -> Picture {
+  (bytes, stat) = read_source(source) catch e { fail Failure.bad_drawing("{e}") }
+  if stat is some(drawing) and out is some(file) { refuse_to_overwrite(drawing, file) }
+  pictures.decode(bytes) catch e { fail Failure.bad_drawing("{source}: {e}") }
+}
+
+fn refuse_to_overwrite(drawing: io.Stat, out: cli.File) {
+  existing = io.stat(out.path()) catch e { fail Failure.output_lost("{e}") }
+  if existing is some(stat) and stat.is_same_file(drawing) {
+    fail Failure.bad_request("--out would overwrite the drawing")
+  }
 }
 
 fn write(output: [u8], file: Path? = none) {
   io.save_or_print(file, add => add(output)) catch e { fail Failure.output_lost("{e}") }
-}
-
-fn refuse_to_overwrite(drawing: cli.FileOrDash, out: cli.File?) {
-  from = drawing.path() else return
-  to = out else return
-  is_same = io.is_same_file(from, to.path()) catch e { fail Failure.output_lost("{e}") }
-  if is_same {
-    fail Failure.bad_request("--out would overwrite the drawing")
-  }
 }
 
 fn show(drawing: cli.FileOrDash, recipe: [Step], options: ShowOptions) {
@@ -99,8 +106,7 @@ fn show(drawing: cli.FileOrDash, recipe: [Step], options: ShowOptions) {
 }
 
 fn run(drawing: cli.FileOrDash, recipe: [Step], options: RunOptions) {
-  Picture { format, dough } = read_drawing(drawing)
-  refuse_to_overwrite(drawing, options.out)
+  Picture { format, dough } = read_drawing(drawing, options.out)
   direction: kneading.Direction = if options.backward { :backward } else { :forward }
   kneaded = cycles.knead_far(dough, recipe, options.rounds, direction)
   write(pictures.encode(Picture { format, dough: kneaded }), options.out?.path())

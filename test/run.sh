@@ -27,6 +27,9 @@ cmp expected mixed
 ln -s letters alias
 expect_exit 2 "$PROGRAM" run letters fold -o alias
 expect_text err 'would overwrite'
+expect_exit 2 "$PROGRAM" run - fold -o letters < letters
+expect_text err 'would overwrite'
+cat letters | "$PROGRAM" run - fold -o /dev/stdout | cmp - expected
 
 expect_exit 1 "$PROGRAM" run missing fold
 expect_text err 'no such file or folder'
