@@ -6,7 +6,7 @@ import ./recipes { Step }
 import ./predictions
 import ./verdicts { RegionState, Verdict }
 
-pub type Rounds = Size where it >= 1
+pub type Rounds = Int where 1 <= it <= Size.max_items()
 
 pub fn chart(drawing: Dough, recipe: [Step], rounds: Rounds, measure: Measure) -> Text {
   readings = mixing.survey(drawing, recipe, rounds, measure)

@@ -145,9 +145,7 @@ pub fn Cycles.return_count(self) -> Nat {
     if 0 < k.count < result.value() { not are_all_home(@sources, k.count) }
   }
 
-  count = least_common_multiple(@census.keys())
-
-  count
+  least_common_multiple(@census.keys())
 }
 
 // Returns the first round after which a drawing looks as it did. That can be before every pixel is

@@ -1,5 +1,4 @@
 // Draws a picture after each round, with as many frames in a row as the terminal has room for.
-import arrays
 import colors { ColorSupport }
 import extra/tui
 import ./kneading { Board }
@@ -57,7 +56,9 @@ fn shrink(board: Board, width: Int, brightest: Level) -> List<List<Rgb>> {
       }
     }
 
-    arrays.map(sums, sum => u8(sum * 255 / (count * brightest)))
+    var average: Rgb = [0; 3]
+    for k, sum in sums { average[k] = u8(sum * 255 / (count * brightest)) }
+    average
   }))
 }
 
