@@ -4,7 +4,9 @@
 - SPEC.md doesn't say who chooses the measure of mixing. Here the visitor does, and there's a default.
 - Every recipe unmixes the drawing again when it comes home, so "leaves regions unmixed" can't be
   about the last round. Here it means that no round that was looked at has all regions mixed at once.
-- SPEC.md names no file format. Drawings are squares of text or PPM pictures.
+- SPEC.md names no file format. Drawings are squares of text or PPM pictures, and PNG isn't read.
+- SPEC.md gives no size. A side is at most 32,768, so that a pixel's position fits in a 32-bit lane
+  and the measure's arithmetic stays exact.
 
 ## Rules that must always hold
 1. Kneading never changes how many pixels of each color my drawing has.
@@ -12,3 +14,21 @@
 3. After the announced number of rounds every pixel is home, and that's true of no earlier round.
 4. If my recipe leaves regions unmixed, I'm told so, and which. It's never said to mix when it doesn't.
 5. My drawing's file is never changed, and a damaged one is refused with a reason.
+
+## Other rules
+- If the side is odd, the bottom row has no partner to be stretched with. `fold` and `stack` put it
+  between the two layers as it is.
+- A cut's position is rounded down to a whole pixel, so on a tiny drawing it may do nothing. Its
+  fraction's numbers go up to 65,535.
+- `run` writes the format that it read, except that a PPM is always binary and loses its comments,
+  and text always ends its lines with LF. `--out` replaces any file but the drawing itself.
+- Text with short lines, tabs or other control characters is refused, and not padded. A file that's a
+  square of text is read as text, even if it starts like a PPM.
+- If every region is even before kneading, as in a drawing of one color, there's no verdict.
+- An unmixed verdict is called final only if the drawing came back within the charted rounds. It
+  still exits with 0.
+- A region that's exactly at the tolerance is mixed. Evenness is rounded down, so 100% is exact.
+- If the grid doesn't divide the side, regions differ by a pixel. On a side under 4, the default grid
+  is the side.
+- `show` averages a PPM down to 64 pixels or the terminal's width, and uses shades of text where
+  there's no color. It never shrinks a text drawing.
