@@ -1,214 +1,79 @@
-// A recipe moves every pixel around a cycle of positions. Their lengths say when the pixels come
-// home, without kneading any round but the first.
-part proofs/cycles
-
+// A recipe moves every pixel around a cycle of places. Their lengths say when the pixels come home,
+// however far off that is.
 import big { Nat }
 import ./geometry { Side }
-import ./kneading { Direction, Dough }
-import ./multiples { AnyCount, is_multiple, least_common_multiple, remainder }
+import ./leaders
+import ./markers { Hops, Post, Sparseness }
+import ./multiples { AnyCount, is_multiple, least_common_multiple }
+import ./plain_cycles
 import ./recipes { Step }
+import ./walkers { Place, Route }
 
-// Where one cycle is in `Cycles.positions`.
-data Span { start: u32, end: u32 }
+// The cycles of one length. A short one is kept as any one of its places, and a long one as posts,
+// so that no part of it is far from a known place.
+pub data Family { length: Size, short: List<Place> = [], long: List<List<Post>> = [] }
+  where length > 0
 
-// `sources` says, for each position, where its pixel comes from in one round. This is where the
-// pixel that's at `at` after some rounds started.
-spec fn source_after(sources: [u32], at: Int, rounds: Int) -> Int {
-  if rounds <= 0 { return at }
-  sources.get(source_after(sources, at, rounds - 1)) else 0
-}
-
-spec fn is_home(sources: [u32], at: Int, rounds: Int) -> Bool {
-  rounds >= 0 and source_after(sources, at, rounds) == at
-}
-
-spec fn are_all_home(sources: [u32], rounds: Int) -> Bool {
-  rounds >= 0 and every at in 0..sources.size { is_home(sources, at, rounds) }
-}
-
-spec fn ends_every_lap(census: Map<Int, Int>, rounds: Int) -> Bool {
-  rounds >= 0 and every length, _ in census { is_multiple(rounds, length) }
-}
+pub fn Family.count(self) -> Int { @short.size + @long.size }
 
 pub type Cycles {
-  // Every position once, cycle by cycle. In a round, each gets the pixel from the next in its
-  // cycle.
-  positions: List<u32>,
-  spans: List<Span>,
-  pub readonly census: Map<Int, Int>,  // How many cycles there are of each length.
-  sources: ProofOnly<List<u32>>,
+  pub readonly route: Route,
+  pub readonly families: List<Family>,  // The longest come first.
 }
-  claim every length, _ in @census { length > 0 }
-  claim every k: AnyCount {
-    are_all_home(@sources, k.count) == ends_every_lap(@census, k.count)
-  }
 
 pub fn Cycles.of(recipe: [Step], side: Side) -> Cycles {
-  follow(kneading.knead(Dough.numbered(side), recipe, 1).pixels)
+  // More markers take longer to join, and fewer leave more rows to search for leaders.
+  follow(recipe, side, (side / 16).bit_width().clamp(4, 8))
 }
 
-fn follow(sources: [u32]) -> Cycles {
-  claim result.sources == sources
+// How many hops are walked in one go, when a whole cycle is visited.
+const hops_per_run = 4
 
-  var seen = List.filled(sources.size, false), positions = List<u32>(), spans = List<Span>()
-  var census = Map<Int, Int>()
-  positions.reserve(sources.size)
-  for first in 0..sources.size {
-    invariant every at in 0..first { seen[at] }
-    invariant every k: AnyCount {
-      are_home(sources, seen, k.count) == ends_every_lap(census, k.count)
-    }
+fn follow(recipe: [Step], side: Side, sparseness: Sparseness) -> Cycles {
+  tested claim result.census() == plain_cycles.Cycles.of(recipe, side).census
 
-    if seen[first] { continue }
-    start = positions.size
-    follow_one(sources, u32(first), edit seen, edit positions)
-    spans.push(Span { start: u32(start), end: u32(positions.size) })
-    count_cycle(edit census, positions.size - start)
-  }
-
-  Cycles { positions, spans, census, sources: proof_only(sources) }
-}
-
-fn count_cycle(edit census: Map<Int, Int>, length: Int) {
-  claim every other: Int {
-    census.has(other) == ((old census).has(other) or other == length)
-  }
-
-  claim every k: AnyCount {
-    ends_every_lap(census, k.count)
-      == (ends_every_lap(old census, k.count) and is_multiple(k.count, length))
-  }
-
-  census.increment(length)
-}
-
-spec fn are_home(sources: [u32], seen: [Bool], rounds: Int) -> Bool {
-  rounds >= 0 and every at in 0..seen.size {
-    if seen[at] { is_home(sources, at, rounds) }
-  }
-}
-
-// Marks the positions of the cycle that `first` is in, and adds them to `positions`.
-fn follow_one(sources: [u32], first: u32, edit seen: [Bool], edit positions: List<u32>) {
-  claim positions.size > old positions.size
-  claim seen[first] and every at in 0..seen.size {
-    if (old seen)[at] { seen[at] }
-  }
-
-  claim every k: AnyCount {
-    are_home(sources, seen, k.count)
-      == (are_home(sources, old seen, k.count)
-        and is_multiple(k.count, positions.size - old positions.size))
-  }
-
-  spec start = positions.size
-  spec seen_before = seen
-  var at = first
-  loop {
-    invariant positions.size >= start and at == source_after(sources, first, positions.size - start)
-
-    // The first pixel hasn't been home yet, which makes the cycle's length its earliest return.
-    invariant every rounds in 1..=positions.size - start {
-      source_after(sources, first, rounds) != first
-    }
-
-    invariant at == first or (first < seen.size and seen[first])
-
-    invariant every k: AnyCount {
-      if is_home(sources, first, k.count) { is_home(sources, at, k.count) }
-    }
-
-    invariant every k: AnyCount {
-      if is_home(sources, first, k.count) and are_home(sources, seen_before, k.count) {
-        are_home(sources, seen, k.count)
+  route = Route(recipe, side)
+  hops = Hops.of(route, sparseness)
+  var families = Map<Int, Family>()
+  for part in take leaders.find(route, sparseness, hops.unfinished_rows) {
+    for length, places in part {
+      if not places.is_empty() {
+        families.get_or_insert(length, Family { length }).short.extend(places)
       }
     }
-
-    if seen[at] { panic("a recipe sent one pixel to two places") }
-    seen[at] = true
-    positions.push(at)
-    next = sources[at]
-    proof neighbor_is_home(sources, at)
-    at = next
-    if at == first { break }
   }
 
-  proof home_after_whole_laps(sources, first, positions.size - start)
+  hops.join((posts, length) => {
+    edit family = families.get_or_insert_by(length, () => Family { length })
+    if posts.size <= hops_per_run {
+      family.short.push(posts[0].place)
+    } else {
+      family.long.push(copy posts)
+    }
+  })
+
+  var longest_first = List<Family>()
+  for _, family in take families { longest_first.push(family) }
+  longest_first.sort_by_int(family => -family.length)
+  if longest_first.sum(family => family.length * family.count()) != side * side {
+    panic("the cycles don't add up to the picture")
+  }
+
+  Cycles { route, families: longest_first }
 }
 
-fn Cycles.ring(self, span: Span) -> [u32] { @positions[span.start..span.end] }
+// Returns how many cycles there are of each length.
+pub fn Cycles.census(self) -> Map<Int, Int> {
+  Map.of(@families, family => (Int(family.length), family.count()))
+}
 
 pub fn Cycles.return_count(self) -> Nat {
-  // Every pixel is home after this many rounds, and after no earlier round.
-  claim result.value() > 0 and are_all_home(@sources, result.value())
+  // Every cycle has gone whole laps after the multiples of this count, and at no other time.
+  claim result.value() > 0
   claim every k: AnyCount {
-    if 0 < k.count < result.value() { not are_all_home(@sources, k.count) }
+    is_multiple(k.count, result.value())
+      == (k.count >= 0 and every family in @families { is_multiple(k.count, family.length) })
   }
 
-  least_common_multiple(@census.keys())
-}
-
-// Returns the first round after which a drawing looks as it did. That can be before every pixel is
-// home, as pixels of one color can stand in for each other.
-pub fn Cycles.lookalike_count(self, dough: Dough) -> Nat {
-  require dough.pixels.size == @positions.size
-
-  var periods = Set<Int>()
-  for span in @spans { periods.add(color_period(@ring(span), dough.pixels)) }
-  least_common_multiple(periods.keys())
-}
-
-// Returns the smallest rotation that leaves a cycle's colors as they are. The rotations that do so
-// are its multiples, so it's found by dividing the length by each prime factor that it can spare.
-fn color_period(ring: [u32], pixels: [u32]) -> Int {
-  var period = ring.size, unfactored = ring.size, prime = 2
-  while unfactored > 1 {
-    if prime * prime > unfactored { prime = unfactored }
-    if unfactored % prime == 0 {
-      unfactored /= prime
-      if repeats_after(period / prime, ring[..period], pixels) { period /= prime }
-    } else {
-      prime += 1
-    }
-  }
-
-  period
-}
-
-fn repeats_after(shift: Int, ring: [u32], pixels: [u32]) -> Bool {
-  for i in shift..ring.size {
-    if pixels[ring[i]] != pixels[ring[i - shift]] { return false }
-  }
-
-  true
-}
-
-// Kneads any number of rounds at once, by rotating each cycle.
-fn Cycles.jump(self, dough: Dough, rounds: Nat, direction: Direction) -> Dough {
-  var pixels = List.filled(dough.pixels.size, u32(0)), shifts = Map<Int, Int>()
-  for span in @spans {
-    ring = @ring(span)
-    ahead = shifts.get_or_insert_by(ring.size, () => remainder(rounds, ring.size))
-    shift = if direction is :forward { ahead } else { ring.size - ahead }
-    for i, position in ring {
-      source = if i + shift < ring.size { i + shift } else { i + shift - ring.size }
-      pixels[position] = dough.pixels[ring[source]]
-    }
-  }
-
-  Dough { side: dough.side, pixels }
-}
-
-// Following the cycles reads memory at random, and costs about as much as this many vector steps.
-const steps_per_jump = 200
-
-// Kneads step by step or by the cycles, whichever is quicker.
-pub fn knead_far(take dough: Dough, recipe: [Step], rounds: Nat, direction: Direction) -> Dough {
-  if rounds.to_u64() is some(few)
-      and few <= steps_per_jump
-      and Int(few) * recipe.size <= steps_per_jump {
-    return kneading.knead(dough, recipe, Int(few), direction)
-  }
-
-  Cycles.of(recipe, dough.side).jump(dough, rounds, direction)
+  least_common_multiple(@families.map(family => Int(family.length)))
 }

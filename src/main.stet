@@ -5,7 +5,7 @@ import io
 import system
 import terminal
 import ./charts
-import ./cycles
+import ./plain_cycles
 import ./filmstrip
 import ./geometry { Side }
 import ./kneading
@@ -108,7 +108,7 @@ fn show(drawing: cli.FileOrDash, recipe: [Step], options: ShowOptions) {
 fn run(drawing: cli.FileOrDash, recipe: [Step], options: RunOptions) {
   Picture { format, dough } = read_drawing(drawing, options.out)
   direction: kneading.Direction = if options.backward { :backward } else { :forward }
-  kneaded = cycles.knead_far(dough, recipe, options.rounds, direction)
+  kneaded = plain_cycles.knead_far(dough, recipe, options.rounds, direction)
   write(pictures.encode(Picture { format, dough: kneaded }), options.out?.path())
 }
 

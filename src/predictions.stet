@@ -1,6 +1,6 @@
 // Tells a visitor about a recipe's cycles, and when the drawing comes back.
 import big { Nat }
-import ./cycles { Cycles }
+import ./plain_cycles { Cycles }
 import ./kneading { Dough }
 import ./recipes { Step }
 

@@ -42,6 +42,11 @@ pub inline fn Walkers.put(edit self, lane: Int, place: Place) {
   (@xs[lane], @ys[lane]) = (place.x, place.y)
 }
 
+// Returns a bit for each lane of the group at `first`, set if it's one of the first `count` lanes.
+pub inline fn busy_mask(first: Int, count: LaneCount) -> u32 {
+  u32((1 << min(count - first, group)) - 1)
+}
+
 // Moves the first `count` lanes through one round.
 pub simd fn Walkers.advance(edit self, route: Route, count: LaneCount) {
   simd512.enable()

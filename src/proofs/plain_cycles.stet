@@ -1,5 +1,5 @@
 // Why a cycle's pixels are home after just the multiples of its length.
-part of cycles
+part of plain_cycles
 
 proof fn rounds_add(sources: [u32], at: Int, first: Int, more: Int) {
   require first >= 0, more >= 0
