@@ -1,5 +1,5 @@
 // Charts how evenly a recipe spreads the colors, and says what that shows.
-import ./plain_cycles { Cycles }
+import ./cycles { Cycles }
 import ./kneading { Dough }
 import ./mixing { Measure, Percent, Reading }
 import ./recipes { Step }

@@ -27,9 +27,9 @@ pub fn Cycles.of(recipe: [Step], side: Side) -> Cycles {
 }
 
 // How many hops are walked in one go, when a whole cycle is visited.
-const hops_per_run = 4
+pub const hops_per_run = 4
 
-fn follow(recipe: [Step], side: Side, sparseness: Sparseness) -> Cycles {
+pub fn follow(recipe: [Step], side: Side, sparseness: Sparseness) -> Cycles {
   tested claim result.census() == plain_cycles.Cycles.of(recipe, side).census
 
   route = Route(recipe, side)

@@ -1,7 +1,8 @@
 // Tells a visitor about a recipe's cycles, and when the drawing comes back.
 import big { Nat }
-import ./plain_cycles { Cycles }
+import ./cycles { Cycles }
 import ./kneading { Dough }
+import ./lookalikes
 import ./recipes { Step }
 
 const cycle_lengths_listed = 8
@@ -9,13 +10,13 @@ const cycle_lengths_listed = 8
 pub fn report(drawing: Dough, recipe: [Step]) -> Text {
   found = Cycles.of(recipe, drawing.side)
   heading = "Recipe {recipes.text(recipe)} on {drawing.side} x {drawing.side} pixels"
-  "{heading}\n\n{census_table(found.census)}\n{return_text(drawing, found)}"
+  "{heading}\n\n{census_table(found.census())}\n{return_text(drawing, found)}"
 }
 
 // The counts have no commas, so that they can be pasted after `run --rounds`.
 pub fn return_text(drawing: Dough, found: Cycles) -> Text {
   home = found.return_count()
-  lookalike = found.lookalike_count(drawing)
+  lookalike = lookalikes.first_round(found, drawing)
   var text = "Every pixel is first home after {rounds_text(home)}.\n"
   if waiting_time(home) is some(wait) { text.add("At a round a second, that's at least {wait}.\n") }
 

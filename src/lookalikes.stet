@@ -1,0 +1,80 @@
+// Finds the first round after which a drawing looks as it did. That can be before every pixel is
+// home, as pixels of one color can stand in for each other.
+//
+// The shifts that leave a cycle's colors as they are, are the multiples of one period, which
+// divides its length. The count is the least common multiple of those periods, so it's found one
+// prime factor at a time. A single pair of pixels that differ usually settles a prime, and so most
+// of the drawing is never looked at.
+import big { Nat }
+import parallel
+import ./cycles { Cycles, Family }
+import ./kneading { Dough }
+import ./multiples { least_common_multiple }
+import ./runs
+import ./walkers { Route }
+
+pub fn first_round(found: Cycles, drawing: Dough) -> Nat {
+  require drawing.side == found.route.side
+
+  // For each prime, the families whose length it divides.
+  var multiples = Map<Int, List<Int>>()
+  for index, family in found.families {
+    for prime in prime_factors(u32(family.length)) {
+      multiples.get_or_insert(prime, []).push(index)
+    }
+  }
+
+  powers = parallel.map(multiples.entry_list(), entry => {
+    var power = 1
+    for index in entry.value {
+      power = raised_power(power, entry.key, found.families[index], found.route, drawing)
+    }
+
+    power
+  })
+
+  least_common_multiple(powers)
+}
+
+// Returns each prime once.
+fn prime_factors(number: u32) -> List<Int> {
+  var primes = List<Int>(), rest = number, trial: u32 = 2
+  while rest > 1 {
+    if trial * trial > rest { trial = rest }
+    if rest % trial == 0 { primes.push(trial) }
+    while rest % trial == 0 { rest /= trial }
+    trial += 1 + trial % 2
+  }
+
+  primes
+}
+
+// Returns the highest power of `prime` that divides a period in the family, or else `known`.
+fn raised_power(known: Int, prime: Int, family: Family, route: Route, drawing: Dough) -> Int {
+  var others: Int = family.length
+  while others % prime == 0 { others /= prime }
+  var power = known
+  while others * power < family.length
+      and not repeats_after(others * power, family, route, drawing) {
+    power *= prime
+  }
+
+  power
+}
+
+fn repeats_after(shift: Size, family: Family, route: Route, drawing: Dough) -> Bool {
+  var checked = 0, limit = 1
+  loop {
+    first_runs = runs.of(family, shift, limit)
+    are_alike = runs.walk(route, first_runs[checked..], (behind, ahead, count) => {
+      for lane in 0..count {
+        if drawing.at(behind.place(lane)) != drawing.at(ahead.place(lane)) { return false }
+      }
+
+      true
+    })
+
+    if not are_alike or first_runs.size < limit { return are_alike }
+    (checked, limit) = (limit, 16 * limit)
+  }
+}
