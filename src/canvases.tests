@@ -1,0 +1,30 @@
+import sim
+
+type SmallSide = Int where 1 <= it <= 50
+
+fn check_round_trip(dough: Dough) {
+  canvas = Canvas.of(dough)
+  colors = Set.of(dough.pixels).size
+  expect canvas.dough() == dough
+  expect canvas.palette?.size == if colors <= 255 { colors } else { none }
+}
+
+test "a canvas keeps every pixel, and has a palette if that's possible" (side: SmallSide) {
+  // Some of these colors differ in only one of red, green and blue.
+  step = sim.one_of([1, 1 << 8, 1 << 15, 12_345])
+  colors = sim.one_of([1, 2, 16, 17, 300])
+  check_round_trip(Dough {
+    side,
+    pixels: List.filled_by(side * side, _ => u32(step * Sim.below(colors))),
+  })
+}
+
+test "bands have palettes of their own, which may be too many together" {
+  colors = each(2, 254, 255, 256, 400, 4900)
+  check_round_trip(Dough { side: 70, pixels: List.filled_by(4900, at => u32(at * colors / 4900)) })
+}
+
+test "a flat stretch can end at any pixel" {
+  mark_at = each(0, 1023, 1024, 1025, 2047, 2048, 4095)
+  check_round_trip(Dough { side: 64, pixels: List.filled_by(4096, at => u32(Int(at == mark_at))) })
+}
