@@ -18,6 +18,13 @@ pub fn band_size(side: Side, band: Int) -> Size {
 
 // One byte of every pixel.
 pub data Plane { side: Side, bands: List<List<u8>> }
+  where bands.size == band_count(side),
+    every number, band in bands { band.size == band_size(side, number) }
+
+// Calls `write` with the number and the bytes of each band, on all cores.
+pub inline fn Plane.write_bands(edit self, write: pure fn(Int, edit [u8])) {
+  @bands.parallel_each((number, edit band) => write(number, edit band))
+}
 
 // Returns a plane whose bands are written by `fill`, which is given each one's number.
 pub inline fn Plane.filled_by(side: Side, fill: pure fn(Int, edit [u8])) -> Plane {
@@ -45,7 +52,8 @@ pub type Rgb = [u8; 3]
 
 // Each of the palette's colors is different, and is somewhere in the picture.
 pub data Canvas { side: Side, planes: List<Plane>, palette: List<Rgb>? }
-  where planes.size == if palette is none { 3 } else { 1 }
+  where planes.size == (if palette is none { 3 } else { 1 }),
+    planes.all(plane => plane.side == side)
 
 // One band of a picture. It has a palette of its own, so that bands can be read in any order.
 pub type Band = numbered(List<u8>, List<Rgb>) | split(List<List<u8>>)
@@ -175,15 +183,17 @@ pub fn Canvas.of_bands(side: Side, take bands: List<Band>) -> Canvas {
     }
   })
 
-  var planes = List.filled(if palette is none { 3 } else { 1 }, Plane { side, bands: [] })
+  var planes = List.filled(if palette is none { 3 } else { 1 }, List<List<u8>>())
   for band in take joined {
     match take band {
-      :numbered(numbers, _) => planes[0].bands.push(numbers)
-      :split(channels) => for channel, bytes in take channels { planes[channel].bands.push(bytes) }
+      :numbered(numbers, _) => planes[0].push(numbers)
+      :split(channels) => for channel, bytes in take channels { planes[channel].push(bytes) }
     }
   }
 
-  Canvas { side, planes, palette }
+  var whole = List<Plane>()
+  for plane in take planes { whole.push(Plane { side, bands: plane }) }
+  Canvas { side, planes: whole, palette }
 }
 
 fn shared_palette(bands: [Band]) -> List<Rgb>? {

@@ -88,7 +88,7 @@ fn Board.perform(edit self, step: Step, direction: Direction) {
   swap(edit @pixels, edit @spare)
 }
 
-fn is_moved_by(step: Step, side: Side, before: [u32], after: [u32]) -> Bool {
+pub fn is_moved_by(step: Step, side: Side, before: [u32], after: [u32]) -> Bool {
   for at, pixel in before {
     to = geometry.destination(step, side, Spot { x: at % side, y: at / side })
     if after[to.y * side + to.x] != pixel { return false }
