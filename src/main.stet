@@ -4,10 +4,11 @@ import cli
 import io
 import system
 import terminal
+import ./canvases { Canvas }
 import ./charts
-import ./plain_cycles
 import ./filmstrip
 import ./geometry { Side }
+import ./jumps
 import ./kneading
 import ./mixing { Measure }
 import ./pictures { Picture }
@@ -108,8 +109,8 @@ fn show(drawing: cli.FileOrDash, recipe: [Step], options: ShowOptions) {
 fn run(drawing: cli.FileOrDash, recipe: [Step], options: RunOptions) {
   Picture { format, dough } = read_drawing(drawing, options.out)
   direction: kneading.Direction = if options.backward { :backward } else { :forward }
-  kneaded = plain_cycles.knead_far(dough, recipe, options.rounds, direction)
-  write(pictures.encode(Picture { format, dough: kneaded }), options.out?.path())
+  kneaded = jumps.knead_far(Canvas.of(dough), recipe, options.rounds, direction)
+  write(pictures.encode(Picture { format, dough: kneaded.dough() }), options.out?.path())
 }
 
 fn predict(drawing: cli.FileOrDash, recipe: [Step]) {

@@ -184,7 +184,7 @@ fn repeats_after(shift: Int, ring: [u32], pixels: [u32]) -> Bool {
 }
 
 // Kneads any number of rounds at once, by rotating each cycle.
-fn Cycles.jump(self, dough: Dough, rounds: Nat, direction: Direction) -> Dough {
+pub fn Cycles.jump(self, dough: Dough, rounds: Nat, direction: Direction) -> Dough {
   var pixels = List.filled(dough.pixels.size, u32(0)), shifts = Map<Int, Int>()
   for span in @spans {
     ring = @ring(span)
@@ -197,18 +197,4 @@ fn Cycles.jump(self, dough: Dough, rounds: Nat, direction: Direction) -> Dough {
   }
 
   Dough { side: dough.side, pixels }
-}
-
-// Following the cycles reads memory at random, and costs about as much as this many vector steps.
-const steps_per_jump = 200
-
-// Kneads step by step or by the cycles, whichever is quicker.
-pub fn knead_far(take dough: Dough, recipe: [Step], rounds: Nat, direction: Direction) -> Dough {
-  if rounds.to_u64() is some(few)
-      and few <= steps_per_jump
-      and Int(few) * recipe.size <= steps_per_jump {
-    return kneading.knead(dough, recipe, Int(few), direction)
-  }
-
-  Cycles.of(recipe, dough.side).jump(dough, rounds, direction)
 }

@@ -54,5 +54,4 @@ test "a jump lands where kneading does" (
   start = Dough.numbered(side)
   expected = kneading.knead(start, [a, b], rounds, direction)
   expect Cycles.of([a, b], side).jump(start, Nat.from_u64(rounds), direction) == expected
-  expect knead_far(start, [a, b], Nat.from_u64(rounds), direction) == expected
 }
