@@ -1,6 +1,6 @@
 // Charts how evenly a recipe spreads the colors, and says what that shows.
+import ./canvases { Canvas }
 import ./cycles { Cycles }
-import ./kneading { Dough }
 import ./mixing { Measure, Percent, Reading }
 import ./recipes { Step }
 import ./predictions
@@ -8,8 +8,8 @@ import ./verdicts { RegionState, Verdict }
 
 pub type Rounds = Int where 1 <= it <= Size.max_items()
 
-pub fn chart(drawing: Dough, recipe: [Step], rounds: Rounds, measure: Measure) -> Text {
-  readings = mixing.survey(drawing, recipe, rounds, measure)
+pub fn chart(drawing: Canvas, recipe: [Step], rounds: Rounds, measure: Measure) -> Text {
+  readings = mixing.survey(drawing.dough(), recipe, rounds, measure)
   var report = heading(drawing, measure)
   report.add(line("round", [column_title(recipes.text(recipe), wide)]))
   for round, reading in readings { report.add(line("{round}", [column(reading, wide)])) }
@@ -17,11 +17,11 @@ pub fn chart(drawing: Dough, recipe: [Step], rounds: Rounds, measure: Measure) -
 }
 
 // Charts a recipe twice, side by side: once with every layering a fold, and once a stack.
-pub fn comparison(drawing: Dough, recipe: [Step], rounds: Rounds, measure: Measure) -> Text {
+pub fn comparison(drawing: Canvas, recipe: [Step], rounds: Rounds, measure: Measure) -> Text {
   folding = recipes.layered_by(recipe, :fold)
   stacking = recipes.layered_by(recipe, :stack)
-  folded = mixing.survey(drawing, folding, rounds, measure)
-  stacked = mixing.survey(drawing, stacking, rounds, measure)
+  folded = mixing.survey(drawing.dough(), folding, rounds, measure)
+  stacked = mixing.survey(drawing.dough(), stacking, rounds, measure)
   var report = heading(drawing, measure)
   report.add(line("round", [column_title("folding", narrow), column_title("stacking", narrow)]))
   for round in 0..=rounds {
@@ -33,7 +33,7 @@ pub fn comparison(drawing: Dough, recipe: [Step], rounds: Rounds, measure: Measu
   "{report}\n{winner_text(verdicts.judge(folded), verdicts.judge(stacked))}\n"
 }
 
-fn outcome_text(drawing: Dough, recipe: [Step], readings: [Reading], measure: Measure) -> Text {
+fn outcome_text(drawing: Canvas, recipe: [Step], readings: [Reading], measure: Measure) -> Text {
   returns = predictions.return_text(drawing, Cycles.of(recipe, drawing.side))
   "({recipes.text(recipe)})\n{verdict_text(readings, measure)}{returns}"
 }
@@ -52,7 +52,7 @@ fn winner_text(folded: Verdict, stacked: Verdict) -> Text {
   }
 }
 
-fn heading(drawing: Dough, measure: Measure) -> Text {
+fn heading(drawing: Canvas, measure: Measure) -> Text {
   """
     Spread of {measure.tracer} over {measure.grid} x {measure.grid} regions of a {drawing.side} x {drawing.side} drawing
     A region is unmixed if it's more than {measure.tolerance}% uneven.

@@ -1,3 +1,5 @@
+import ./kneading { Dough }
+
 expect bar(0, 4) == "····"
 expect bar(40, 4) == "█▌··"
 expect bar(100, 4) == "████"
@@ -9,7 +11,7 @@ const half_mixed = Dough { side: 4, pixels: [0, 1, 0, 1, 1, 0, 1, 0, 0, 0, 1, 1,
 const quarters = Measure { tracer: :colors, grid: 2, tolerance: 25 }
 
 test "the unmixed regions are mapped" {
-  expect chart(half_mixed, [:flip], 2, quarters) == """
+  expect chart(Canvas.of(half_mixed), [:flip], 2, quarters) == """
     Spread of colors over 2 x 2 regions of a 4 x 4 drawing
     A region is unmixed if it's more than 25% uneven.
 
@@ -28,7 +30,7 @@ test "the unmixed regions are mapped" {
 }
 
 test "a verdict isn't final until the drawing is back" {
-  expect chart(half_mixed, [:flip], 1, quarters)
+  expect chart(Canvas.of(half_mixed), [:flip], 1, quarters)
     .ends_with("That covers 1 round. More might still mix it.\n")
 }
 

@@ -14,9 +14,9 @@ const gap = 2
 const widest_frame = 64
 
 pub fn draw(picture: Picture, recipe: [Step], rounds: Size, display: Display) -> Text {
-  side = picture.dough.side
+  side = picture.canvas.side
   width = if picture.format is :text { side } else { min(side, min(widest_frame, display.columns)) }
-  var board = Board(picture.dough), frames = List<List<Text>>()
+  var board = Board(picture.canvas.dough()), frames = List<List<Text>>()
   frame_width = max(width, "round {rounds}".size)
   for round in 0..=rounds {
     if round > 0 { board.knead(recipe) }

@@ -2,7 +2,6 @@
 import ./geometry { Side, Spot }
 import ./recipes { Step }
 import ./shuffles
-import ./walkers { Place }
 
 // The pixels go row by row from the top. Each is a color, or any other number to be carried along.
 pub data Dough { side: Side, pixels: List<u32> } where pixels.size == side * side
@@ -11,8 +10,6 @@ pub data Dough { side: Side, pixels: List<u32> } where pixels.size == side * sid
 pub fn Dough.numbered(side: Side) -> Dough {
   Dough { side, pixels: List.filled_by(side * side, at => u32(at)) }
 }
-
-pub inline fn Dough.at(self, place: Place) -> u32 { @pixels[Int(place.y) * @side + place.x] }
 
 pub type Direction = forward | backward
 

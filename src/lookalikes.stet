@@ -7,14 +7,17 @@
 // of the drawing is never looked at.
 import big { Nat }
 import parallel
+import ./canvases { Canvas }
 import ./cycles { Cycles, Family }
-import ./kneading { Dough }
 import ./multiples { least_common_multiple }
 import ./runs
-import ./walkers { Route }
+import ./walkers { Place, Route }
 
-pub fn first_round(found: Cycles, drawing: Dough) -> Nat {
+pub fn first_round(found: Cycles, drawing: Canvas) -> Nat {
   require drawing.side == found.route.side
+
+  // This is the one drawing that would have to be read all through for every prime.
+  if drawing.palette?.size == 1 { return Nat.from_u64(1) }
 
   // For each prime, the families whose length it divides.
   var multiples = Map<Int, List<Int>>()
@@ -50,7 +53,7 @@ fn prime_factors(number: u32) -> List<Int> {
 }
 
 // Returns the highest power of `prime` that divides a period in the family, or else `known`.
-fn raised_power(known: Int, prime: Int, family: Family, route: Route, drawing: Dough) -> Int {
+fn raised_power(known: Int, prime: Int, family: Family, route: Route, drawing: Canvas) -> Int {
   var others: Int = family.length
   while others % prime == 0 { others /= prime }
   var power = known
@@ -62,13 +65,19 @@ fn raised_power(known: Int, prime: Int, family: Family, route: Route, drawing: D
   power
 }
 
-fn repeats_after(shift: Size, family: Family, route: Route, drawing: Dough) -> Bool {
+inline fn color_at(place: Place, drawing: Canvas) -> u32 {
+  canvases.number_at(drawing.planes, place.x, place.y)
+}
+
+fn repeats_after(shift: Size, family: Family, route: Route, drawing: Canvas) -> Bool {
   var checked = 0, limit = 1
   loop {
     first_runs = runs.of(family, shift, limit)
     are_alike = runs.walk(route, first_runs[checked..], (behind, ahead, count) => {
       for lane in 0..count {
-        if drawing.at(behind.place(lane)) != drawing.at(ahead.place(lane)) { return false }
+        if color_at(behind.place(lane), drawing) != color_at(ahead.place(lane), drawing) {
+          return false
+        }
       }
 
       true

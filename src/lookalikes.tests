@@ -1,4 +1,5 @@
 import sim
+import ./kneading { Dough }
 import ./markers { Sparseness }
 import ./plain_cycles
 import ./recipes { Step }
@@ -26,18 +27,18 @@ test "the count is the one that's found by reading every cycle's colors" (
     }),
   }
 
-  expect first_round(cycles.follow([a, b], side, sparseness), drawing)
+  expect first_round(cycles.follow([a, b], side, sparseness), Canvas.of(drawing))
     == plain_cycles.Cycles.of([a, b], side).lookalike_count(drawing)
 }
 
 test "a cycle's colors can repeat after any divisor of its length" {
   period = each(1, 2, 3, 4, 6, 9, 12, 18, 36)
   drawing = Dough { side: 36, pixels: List.filled_by(36 * 36, at => u32(Int(at % period == 0))) }
-  expect first_round(cycles.follow(recipes.parse("cut:1/36"), 36, each(1, 8)), drawing)
+  expect first_round(cycles.follow(recipes.parse("cut:1/36"), 36, each(1, 8)), Canvas.of(drawing))
     == Nat.from_u64(u64(period))
 }
 
 test "one mark is found in the last of many cycles" {
   drawing = Dough { side: 40, pixels: List.filled_by(1600, at => u32(Int(at == 1599))) }
-  expect first_round(cycles.follow([:flip], 40, each(0, 8)), drawing) == Nat.from_u64(2)
+  expect first_round(cycles.follow([:flip], 40, each(0, 8)), Canvas.of(drawing)) == Nat.from_u64(2)
 }

@@ -4,7 +4,6 @@ import cli
 import io
 import system
 import terminal
-import ./canvases { Canvas }
 import ./charts
 import ./filmstrip
 import ./geometry { Side }
@@ -96,8 +95,8 @@ fn refuse_to_overwrite(drawing: io.Stat, out: cli.File) {
   }
 }
 
-fn write(output: [u8], file: Path? = none) {
-  io.save_or_print(file, add => add(output)) catch e { fail Failure.output_lost("{e}") }
+fn write(output: [u8]) {
+  io.save_or_print(none, add => add(output)) catch e { fail Failure.output_lost("{e}") }
 }
 
 fn show(drawing: cli.FileOrDash, recipe: [Step], options: ShowOptions) {
@@ -107,19 +106,21 @@ fn show(drawing: cli.FileOrDash, recipe: [Step], options: ShowOptions) {
 }
 
 fn run(drawing: cli.FileOrDash, recipe: [Step], options: RunOptions) {
-  Picture { format, dough } = read_drawing(drawing, options.out)
+  Picture { format, canvas } = read_drawing(drawing, options.out)
   direction: kneading.Direction = if options.backward { :backward } else { :forward }
-  kneaded = jumps.knead_far(Canvas.of(dough), recipe, options.rounds, direction)
-  write(pictures.encode(Picture { format, dough: kneaded.dough() }), options.out?.path())
+  kneaded = Picture { format, canvas: jumps.knead_far(canvas, recipe, options.rounds, direction) }
+  io.save_or_print(options.out?.path(), add => pictures.write(kneaded, add)) catch e {
+    fail Failure.output_lost("{e}")
+  }
 }
 
 fn predict(drawing: cli.FileOrDash, recipe: [Step]) {
-  write(predictions.report(read_drawing(drawing).dough, recipe))
+  write(predictions.report(read_drawing(drawing).canvas, recipe))
 }
 
 fn chart(drawing: cli.FileOrDash, recipe: [Step], options: ChartOptions) {
-  dough = read_drawing(drawing).dough
-  write(charts.chart(dough, recipe, options.rounds, options.measure_for(dough.side)))
+  canvas = read_drawing(drawing).canvas
+  write(charts.chart(canvas, recipe, options.rounds, options.measure_for(canvas.side)))
 }
 
 fn compare(drawing: cli.FileOrDash, recipe: [Step], options: ChartOptions) {
@@ -127,8 +128,8 @@ fn compare(drawing: cli.FileOrDash, recipe: [Step], options: ChartOptions) {
     fail Failure.bad_request("the recipe has no fold or stack to compare")
   }
 
-  dough = read_drawing(drawing).dough
-  write(charts.comparison(dough, recipe, options.rounds, options.measure_for(dough.side)))
+  canvas = read_drawing(drawing).canvas
+  write(charts.comparison(canvas, recipe, options.rounds, options.measure_for(canvas.side)))
 }
 
 fn perform(command: Command) {

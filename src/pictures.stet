@@ -1,13 +1,14 @@
 // Reads and writes drawings: squares of text, where each character is a color, and PPM pictures.
+import ./canvases { Canvas }
 import ./geometry { Side }
 import ./kneading { Dough }
 
 pub type Level = Int where 1 <= it <= 255
 
-// A pixel of text is a code point. A pixel of a PPM is 0xRRGGBB, with each part up to `brightest`.
+// The three bytes of a pixel of text are its code point. A PPM's levels go up to `brightest`.
 pub type Format = text | ppm(brightest: Level)
 
-pub data Picture { format: Format, dough: Dough }
+pub data Picture { format: Format, canvas: Canvas }
 
 pub type Problem =
   | empty
@@ -73,7 +74,7 @@ fn decode_text(file: [u8]) -> Picture {
     }
   }
 
-  Picture { format: :text, dough: Dough { side, pixels } }
+  Picture { format: :text, canvas: Canvas.of(Dough { side, pixels }) }
 }
 
 fn checked_side(pixels: Int) -> Side {
@@ -89,24 +90,24 @@ fn decode_ppm(after_magic: [u8], is_binary: Bool) -> Picture {
   if width != height { fail Problem.not_square(width, height) }
   side = checked_side(width)
   brightest = Level.of(depth) else fail Problem.too_deep
-  pixels = if is_binary {
-    pack_levels(fields.binary_levels(), side, brightest)
+  canvas = if is_binary {
+    canvas_of(fields.binary_levels(), side, brightest)
   } else {
-    pack_levels(fields.decimal_levels(), side, brightest)
+    canvas_of(fields.decimal_levels(), side, brightest)
   }
 
-  Picture { format: :ppm(brightest), dough: Dough { side, pixels } }
+  Picture { format: :ppm(brightest), canvas }
 }
 
-simd fn pack_levels(levels: [u8], side: Side, brightest: Level) -> List<u32> {
-  count = side * side
-  if levels.size < 3 * count { fail Problem.cut_short }
-  if levels.size > 3 * count { fail Problem.left_over }
+fn canvas_of(levels: [u8], side: Side, brightest: Level) -> Canvas {
+  if levels.size < 3 * side * side { fail Problem.cut_short }
+  if levels.size > 3 * side * side { fail Problem.left_over }
+  check_levels(levels, brightest)
+  Canvas.of_levels(side, levels)
+}
+
+simd fn check_levels(levels: [u8], brightest: Level) {
   if brightest < 255 and levels.any(level => level > brightest) { fail Problem.bad_level }
-  List.filled_by(
-    count,
-    i => (u32(levels[3 * i]) << 16) | (u32(levels[3 * i + 1]) << 8) | u32(levels[3 * i + 2]),
-  )
 }
 
 // What's left to read of a PPM.
@@ -154,11 +155,21 @@ fn Fields.decimal_levels(edit self) -> List<u8> {
   }
 }
 
-// Writes a picture in the format that it was read in. A PPM is always written as binary.
-pub fn encode(picture: Picture) -> List<u8> {
+// Passes a picture to `add` a piece at a time, in the format that it was read in. A PPM is always
+// written as binary.
+pub fn write<E>(picture: Picture, add: fn([u8]) fails E) {
+  side = picture.canvas.side
   match picture.format {
-    :text => encode_text(picture.dough)
-    :ppm(brightest) => encode_ppm(picture.dough, brightest)
+    :text => for row in picture.canvas.dough().pixels.chunks(side) { add("{letters_of(row)}\n") }
+    :ppm(brightest) => {
+      add("P6\n{side} {side}\n{brightest}\n")
+      var buffer = List.filled(3 * canvases.band_size(side, 0), u8(0))
+      for band in 0..canvases.band_count(side) {
+        edit levels = buffer[..3 * canvases.band_size(side, band)]
+        picture.canvas.write_levels(band, edit levels)
+        add(levels)
+      }
+    }
   }
 }
 
@@ -174,22 +185,4 @@ pub fn letters_of(row: [u32]) -> Text {
 // Returns a PPM pixel's red, green and blue.
 pub fn levels_of(pixel: u32) -> [u8; 3] {
   [u8.wrap(pixel >> 16), u8.wrap(pixel >> 8), u8.wrap(pixel)]
-}
-
-fn encode_text(dough: Dough) -> List<u8> {
-  var text = ""
-  for row in dough.pixels.chunks(dough.side) { text.add("{letters_of(row)}\n") }
-  text.into_bytes()
-}
-
-simd fn encode_ppm(dough: Dough, brightest: Level) -> List<u8> {
-  var file = "P6\n{dough.side} {dough.side}\n{brightest}\n".into_bytes()
-  header_size = file.size
-  file.grow_by(3 * dough.pixels.size, 0)
-  edit levels = file[header_size..]
-  for i, pixel in dough.pixels {
-    for k, level in levels_of(pixel) { levels[3 * i + k] = level }
-  }
-
-  file
 }

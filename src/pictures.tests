@@ -2,14 +2,28 @@ import sim
 
 type SmallSide = Int where 1 <= it <= 6
 
+fn encode(picture: Picture) -> List<u8> {
+  var file = List<u8>()
+  write(picture, piece => file.extend(piece))
+  file
+}
+
 test "text, with any line endings" {
-  expected = Picture { format: :text, dough: Dough { side: 2, pixels: [97, 32, 233, 98] } }
+  expected = Picture {
+    format: :text,
+    canvas: Canvas.of(Dough { side: 2, pixels: [97, 32, 233, 98] }),
+  }
+
   expect decode(each("a \néb\n", "a \r\néb", "\u{feff}a \néb\n")) == expected
   expect encode(expected) == "a \néb\n".bytes
 }
 
 test "both kinds of PPM" {
-  expected = Picture { format: :ppm(99), dough: Dough { side: 1, pixels: [0x0a_23_20] } }
+  expected = Picture {
+    format: :ppm(99),
+    canvas: Canvas.of(Dough { side: 1, pixels: [0x0a_23_20] }),
+  }
+
   expect decode(each("P3 # hi\n1 1\n99\n10 35 32\n# bye", "P6#a\n#b\n 1\t1 99\n\n# ")) == expected
   expect encode(expected) == "P6\n1 1\n99\n\n# ".bytes
 }
@@ -44,7 +58,7 @@ test "what's written reads back the same" (side: SmallSide, is_text: Bool) {
   )
   picture = Picture {
     format: if is_text { :text } else { :ppm(255) },
-    dough: Dough { side, pixels },
+    canvas: Canvas.of(Dough { side, pixels }),
   }
 
   expect decode(encode(picture)) == picture

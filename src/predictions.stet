@@ -1,20 +1,20 @@
 // Tells a visitor about a recipe's cycles, and when the drawing comes back.
 import big { Nat }
+import ./canvases { Canvas }
 import ./cycles { Cycles }
-import ./kneading { Dough }
 import ./lookalikes
 import ./recipes { Step }
 
 const cycle_lengths_listed = 8
 
-pub fn report(drawing: Dough, recipe: [Step]) -> Text {
+pub fn report(drawing: Canvas, recipe: [Step]) -> Text {
   found = Cycles.of(recipe, drawing.side)
   heading = "Recipe {recipes.text(recipe)} on {drawing.side} x {drawing.side} pixels"
   "{heading}\n\n{census_table(found.census())}\n{return_text(drawing, found)}"
 }
 
 // The counts have no commas, so that they can be pasted after `run --rounds`.
-pub fn return_text(drawing: Dough, found: Cycles) -> Text {
+pub fn return_text(drawing: Canvas, found: Cycles) -> Text {
   home = found.return_count()
   lookalike = lookalikes.first_round(found, drawing)
   var text = "Every pixel is first home after {rounds_text(home)}.\n"
