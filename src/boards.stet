@@ -25,12 +25,41 @@ data Layout { x: Axis = Axis {}, y: Axis = Axis {}, is_transposed: Bool = false 
 
 pub fn Board.new(take planes: List<Plane>) -> Board { Board { side: planes[0].side, planes } }
 
+// Copies planes to a board, on all cores.
+pub fn Board.copy_of(planes: [Plane]) -> Board {
+  Board(planes.map(plane => {
+    Plane.filled_by(plane.side, (band, edit bytes) => bytes.copy_from(plane.bands[band]))
+  }))
+}
+
 // Performs one round of a recipe, or undoes one.
 pub fn Board.knead(edit self, recipe: [Step], direction: Direction = :forward) {
   match direction {
     :forward => for step in recipe { @perform(step, direction) }
     :backward => for step in reverse recipe { @perform(step, direction) }
   }
+}
+
+// A rectangle, of the picture or of its planes.
+pub data Patch { left: Int, right: Int, top: Int, bottom: Int }
+
+pub fn Patch.width(self) -> Int { @right - @left }
+
+pub fn Patch.height(self) -> Int { @bottom - @top }
+
+// Calls `visit` with each of the patches of the planes that hold a part of the picture.
+pub inline fn Board.each_patch(self, part: Patch, visit: fn(Patch)) {
+  @layout.x.each_span(part.left, part.right, @side, (left, right) => {
+    @layout.y.each_span(part.top, part.bottom, @side, (top, bottom) => {
+      visit(
+        if @layout.is_transposed {
+          Patch { left: top, right: bottom, top: left, bottom: right }
+        } else {
+          Patch { left, right, top, bottom }
+        }
+      )
+    })
+  })
 }
 
 // Returns each pixel's number, row by row. This is what a board means, and it's only for checking.

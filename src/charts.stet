@@ -9,7 +9,7 @@ import ./verdicts { RegionState, Verdict }
 pub type Rounds = Int where 1 <= it <= Size.max_items()
 
 pub fn chart(drawing: Canvas, recipe: [Step], rounds: Rounds, measure: Measure) -> Text {
-  readings = mixing.survey(drawing.dough(), recipe, rounds, measure)
+  readings = mixing.survey(drawing, recipe, rounds, measure)
   var report = heading(drawing, measure)
   report.add(line("round", [column_title(recipes.text(recipe), wide)]))
   for round, reading in readings { report.add(line("{round}", [column(reading, wide)])) }
@@ -20,8 +20,8 @@ pub fn chart(drawing: Canvas, recipe: [Step], rounds: Rounds, measure: Measure) 
 pub fn comparison(drawing: Canvas, recipe: [Step], rounds: Rounds, measure: Measure) -> Text {
   folding = recipes.layered_by(recipe, :fold)
   stacking = recipes.layered_by(recipe, :stack)
-  folded = mixing.survey(drawing.dough(), folding, rounds, measure)
-  stacked = mixing.survey(drawing.dough(), stacking, rounds, measure)
+  folded = mixing.survey(drawing, folding, rounds, measure)
+  stacked = mixing.survey(drawing, stacking, rounds, measure)
   var report = heading(drawing, measure)
   report.add(line("round", [column_title("folding", narrow), column_title("stacking", narrow)]))
   for round in 0..=rounds {

@@ -1,4 +1,5 @@
 import sim
+import ./kneading { Dough }
 
 type SmallSide = Int where 1 <= it <= 10
 
@@ -8,7 +9,7 @@ fn left_and_right(side: Side) -> Dough {
 
 test "stripes are even once they're thinner than the regions, until they thicken again" {
   measure = Measure { tracer: :colors, grid: 2, tolerance: 0 }
-  readings = survey(left_and_right(4), [:stack], 8, measure)
+  readings = survey(Canvas.of(left_and_right(4)), [:stack], 8, measure)
   expect readings.map(reading => reading.evenness) == [0, 0, 100, 100, 0, 0, 100, 100, 0]
   expect readings.map(reading => reading.unmixed_count()) == [4, 4, 0, 0, 4, 4, 0, 0, 4]
   expect readings.find_where(reading => reading.is_back) == 8
@@ -18,7 +19,7 @@ test "a region that's right at the tolerance is mixed" {
   // Each quarter has three pixels of one color and one of the other, which is halfway to unmixed.
   drawing = Dough { side: 4, pixels: [0, 0, 1, 1, 0, 1, 1, 0, 0, 0, 1, 1, 0, 1, 1, 0] }
   (tolerance, unmixed) = each((49, 4), (50, 0))
-  reading = survey(drawing, [], 0, Measure { tracer: :colors, grid: 2, tolerance })[0]
+  reading = survey(Canvas.of(drawing), [], 0, Measure { tracer: :colors, grid: 2, tolerance })[0]
   expect reading.evenness == 50 and reading.unmixed_count() == unmixed
 }
 
@@ -67,11 +68,23 @@ test "each reading matches a plain count" (
 
   origins = List.filled_by(side * side, at => u32(plain_region_of(at, side, measure.grid)))
   start = if tracer is :colors { drawing } else { Dough { side, pixels: origins } }
-  readings = survey(drawing, [step], 2, measure)
+  readings = survey(Canvas.of(drawing), [step], 2, measure)
   expect readings.size == 3
   for round, reading in readings {
     kneaded = kneading.knead(start, [step], round)
     (evenness, is_mixed) = plain_reading(kneaded.pixels, side, measure)
     expect reading == Reading { evenness, is_mixed, is_back: round > 0 and kneaded == start }
   }
+}
+
+test "numbers that need two planes are counted, on a board that's turned and cut" {
+  side = 18
+  measure = Measure { tracer: each(Tracer.all), grid: each(2, 17), tolerance: 70 }
+  recipe = recipes.parse("fold,cut:1/3,turn,cut:1/5")
+  drawing = Dough { side, pixels: List.filled_by(side * side, at => u32(at % 300 * 4099)) }
+  origins = List.filled_by(side * side, at => u32(plain_region_of(at, side, measure.grid)))
+  start = if measure.tracer is :colors { drawing } else { Dough { side, pixels: origins } }
+  reading = survey(Canvas.of(drawing), recipe, 1, measure)[1]
+  expect (reading.evenness, reading.is_mixed)
+    == plain_reading(kneading.knead(start, recipe, 1).pixels, side, measure)
 }

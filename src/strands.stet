@@ -26,6 +26,17 @@ pub inline fn Axis.reversing(self, count: Int, size: Int) -> Axis {
   Axis { start: @position(count - 1, size), is_reversed: not @is_reversed }
 }
 
+// Calls `visit` with the start and the end of where some pixels are stored: once, or twice if they
+// wrap around.
+pub inline fn Axis.each_span(self, from: Int, to: Int, size: Int, visit: fn(Int, Int)) {
+  require from < to
+
+  start = @position(if @is_reversed { to - 1 } else { from }, size)
+  end = start + to - from
+  visit(start, min(end, size))
+  if end > size { visit(0, end - size) }
+}
+
 pub data Strand { line: [u8], axis: Axis }
 
 pub inline fn Strand.at(self, index: Int) -> u8 { @line[@axis.position(index, @line.size)] }
