@@ -12,7 +12,7 @@ import ./strands { Axis, Strand }
 pub type Board {
   pub readonly side: Side,
   pub readonly planes: List<Plane>,
-  layout: Layout = Layout {},
+  pub readonly layout: Layout = Layout {},
   spare: Plane? = none,  // Each pass writes a plane to this, and swaps them.
 }
   where 1 <= planes.size <= 4,
@@ -21,7 +21,17 @@ pub type Board {
     0 <= layout.x.start < side and 0 <= layout.y.start < side
 
 // Where each pixel is stored. If it's transposed, a plane's rows hold the picture's columns.
-data Layout { x: Axis = Axis {}, y: Axis = Axis {}, is_transposed: Bool = false }
+pub data Layout { x: Axis = Axis {}, y: Axis = Axis {}, is_transposed: Bool = false }
+
+// Which row of a plane holds each line of the picture.
+pub fn Layout.across(self) -> Axis {
+  if @is_transposed { @x } else { @y }
+}
+
+// Where each pixel of a line is in that row.
+pub fn Layout.along(self) -> Axis {
+  if @is_transposed { @y } else { @x }
+}
 
 pub fn Board.new(take planes: List<Plane>) -> Board { Board { side: planes[0].side, planes } }
 
@@ -118,14 +128,13 @@ inline fn Lines.at(self, index: Int) -> Strand {
 // Replaces each line of each plane by what `write` makes, given the old lines and its number.
 inline fn Board.rewrite(edit self, write: pure fn(Lines, Int, edit [u8])) {
   side = @side
-  Layout { x, y, is_transposed } = @layout
-  (across, along) = if is_transposed { (x, y) } else { (y, x) }
+  (across, along) = (@layout.across(), @layout.along())
   @replace_bands((plane, top, edit band) => {
     lines = Lines { plane, across, along }
     for index in 0..band.size / side { write(lines, top + index, edit band.chunk(index, side)) }
   })
 
-  @layout = Layout { is_transposed }
+  @layout = Layout { is_transposed: @layout.is_transposed }
 }
 
 // Replaces each band of each plane by what `write` makes, given the old plane and the band's top.

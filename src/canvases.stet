@@ -247,15 +247,19 @@ pub fn Canvas.of(dough: Dough) -> Canvas {
   Canvas.of_levels(dough.side, levels)
 }
 
-pub fn Canvas.dough(self) -> Dough {
-  var pixels = List<u32>()
-  for band in 0..band_count(@side) {
-    var levels = List.filled(3 * band_size(@side, band), u8(0))
-    @write_levels(band, edit levels)
-    for color in levels.chunks(3) {
-      pixels.push((u32(color[0]) << 16) | (u32(color[1]) << 8) | u32(color[2]))
-    }
-  }
+// Returns a row's pixels as 0xRRGGBB, working them out one at a time.
+pub fn colors_in_row(planes: [Plane], palette: List<Rgb>?, y: Size) -> List<u32> {
+  List.filled_by(planes[0].side, x => {
+    number = number_at(planes, x, y)
+    some(colors) = palette else return number
+    [red, green, blue] = colors[number]
+    (u32(red) << 16) | (u32(green) << 8) | u32(blue)
+  })
+}
 
-  Dough { side: @side, pixels }
+pub fn Canvas.dough(self) -> Dough {
+  Dough {
+    side: @side,
+    pixels: List.filled_by(@side, y => colors_in_row(@planes, @palette, y)).flatten(),
+  }
 }

@@ -6,6 +6,13 @@ fn check_round_trip(dough: Dough) {
   canvas = Canvas.of(dough)
   colors = Set.of(dough.pixels).size
   expect canvas.dough() == dough
+  var levels = List.filled(3 * dough.pixels.size, u8(0))
+  for band in 0..band_count(dough.side) {
+    canvas.write_levels(band, edit levels.chunk_up_to(band, 3 * band_size(dough.side, 0)))
+  }
+
+  expect levels.chunks(3).map(pixel => (u32(pixel[0]) << 16) | u32(pixel.load_be16(1)))
+    == dough.pixels
   expect canvas.palette?.size == if colors <= 255 { colors } else { none }
 }
 

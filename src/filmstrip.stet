@@ -1,28 +1,37 @@
 // Draws a picture after each round, with as many frames in a row as the terminal has room for.
 import colors { ColorSupport }
 import extra/tui
-import ./kneading { Board }
-import ./pictures { Level, Picture }
+import ./boards { Board }
+import ./canvases { Canvas, Rgb }
+import ./pictures { Picture }
 import ./recipes { Step }
+import ./thumbnails
 
 pub data Display { columns: Int, palette: ColorSupport } where columns >= 1
 
 const gap = 2
 
-// A larger PPM is shrunk by averaging, so fine layers blend as they would from across a room. Text
-// is always shown as it was typed.
+// A larger PPM is shrunk. Text is always shown as it was typed.
 const widest_frame = 64
 
-pub fn draw(picture: Picture, recipe: [Step], rounds: Size, display: Display) -> Text {
-  side = picture.canvas.side
-  width = if picture.format is :text { side } else { min(side, min(widest_frame, display.columns)) }
-  var board = Board(picture.canvas.dough()), frames = List<List<Text>>()
+pub fn draw(take picture: Picture, recipe: [Step], rounds: Size, display: Display) -> Text {
+  Picture { format, canvas } = take picture
+  Canvas { side, planes, palette } = take canvas
+  width = if format is :text { side } else { min(side, min(widest_frame, display.columns)) }
+  var board = Board(planes), frames = List<List<Text>>()
   frame_width = max(width, "round {rounds}".size)
   for round in 0..=rounds {
     if round > 0 { board.knead(recipe) }
-    lines = match picture.format {
-      :text => board.pixels.chunks(side).map(row => pictures.letters_of(row))
-      :ppm(brightest) => block_lines(shrink(board, width, brightest), display.palette)
+    lines = match format {
+      :text => {
+        board.settle()
+        List.filled_by(
+          side,
+          y => pictures.letters_of(canvases.colors_in_row(board.planes, palette, y)),
+        )
+      }
+      :ppm(brightest) =>
+        block_lines(thumbnails.shrink(board, palette, width, brightest), display.palette)
     }
 
     margin = " ".repeat(frame_width - width)
@@ -41,25 +50,6 @@ fn side_by_side(frames: [List<Text>]) -> Text {
   }
 
   text
-}
-
-type Rgb = [u8; 3]
-
-fn shrink(board: Board, width: Int, brightest: Level) -> List<List<Rgb>> {
-  side = board.side
-  List.filled_by(width, row => List.filled_by(width, column => {
-    var sums = [0; 3], count = 0
-    for y in row * side / width..(row + 1) * side / width {
-      for pixel in board.pixels[y * side..][column * side / width..(column + 1) * side / width] {
-        for k, level in pictures.levels_of(pixel) { sums[k] += level }
-        count += 1
-      }
-    }
-
-    var average: Rgb = [0; 3]
-    for k, sum in sums { average[k] = u8(sum * 255 / (count * brightest)) }
-    average
-  }))
 }
 
 // A character is about twice as tall as it's wide, so each shows two pixels.

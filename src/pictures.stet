@@ -160,7 +160,11 @@ fn Fields.decimal_levels(edit self) -> List<u8> {
 pub fn write<E>(picture: Picture, add: fn([u8]) fails E) {
   side = picture.canvas.side
   match picture.format {
-    :text => for row in picture.canvas.dough().pixels.chunks(side) { add("{letters_of(row)}\n") }
+    :text => for y in 0..side {
+      add(
+        "{letters_of(canvases.colors_in_row(picture.canvas.planes, picture.canvas.palette, y))}\n"
+      )
+    }
     :ppm(brightest) => {
       add("P6\n{side} {side}\n{brightest}\n")
       var buffer = List.filled(3 * canvases.band_size(side, 0), u8(0))
@@ -180,9 +184,4 @@ pub fn letters_of(row: [u32]) -> Text {
   }
 
   letters
-}
-
-// Returns a PPM pixel's red, green and blue.
-pub fn levels_of(pixel: u32) -> [u8; 3] {
-  [u8.wrap(pixel >> 16), u8.wrap(pixel >> 8), u8.wrap(pixel)]
 }

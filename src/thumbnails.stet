@@ -1,0 +1,73 @@
+// Shrinks a picture by averaging, so that fine layers blend as they would from across a room.
+import parallel
+import cpu/simd512
+import ./boards { Board }
+import ./canvases { Rgb }
+import ./pictures { Level }
+
+// Returns `width` rows of `width` colors, scaled so that `brightest` becomes 255.
+pub fn shrink(board: Board, palette: List<Rgb>?, width: Size, brightest: Level) -> List<List<Rgb>> {
+  require 1 <= width <= board.side
+
+  side = board.side
+  edges = List.filled_by(width + 1, cell => cell * side / width)
+  tables = palette.map(colors => List.filled_by(3, channel => canvases.channel_of(colors, channel)))
+  lines = parallel.filled_by(width, line => {
+    sums = sum_cells(board, tables, edges[line], edges[line + 1], edges)
+    List.filled_by(width, cell => {
+      count = (edges[line + 1] - edges[line]) * (edges[cell + 1] - edges[cell])
+      var average: Rgb = [0; 3]
+      for channel, sum in sums[cell] { average[channel] = u8(sum * 255 / (count * brightest)) }
+      average
+    })
+  })
+
+  if not board.layout.is_transposed { return lines }
+  List.filled_by(width, y => lines.map(column => column[y]))
+}
+
+// This many levels add up to no more than a u16 holds.
+const rows_per_sum = 256
+
+// Adds up the levels of the picture's lines `from..to`, between each pair of edges. `tables` has
+// each channel of the palette, if there is one.
+fn sum_cells(
+  board: Board,
+  tables: List<List<u8>>?,
+  from: Int,
+  to: Int,
+  edges: [Int],
+) -> List<[Int; 3]> {
+  side = board.side
+  var cells = List.filled(edges.size - 1, [0; 3])
+  var columns = List.filled(side, u16(0)), levels = List.filled(side, u8(0))
+  for first in from..to by rows_per_sum {
+    for channel in 0..3 {
+      columns.fill(0)
+      for line in first..min(first + rows_per_sum, to) {
+        y = board.layout.across().position(line, side)
+        if tables is some(table) {
+          canvases.look_up(table[channel], board.planes[0].row(y), edit levels)
+          add_row(levels, edit columns)
+        } else {
+          add_row(board.planes[channel].row(y), edit columns)
+        }
+      }
+
+      for cell, edit sums in cells {
+        board.layout.along().each_span(edges[cell], edges[cell + 1], side, (start, end) => {
+          sums[channel] += columns[start..end].sum(sum => Int(sum))
+        })
+      }
+    }
+  }
+
+  cells
+}
+
+simd fn add_row(levels: [u8], edit sums: [u16]) {
+  require levels.size == sums.size
+
+  simd512.enable()
+  for x in 0..levels.size { sums[x] += levels[x] }
+}
