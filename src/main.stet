@@ -1,6 +1,7 @@
-// The command line. Only this module reads or writes anything.
+// The command line. Only this module writes anything, and only `sources` reads.
 import big { Nat }
 import cli
+import cores
 import io
 import system
 import terminal
@@ -13,6 +14,7 @@ import ./mixing { Measure }
 import ./pictures { Picture }
 import ./predictions
 import ./recipes { Step }
+import ./sources
 
 // Kneads a square drawing like dough, and predicts when it will come back.
 //
@@ -74,18 +76,14 @@ fn read_recipe(text: Str) -> List<Step> {
   recipes.parse(text) catch e { fail Failure.bad_request("{e}") }
 }
 
-// Also returns which file was read, if any. Standard input may be redirected from one.
-fn read_source(source: cli.FileOrDash) -> (List<u8>, io.Stat?) {
-  if source.path() is some(path) { return (io.reader(path).read_all(), io.stat(path)) }
-  if io.open_stdin() is some(file) { return (file.read_all(), file.stat()) }
-  (io.read_stdin(), none)
-}
-
 // `out` is the file that the command will save, which mustn't be the drawing's own.
 fn read_drawing(source: cli.FileOrDash, out: cli.File? = none) -> Picture {
-  (bytes, stat) = read_source(source) catch e { fail Failure.bad_drawing("{e}") }
+  (contents, stat) = sources.read(source.path()) catch e { fail Failure.bad_drawing("{e}") }
   if stat is some(drawing) and out is some(file) { refuse_to_overwrite(drawing, file) }
-  pictures.decode(bytes) catch e { fail Failure.bad_drawing("{source}: {e}") }
+  match take contents {
+    :decoded(picture) => picture
+    :bytes(bytes) => pictures.decode(bytes) catch e { fail Failure.bad_drawing("{source}: {e}") }
+  }
 }
 
 fn refuse_to_overwrite(drawing: io.Stat, out: cli.File) {
@@ -147,6 +145,7 @@ fn report_error(exit_code: u8, message: Str) -> u8 {
 }
 
 fn main() -> u8 {
+  cores.use_huge_pages()  // Bands are small lists, and faulting in their pages is slow.
   command = cli.read<Command>("knead") catch e { return cli.report(e) }
   perform(command) catch failure {
     return match failure {

@@ -1,5 +1,5 @@
 // Reads and writes drawings: squares of text, where each character is a color, and PPM pictures.
-import ./canvases { Canvas }
+import ./canvases { Band, Canvas }
 import ./geometry { Side }
 import ./kneading { Dough }
 
@@ -84,12 +84,7 @@ fn checked_side(pixels: Int) -> Side {
 
 fn decode_ppm(after_magic: [u8], is_binary: Bool) -> Picture {
   var fields = Fields { rest: after_magic }
-  width = fields.number() else fail Problem.bad_header
-  height = fields.number() else fail Problem.bad_header
-  depth = fields.number() else fail Problem.bad_header
-  if width != height { fail Problem.not_square(width, height) }
-  side = checked_side(width)
-  brightest = Level.of(depth) else fail Problem.too_deep
+  (side, brightest) = fields.header()
   canvas = if is_binary {
     canvas_of(fields.binary_levels(), side, brightest)
   } else {
@@ -108,6 +103,38 @@ fn canvas_of(levels: [u8], side: Side, brightest: Level) -> Canvas {
 
 simd fn check_levels(levels: [u8], brightest: Level) {
   if brightest < 255 and levels.any(level => level > brightest) { fail Problem.bad_level }
+}
+
+// Where the pixels are in a binary PPM whose header and size are sound. Its bands can be read in
+// any order, without holding the whole file.
+pub data Raster { side: Side, brightest: Level, start: Size }
+
+// `head` is the start of a file of `size` bytes. If this returns none, use `decode`, which reads
+// the other formats, and says what's wrong with a damaged file.
+pub fn Raster.find(head: [u8], size: Int) -> Raster? {
+  // A square of text has as many lines as a line has characters, of up to four bytes each.
+  line_size = try head.find('\n')
+  if size <= line_size * (4 * line_size + 2) { return none }
+
+  var fields = Fields { rest: try head.strip_prefix("P6") }
+  (side, brightest) = fields.header() catch _ { return none }
+  levels = fields.binary_levels() catch _ { return none }
+  start = head.size - levels.size
+  if size - start == 3 * side * side { Raster { side, brightest, start } } else { none }
+}
+
+// Returns a band's offset in the file, and its size.
+pub fn Raster.extent(self, band: Size) -> (Size, Size) {
+  (@start + 3 * band * canvases.band_height * @side, 3 * canvases.band_size(@side, band))
+}
+
+pub fn Raster.decode_band(self, levels: [u8]) -> Band {
+  check_levels(levels, @brightest)
+  Band.of(levels)
+}
+
+pub fn Raster.picture(self, take bands: List<Band>) -> Picture {
+  Picture { format: :ppm(@brightest), canvas: Canvas.of_bands(@side, bands) }
 }
 
 // What's left to read of a PPM.
@@ -135,6 +162,15 @@ fn Fields.number(edit self) -> Int? {
   number = @rest[..end].to_int()
   @rest = @rest[end..]
   number
+}
+
+fn Fields.header(edit self) -> (Side, Level) {
+  width = @number() else fail Problem.bad_header
+  height = @number() else fail Problem.bad_header
+  depth = @number() else fail Problem.bad_header
+  if width != height { fail Problem.not_square(width, height) }
+  side = checked_side(width)
+  (side, Level.of(depth) else fail Problem.too_deep)
 }
 
 // Just one blank follows the header, as the first pixel's bytes may look like more.

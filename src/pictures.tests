@@ -74,3 +74,30 @@ test "a damaged file is refused, or read as a drawing that can be saved" (
   picture = decode(file) catch _ { return }
   expect decode(encode(picture)) == picture
 }
+
+test "a raster is found only in a file that decodes to the same picture" (
+  position: u8,
+  new_byte: u8?,
+  head_size: u8,
+) {
+  var file = copy "P6\n#c\n3 3 122\nabcdefghijklmnopqrstuvwxyza".bytes
+  at = Int(position) % file.size
+  if new_byte is some(byte) { file[at] = byte } else { file.truncate(at) }
+  raster = Raster.find(file.first_items(head_size), file.size) else return
+  (offset, size) = raster.extent(0)
+  band = raster.decode_band(file[offset..][..size]) catch problem {
+    expect problem == :bad_level
+    expect decode(file) fails :bad_level
+    return
+  }
+
+  expect raster.picture([band]) == decode(file)
+}
+
+expect Raster.find("P6\n9 9\n255\nab", 11 + 243) == Raster { side: 9, brightest: 255, start: 11 }
+
+test "a square of text that's also a sound PPM has no raster" {
+  ppm = "P6 8 8 255   \n" + "aaaaaaaaaaaaa\n".repeat(11) + "aaaaa" + "🥨".repeat(7) + "a\n"
+  expect decode(ppm).format == :text
+  expect ppm.size == 11 + 3 * 8 * 8 and Raster.find(ppm, ppm.size) is none
+}
