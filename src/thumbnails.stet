@@ -40,18 +40,18 @@ fn sum_cells(
 ) -> List<[Int; 3]> {
   side = board.side
   var cells = List.filled(edges.size - 1, [0; 3])
-  var columns = List.filled(side, u16(0)), levels = List.filled(side, u8(0))
+  var columns = List.filled(side, u16(0))
   for first in from..to by rows_per_sum {
     for channel in 0..3 {
-      columns.fill(0)
-      for line in first..min(first + rows_per_sum, to) {
-        y = board.layout.across().position(line, side)
-        if tables is some(table) {
-          canvases.look_up(table[channel], board.planes[0].row(y), edit levels)
-          add_row(levels, edit columns)
-        } else {
-          add_row(board.planes[channel].row(y), edit columns)
-        }
+      plane = board.planes[if tables is none { channel } else { 0 }]
+      rows = List.filled_by(min(rows_per_sum, to - first), line => {
+        plane.row(board.layout.across().position(first + line, side))
+      })
+
+      if tables is some(table) {
+        sum_entries(rows, table[channel], edit columns)
+      } else {
+        sum_levels(rows, edit columns)
       }
 
       for cell, edit sums in cells {
@@ -65,9 +65,31 @@ fn sum_cells(
   cells
 }
 
-simd fn add_row(levels: [u8], edit sums: [u16]) {
-  require levels.size == sums.size
-
+simd fn sum_levels(rows: [[u8]], edit sums: [u16]) {
   simd512.enable()
-  for x in 0..levels.size { sums[x] += levels[x] }
+  sum_columns(rows, edit sums, level => level)
+}
+
+simd fn sum_entries(rows: [[u8]], table: [u8], edit sums: [u16]) {
+  simd512.enable()
+  if table.size > 16 { return sum_columns(rows, edit sums, number => table[number]) }
+  var small = [u8(0); 16]  // This fits in a vector, and is read by one shuffle.
+  small[..table.size].copy_from(table)
+  sum_columns(rows, edit sums, number => small[number % 16])
+}
+
+inline fn sum_columns(rows: [[u8]], edit sums: [u16], level_of: fn(u8) -> u8) {
+  require rows.size <= rows_per_sum
+
+  sums.fill(0)
+  for done, whole in rows {
+    invariant every x in 0..sums.size { sums[x] <= 255 * done }
+
+    row = whole[..sums.size]
+    for x in 0..sums.size {
+      invariant every other in 0..sums.size { sums[other] <= 255 * (done + Int(other < x)) }
+
+      sums[x] += level_of(row[x])
+    }
+  }
 }
