@@ -35,14 +35,7 @@ pub fn follow(recipe: [Step], side: Side, sparseness: Sparseness) -> Cycles {
   route = Route(recipe, side)
   hops = Hops.of(route, sparseness)
   var families = Map<Int, Family>()
-  for part in take leaders.find(route, sparseness, hops.unfinished_rows) {
-    for length, places in part {
-      if not places.is_empty() {
-        families.get_or_insert(length, Family { length }).short.extend(places)
-      }
-    }
-  }
-
+  unvisited = hops.unvisited
   hops.join((posts, length) => {
     edit family = families.get_or_insert_by(length, () => Family { length })
     if posts.size <= hops_per_run {
@@ -52,6 +45,18 @@ pub fn follow(recipe: [Step], side: Side, sparseness: Sparseness) -> Cycles {
     }
   })
 
+  for part in leaders.find(
+    route,
+    sparseness,
+    unvisited,
+    common_length(families, side, sparseness),
+  ) {
+    for length, places in part {
+      if places.is_empty() { continue }
+      families.get_or_insert_by(length, () => Family { length }).short.extend(places)
+    }
+  }
+
   var longest_first = List<Family>()
   for _, family in take families { longest_first.push(family) }
   longest_first.sort_by_int(family => -family.length)
@@ -60,6 +65,21 @@ pub fn follow(recipe: [Step], side: Side, sparseness: Sparseness) -> Cycles {
   }
 
   Cycles { route, families: longest_first }
+}
+
+// Guesses a length that almost all the cycles with no marker are within, or returns 0. The short
+// cycles that do have a marker are a sample of them, and each stands for about a cell of places.
+fn common_length(marked: Map<Int, Family>, side: Side, sparseness: Sparseness) -> Size {
+  cell = 1 << sparseness
+  var longer_places = 0
+  for length in reverse 1..=2 * cell {
+    longer_places += cell * (marked.get(length)?.count() else 0)
+    if longer_places > side / 2 {
+      return if length <= cell / 2 { length } else { 0 }
+    }
+  }
+
+  0
 }
 
 // Returns how many cycles there are of each length.

@@ -12,16 +12,68 @@ pub type ByLength = List<List<Place>>
 
 const places_per_part = 1 << 17
 
-// Returns the leaders that are in `rows`, in several parts.
-pub fn find(route: Route, sparseness: Sparseness, rows: [u16]) -> List<ByLength> {
-  part_count = (rows.size * route.side).ceil_div(places_per_part)
+// Returns the leaders, in several parts. `unvisited` is how many places in each row have a cycle
+// with no marker. Some recipes leave a few of the shortest cycles in every row, and searching every
+// row for longer ones as well would be slow. So those up to the length `common` are found first.
+pub fn find(
+  route: Route,
+  sparseness: Sparseness,
+  take unvisited: List<u32>,
+  common: Size,
+) -> List<ByLength> {
+  if common == 0 {
+    return search(route, sparseness, unvisited, 1, route.side * route.side)
+  }
+
+  found = search(route, sparseness, unvisited, 1, common)
+  if found.sum(part => place_count(part)) == unvisited.sum(count => Int(count)) { return found }
+  for visits in parallel.map(found, part => visits_by_row(route, part)) {
+    for y, count in visits { unvisited[y] -= count }
+  }
+
+  found + search(route, sparseness, unvisited, common + 1, route.side * route.side)
+}
+
+fn place_count(found: ByLength) -> Int {
+  var count = 0
+  for length, places in found { count += length * places.size }
+  count
+}
+
+fn visits_by_row(route: Route, found: ByLength) -> List<u32> {
+  var visits = List.filled(route.side, u32(0)), walkers = Walkers {}
+  for length, places in found {
+    for batch in places.chunks(lanes) {
+      for lane, place in batch { walkers.put(lane, place) }
+      for _ in 0..length {
+        walkers.advance(route, batch.size)
+        for y in walkers.ys[..batch.size] { visits[y] += 1 }
+      }
+    }
+  }
+
+  visits
+}
+
+fn search(
+  route: Route,
+  sparseness: Sparseness,
+  unvisited: [u32],
+  shortest: Int,
+  longest: Int,
+) -> List<ByLength> {
+  var rows = List<u16>()
+  for y, count in unvisited {
+    if count > 0 { rows.push(u16(y)) }
+  }
 
   // Walks from the top rows last longest, so each part gets some of those.
+  part_count = (rows.size * route.side).ceil_div(places_per_part)
   parallel.filled_by(part_count, part => {
-    var search = Search { route, sparseness }
-    for index in part..rows.size by part_count { search.start_row(rows[index]) }
-    search.finish()
-    take search.found
+    var own = Search { route, sparseness, shortest, longest }
+    for index in part..rows.size by part_count { own.start_row(rows[index]) }
+    own.finish()
+    take own.found
   })
 }
 
@@ -31,6 +83,8 @@ data Seeker { home: Place, at: Place }
 type Search {
   route: read Route,
   sparseness: Sparseness,
+  shortest: Int,  // These are the lengths of the cycles that are wanted.
+  longest: Int,
   homes: Walkers = Walkers {},
   walkers: Walkers = Walkers {},
   waiting: List<Seeker> = [],  // These have all gone the same number of rounds.
@@ -40,7 +94,7 @@ type Search {
 // About one walk in n lasts for n rounds. So the lanes are packed again after this many, and then
 // each time that the number has grown by `growth`.
 const first_rounds = 8
-const growth = 3
+const growth = 2
 
 simd fn Search.start_row(edit self, y: u16) {
   simd512.enable()
@@ -80,7 +134,7 @@ simd fn Search.sift(edit self, count: LaneCount, done: Int, until: Int) {
   sparseness = @sparseness
   var going = [u32(0); lanes / group]
   for number in 0..groups { going[number] = busy_mask(number * group, count) }
-  for round in done + 1..=until {
+  for round in done + 1..=min(until, @longest) {
     @walkers.advance(@route, count)
     var any_going: u32 = 0
     for number in 0..groups {
@@ -94,13 +148,13 @@ simd fn Search.sift(edit self, count: LaneCount, done: Int, until: Int) {
         unmarked & (is_below | (is_level & masks.bitmask_x32(k => xs[k] > home_xs[k])))
       any_going |= going[number]
       home = unmarked & is_level & masks.bitmask_x32(k => xs[k] == home_xs[k])
-      if home != 0 {
+      if home != 0 and round >= @shortest {
         @found.grow_to(round + 1, [])
         each_lane(first, home, lane => @found[round].push(@homes.place(lane)))
       }
     }
 
-    if any_going == 0 { return }
+    if any_going == 0 or round == @longest { return }
   }
 
   for number in 0..groups {

@@ -29,7 +29,7 @@ pub type Hops {
   sparseness: Sparseness,
   cells_per_row: Size,
   hops: List<Hop>,
-  pub readonly unfinished_rows: List<u16>,  // The rows with a place whose cycle has no marker.
+  pub readonly unvisited: List<u32>,  // How many places in each row have a cycle with no marker.
 }
 
 // A share of the work, which is large enough to keep the lanes full.
@@ -45,16 +45,12 @@ pub fn Hops.of(route: Route, sparseness: Sparseness) -> Hops {
     walk(route, sparseness, bounds[part] / cells_per_row, edit own)
   })
 
-  var totals = List.filled(side, u32(0)), unfinished_rows = List<u16>()
+  var unvisited = List.filled(side, u32(side))
   for counts in visits {
-    for y in 0..side { totals[y] += counts[y] }
+    for y in 0..side { unvisited[y] -= counts[y] }
   }
 
-  for y, total in totals {
-    if total != side { unfinished_rows.push(u16(y)) }
-  }
-
-  Hops { sparseness, cells_per_row, hops, unfinished_rows }
+  Hops { sparseness, cells_per_row, hops, unvisited }
 }
 
 // Hands out the markers of some rows, in order.
