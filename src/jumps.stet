@@ -4,15 +4,17 @@
 // moved in waves: first each core walks some runs and sorts their pixels into bins by where they're
 // going, and then each empties the bins of its own rows.
 import big { Nat }
+import hint
 import cpu/simd512
 import ./boards
-import ./canvases { Canvas, band_count, band_height }
+import ./canvases { Canvas, Plane, band_count, band_height }
 import ./cycles { Cycles }
 import ./kneading { Direction }
 import ./multiples { remainder }
 import ./recipes { Step }
 import ./runs { Run }
-import ./walkers { LaneCount, Place, Route, Walkers, lanes }
+import ./snapshots { Depth, Snapshot, strip }
+import ./walkers { Route, group, lanes }
 
 // Kneads step by step or by the cycles, whichever is quicker.
 pub fn knead_far(take canvas: Canvas, recipe: [Step], rounds: Nat, direction: Direction) -> Canvas {
@@ -26,8 +28,7 @@ pub fn knead_far(take canvas: Canvas, recipe: [Step], rounds: Nat, direction: Di
     return knead(canvas, recipe, few, direction)
   }
 
-  jump(edit canvas, found, laps.remainder, direction)
-  canvas
+  jump(canvas, found, laps.remainder, direction)
 }
 
 fn knead(take canvas: Canvas, recipe: [Step], rounds: Size, direction: Direction) -> Canvas {
@@ -36,7 +37,7 @@ fn knead(take canvas: Canvas, recipe: [Step], rounds: Size, direction: Direction
 }
 
 // A jump costs about as much as this many passes over one plane, and as two more for each step.
-const passes_per_jump = 64
+const passes_per_jump = 128
 
 // A step that makes no pass costs about as much as moving this many pixels.
 const pixels_per_step = 256
@@ -50,46 +51,68 @@ fn few_enough(rounds: Nat, recipe: [Step], canvas: Canvas) -> Size? {
   if round_cost * count <= area * (passes_per_jump + 2 * recipe.size) { Int(count) } else { none }
 }
 
-// A pixel on its way. Its low bytes are for the planes, in order.
-data Parcel { to: Place, bytes: u32 }
-
-// Each bin's rows should fit in a core's cache.
+// Each bin's bands should fit in a core's cache.
 const most_bins = 32
 
 // A wave has this many jobs, each of about this many pixels.
 const jobs_per_wave = 8
 const pixels_per_job = 1 << 17
 
-fn jump(edit canvas: Canvas, found: Cycles, rounds: Nat, direction: Direction) {
-  var all_runs = List<Run>()
-  for family in found.families {
-    ahead = remainder(rounds, family.length)
-    if ahead == 0 { continue }
-    all_runs.append(
-      runs.of(family, if direction is :forward { ahead } else { family.length - ahead })
-    )
+fn jump(take canvas: Canvas, found: Cycles, rounds: Nat, direction: Direction) -> Canvas {
+  before = Snapshot.of(canvas)
+  Canvas { side, planes, palette } = take canvas
+  depth = planes.size
+
+  // The planes' bands are dealt together, so that a bin's are all in one stretch.
+  var bands = List.filled(depth * band_count(side), List<u8>())
+  for channel, plane in take planes {
+    for number, band in take plane.bands { bands[number * depth + channel] = band }
   }
 
-  // Runs of about the same length keep all of the lanes busy.
-  all_runs.sort_by_int(run => run.length)
-  before = Snapshot.of(canvas)
-  bin_shift = (band_count(canvas.side).ceil_div(most_bins) * band_height - 1).bit_width()
-  var bins =
-    List.filled(jobs_per_wave, List.filled(canvas.side.ceil_div(1 << bin_shift), List<Parcel>()))
+  if before.background is some(number) { bands.parallel_each((_, edit band) => band.fill(number)) }
+  bin_shift = (band_count(side).ceil_div(most_bins) - 1).bit_width()
+  var bins = List.filled(
+    jobs_per_wave,
+    List.filled(band_count(side).ceil_div(1 << bin_shift), List<Parcel>()),
+  )
+  all_runs = runs_to_move(found, rounds, direction, before.background is not none)
   for wave in jobs_of(all_runs).chunks(jobs_per_wave) {
     bins[..wave.size].parallel_each((job, edit own) => {
       collect(found.route, wave[job], before, bin_shift, edit own)
     })
 
-    for channel, edit plane in canvas.planes {
-      plane.bands.parallel_chunks((1 << bin_shift) / band_height, (first, edit bands) => {
-        top = first * band_height
+    bands.parallel_chunks(depth << bin_shift, (start, edit part) => {
+      first = start / depth
+      for channel in 0..depth {
         for own in bins[..wave.size] {
-          deliver(own[top >> bin_shift], 8 * channel, found.route.side, top, edit bands)
+          deliver(own[first >> bin_shift], first, depth, channel, edit part)
         }
-      })
-    }
+      }
+    })
   }
+
+  moved = List.filled_by(depth, channel => Plane {
+    side,
+    bands: List.filled_by(band_count(side), number => bands[number * depth + channel].take()),
+  })
+
+  Canvas { side, planes: moved, palette }
+}
+
+// A cycle that has gone whole laps is left out, unless its pixels were erased.
+fn runs_to_move(found: Cycles, rounds: Nat, direction: Direction, is_erased: Bool) -> List<Run> {
+  var all_runs = List<Run>(), uneven = 0
+  for family in found.families {
+    ahead = remainder(rounds, family.length)
+    if ahead == 0 and not is_erased { continue }
+    shift = if direction is :forward { ahead } else { (family.length - ahead) % family.length }
+    all_runs.append(runs.of(family, shift))
+    if not family.long.is_empty() { uneven = all_runs.size }
+  }
+
+  // Runs of about the same length keep all of the lanes busy. Those of short cycles are in order.
+  all_runs[..uneven].sort_by_int(run => run.length)
+  all_runs
 }
 
 fn jobs_of(all_runs: [Run]) -> List<[Run]> {
@@ -105,24 +128,15 @@ fn jobs_of(all_runs: [Run]) -> List<[Run]> {
   jobs
 }
 
-// A copy of a picture, with each pixel's bytes side by side so that one read gets them all.
-type Snapshot { side: u32, depth: u32, bytes: List<u8> }
+// A pixel on its way. The high half is its band and its offset there. The low half is first its
+// position in the snapshot, and then a byte for each plane.
+type Parcel = u64
 
-fn Snapshot.of(canvas: Canvas) -> Snapshot {
-  depth = canvas.planes.size
-  size = depth * canvas.side * canvas.side
-  var bytes = List.filled(size + 3, u8(0))  // Each read takes four bytes.
-  bytes[..size].parallel_chunks(depth * canvas.side * band_height, (start, edit own) => {
-    band = start / (depth * canvas.side * band_height)
-    if depth == 1 {
-      own.copy_from(canvas.planes[0].bands[band])
-    } else {
-      canvas.write_levels(band, edit own)
-    }
-  })
+const offset_bits = 20
 
-  Snapshot { side: u32(canvas.side), depth: u32(depth), bytes }
-}
+// How many parcels are gathered before their pixels are read, and how far ahead those are fetched.
+const parcels_per_read = 2048
+const fetch_distance = 24
 
 simd fn collect(
   route: Route,
@@ -133,35 +147,74 @@ simd fn collect(
 ) {
   simd512.enable()
   for edit bin in bins { bin.clear() }
-  var offsets = [u32(0); lanes], waiting = [u32(0); lanes], targets = Walkers {}, waiting_count = 0
-  bytes = before.bytes[..]
+  var parcels = [u64(0); parcels_per_read + lanes + fetch_distance], size = 0
+  side = u32(route.side)
   _ = runs.walk(route, job, (from, to, count) => {
-    for lane in 0..count {
-      offsets[lane] = (u32(from.ys[lane]) * before.side + u32(from.xs[lane])) * before.depth
-    }
-
-    for lane in 0..max(count, waiting_count) {
-      bytes.prefetch(offsets[lane])
-      if lane < waiting_count {
-        place = targets.place(lane)
-        bins[place.y >> bin_shift].push(Parcel { to: place, bytes: bytes.load_le32(waiting[lane]) })
+    edit added = parcels[size..][..lanes]
+    for first in 0..count by group {
+      var sources = [u32(0); group], targets = [u32(0); group]
+      for k in 0..group {
+        sources[k] = u32(from.ys[first + k]) * side + u32(from.xs[first + k])
+        y = u32(to.ys[first + k])
+        targets[k] =
+          ((y / band_height) << offset_bits) | (y % band_height * side + u32(to.xs[first + k]))
       }
+
+      for k in 0..group { added[first + k] = (u64(targets[k]) << 32) | u64(sources[k]) }
     }
 
-    (waiting, targets, waiting_count) = (offsets, to, count)
+    size += if before.background is none {
+      count
+    } else {
+      keep_painted(edit added[..count], before.is_painted)
+    }
+
+    if size >= parcels_per_read {
+      post(parcels[..size + fetch_distance], before, bin_shift, edit bins)
+      size = 0
+    }
+
     true
   })
 
-  for lane in 0..waiting_count {
-    place = targets.place(lane)
-    bins[place.y >> bin_shift].push(Parcel { to: place, bytes: bytes.load_le32(waiting[lane]) })
+  post(parcels[..size + fetch_distance], before, bin_shift, edit bins)
+}
+
+// Moves the parcels that aren't background to the front, and returns how many there are.
+fn keep_painted(edit parcels: [Parcel], is_painted: [Bool]) -> Int {
+  hint.no_inline()
+  var kept = 0
+  for index in 0..parcels.size {
+    parcel = parcels[index]
+    parcels[kept] = parcel
+    kept += Int(is_painted[u32.wrap(parcel) / strip])
+  }
+
+  kept
+}
+
+// Reads each parcel's pixel, and puts it in its bin. The last few are only there to be fetched.
+fn post(parcels: [Parcel], before: Snapshot, bin_shift: Int, edit bins: [List<Parcel>]) {
+  require 0 <= bin_shift <= 10
+
+  hint.no_inline()
+  (bytes, depth) = (before.bytes[..], before.depth)
+  for index in 0..parcels.size - fetch_distance {
+    bytes.prefetch(depth * Int(u32.wrap(parcels[index + fetch_distance])))
+    target = parcels[index] >> 32
+    pixel = bytes.load_le32(depth * Int(u32.wrap(parcels[index])))
+    bins[Int(target >> (offset_bits + bin_shift))].push((target << 32) | u64(pixel))
   }
 }
 
-// Writes one byte of each parcel to the bands that begin at row `top`.
-fn deliver(parcels: [Parcel], bit: Int, side: Int, top: Int, edit bands: [List<u8>]) {
+// Writes one byte of each parcel. `bands` has every plane's bands from number `first` on.
+fn deliver(parcels: [Parcel], first: Size, depth: Depth, channel: Int, edit bands: [List<u8>]) {
+  require 0 <= channel < 3
+
+  hint.no_inline()
   for parcel in parcels {
-    y = Int(parcel.to.y) - top
-    bands[y / band_height][y % band_height * side + parcel.to.x] = u8.wrap(parcel.bytes >> bit)
+    number = Int(parcel >> (32 + offset_bits)) - first
+    bands[number * depth + channel][Int(parcel >> 32) % (1 << offset_bits)] =
+      u8.wrap(parcel >> (8 * channel))
   }
 }
