@@ -144,17 +144,23 @@ simd fn mark(reds: [u8], greens: [u8], blues: [u8], color: Rgb, number: u8, edit
   }
 }
 
-// Writes the entry of `table` for each of `numbers`.
-pub simd fn look_up(table: [u8], numbers: [u8], edit entries: [u8]) {
-  require numbers.size == entries.size
+// A table of up to this many bytes fits in a vector, and is read by one shuffle.
+pub const small_table = 16
 
+pub inline fn as_small_table(table: [u8]) -> [u8; small_table] {
+  var small = [u8(0); small_table]
+  small[..table.size].copy_from(table)
+  small
+}
+
+// Replaces each number by its entry in `table`.
+simd fn look_up(table: [u8], edit numbers: [u8]) {
   simd512.enable()
-  if table.size <= 16 {
-    var small = [u8(0); 16]  // This fits in a vector, and is read by one shuffle.
-    small[..table.size].copy_from(table)
-    for i in 0..numbers.size { entries[i] = small[numbers[i] % 16] }
+  if table.size <= small_table {
+    small = as_small_table(table)
+    for edit number in numbers { number = small[number % small_table] }
   } else {
-    for i in 0..numbers.size { entries[i] = table[numbers[i]] }
+    for edit number in numbers { number = table[number] }
   }
 }
 
@@ -162,8 +168,8 @@ pub simd fn look_up(table: [u8], numbers: [u8], edit entries: [u8]) {
 pub fn channel_of(palette: [Rgb], channel: Int) -> List<u8> { palette.map(color => color[channel]) }
 
 fn looked_up(table: [u8], numbers: [u8]) -> List<u8> {
-  var entries = List.filled(numbers.size, u8(0))
-  look_up(table, numbers, edit entries)
+  var entries = copy numbers
+  look_up(table, edit entries)
   entries
 }
 
@@ -172,14 +178,11 @@ pub fn Canvas.of_bands(side: Side, take bands: List<Band>) -> Canvas {
   palette = shared_palette(bands)
   var joined = bands
   joined.parallel_each((_, edit band) => {
-    if band is :numbered(numbers, own) {
-      band = if palette is some(colors) {
-        renumbered =
-          own.map(color => u8(colors.find(color) else panic("the palette has every color")))
-        :numbered(looked_up(renumbered, numbers), colors)
-      } else {
-        :split(List.filled_by(3, channel => looked_up(channel_of(own, channel), numbers)))
-      }
+    if edit band is :numbered(numbers, own) and palette is some(colors) {
+      table = own.map(color => u8(colors.find(color) else panic("the palette has every color")))
+      if not colors.starts_with(own) { look_up(table, edit numbers) }
+    } else if band is :numbered(numbers, own) {
+      band = :split(List.filled_by(3, channel => looked_up(channel_of(own, channel), numbers)))
     }
   })
 
@@ -220,20 +223,25 @@ pub fn Canvas.write_levels(self, band: Size, edit levels: [u8]) {
   some(palette) =
     @palette else return combine(first, @planes[1].bands[band], @planes[2].bands[band], edit levels)
 
-  tables = List.filled_by(3, channel => channel_of(palette, channel))
-  var channels = [[u8(0); stretch]; 3]
-  for start in 0..first.size by stretch {
-    count = min(stretch, first.size - start)
-    for channel, table in tables {
-      look_up(table, first[start..][..count], edit channels[channel][..count])
-    }
+  paint(palette, first, edit levels)
+}
 
-    combine(
-      channels[0][..count],
-      channels[1][..count],
-      channels[2][..count],
-      edit levels[3 * start..][..3 * count],
-    )
+simd fn paint(palette: [Rgb], numbers: [u8], edit levels: [u8]) {
+  require levels.size == 3 * numbers.size
+
+  simd512.enable()
+  if palette.size > small_table {
+    for i, number in numbers { levels[3 * i..][..3].copy_from(palette[number]) }
+    return
+  }
+
+  reds = as_small_table(channel_of(palette, 0))
+  greens = as_small_table(channel_of(palette, 1))
+  blues = as_small_table(channel_of(palette, 2))
+  for i in 0..numbers.size {
+    number = numbers[i] % small_table
+    (levels[3 * i], levels[3 * i + 1], levels[3 * i + 2]) =
+      (reds[number], greens[number], blues[number])
   }
 }
 

@@ -42,15 +42,25 @@ fn read_in_bands(path: Path) -> (Picture, io.Stat)? {
 
 const head_size = 4096
 
+// The bands are shared out in this many parts, each of which reuses one buffer.
+const most_parts = 16
+
 fn decode_in_bands(file: io.File, stat: io.Stat) -> Picture? {
   if not is_large_file(stat) { return none }
   raster = try Raster.find(try file.read_exact(0, head_size), stat.size)
-  bands = cores.map(List.filled_by(canvases.band_count(raster.side), band => band), band => {
-    (offset, size) = raster.extent(band)
-    raster.decode_band(file.read_exact(offset, size) else fail pictures.Problem.cut_short)
+  bands = List.filled_by(canvases.band_count(raster.side), band => band)
+  parts = cores.map(bands.chunks(bands.size.ceil_div(most_parts)).list(), part => {
+    var buffer = List.filled(raster.extent(0).1, u8(0))
+    part.map(band => {
+      (offset, size) = raster.extent(band)
+      if file.read_at(offset, edit buffer[..size]) < size { fail pictures.Problem.cut_short }
+      raster.decode_band(buffer[..size])
+    })
   }) catch pictures.Problem(_) {
     return none
   }
 
-  if file.stat() == stat { raster.picture(bands) } else { none }
+  var decoded = List<canvases.Band>()
+  for part in take parts { decoded.append(part) }
+  if file.stat() == stat { raster.picture(decoded) } else { none }
 }

@@ -2,7 +2,7 @@
 import parallel
 import cpu/simd512
 import ./boards { Board }
-import ./canvases { Rgb }
+import ./canvases { Rgb, small_table }
 import ./pictures { Level }
 
 // Returns `width` rows of `width` colors, scaled so that `brightest` becomes 255.
@@ -72,10 +72,9 @@ simd fn sum_levels(rows: [[u8]], edit sums: [u16]) {
 
 simd fn sum_entries(rows: [[u8]], table: [u8], edit sums: [u16]) {
   simd512.enable()
-  if table.size > 16 { return sum_columns(rows, edit sums, number => table[number]) }
-  var small = [u8(0); 16]  // This fits in a vector, and is read by one shuffle.
-  small[..table.size].copy_from(table)
-  sum_columns(rows, edit sums, number => small[number % 16])
+  if table.size > small_table { return sum_columns(rows, edit sums, number => table[number]) }
+  small = canvases.as_small_table(table)
+  sum_columns(rows, edit sums, number => small[number % small_table])
 }
 
 inline fn sum_columns(rows: [[u8]], edit sums: [u16], level_of: fn(u8) -> u8) {
