@@ -9,6 +9,9 @@ import ./kneading { Dough }
 // The rows that are allocated together, and that one core works on at a time.
 pub const band_height = 32
 
+// Fewer pixels than this aren't worth handing to another core.
+pub const pixels_per_part = 1 << 16
+
 pub fn band_count(side: Side) -> Size { side.ceil_div(band_height) }
 
 // Returns how many pixels a band has. The last may be short.

@@ -71,10 +71,8 @@ fn jump(take canvas: Canvas, found: Cycles, rounds: Nat, direction: Direction) -
 
   if before.background is some(number) { bands.parallel_each((_, edit band) => band.fill(number)) }
   bin_shift = (band_count(side).ceil_div(most_bins) - 1).bit_width()
-  var bins = List.filled(
-    jobs_per_wave,
-    List.filled(band_count(side).ceil_div(1 << bin_shift), List<Parcel>()),
-  )
+  bin_count = band_count(side).ceil_div(1 << bin_shift)
+  var bins = List.filled(jobs_per_wave, List.filled(bin_count, List<Parcel>()))
   all_runs = runs_to_move(found, rounds, direction, before.background is not none)
   for wave in jobs_of(all_runs).chunks(jobs_per_wave) {
     bins[..wave.size].parallel_each((job, edit own) => {
@@ -146,7 +144,14 @@ simd fn collect(
   edit bins: [List<Parcel>],
 ) {
   simd512.enable()
-  for edit bin in bins { bin.clear() }
+  share = min(pixels_per_job, route.side * route.side) / bins.size
+  for edit bin in bins {
+    bin.clear()
+
+    // An even share and a little more, where growing would double it.
+    if before.background is none { bin.reserve_exact(share + share / 8) }
+  }
+
   var parcels = [u64(0); parcels_per_read + lanes + fetch_distance], size = 0
   side = u32(route.side)
   _ = runs.walk(route, job, (from, to, count) => {

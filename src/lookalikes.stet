@@ -6,7 +6,6 @@
 // prime factor at a time. A single pair of pixels that differ usually settles a prime, and so most
 // of the drawing is never looked at.
 import big { Nat }
-import parallel
 import ./canvases { Canvas }
 import ./cycles { Cycles, Family }
 import ./multiples { least_common_multiple }
@@ -27,13 +26,16 @@ pub fn first_round(found: Cycles, drawing: Canvas) -> Nat {
     }
   }
 
-  powers = parallel.map(multiples.entry_list(), entry => {
-    var power = 1
-    for index in entry.value {
-      power = raised_power(power, entry.key, found.families[index], found.route, drawing)
+  primes = multiples.entry_list()
+  var powers = List.filled(primes.size, 1)
+  is_small = drawing.side * drawing.side < canvases.pixels_per_part
+  powers.parallel_chunks(if is_small { max(primes.size, 1) } else { 1 }, (first, edit part) => {
+    for number, edit power in part {
+      prime = primes[first + number]
+      for index in prime.value {
+        power = raised_power(power, prime.key, found.families[index], found.route, drawing)
+      }
     }
-
-    power
   })
 
   least_common_multiple(powers)

@@ -5,7 +5,7 @@
 // The mean over the regions is the multigroup dissimilarity index, and evenness is 1 minus that.
 import parallel
 import ./boards { Board, Patch }
-import ./canvases { Canvas, Plane, band_height }
+import ./canvases { Canvas, Plane, band_height, pixels_per_part }
 import ./geometry { Side }
 import ./recipes { Step }
 import ./tallies
@@ -129,7 +129,6 @@ fn region_at(number: Int, side: Side, grid: Side) -> Patch {
 // The regions are shared out in at most this many parts. Each needs a count for every color, and
 // has to be worth handing to a core.
 const most_parts = 16
-const pixels_per_part = 1 << 16
 const most_counts = 1 << 22
 
 type Meter {

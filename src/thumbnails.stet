@@ -1,8 +1,7 @@
 // Shrinks a picture by averaging, so that fine layers blend as they would from across a room.
-import parallel
 import cpu/simd512
 import ./boards { Board }
-import ./canvases { Rgb, small_table }
+import ./canvases { Rgb, pixels_per_part, small_table }
 import ./pictures { Level }
 
 // Returns `width` rows of `width` colors, scaled so that `brightest` becomes 255.
@@ -12,14 +11,15 @@ pub fn shrink(board: Board, palette: List<Rgb>?, width: Size, brightest: Level) 
   side = board.side
   edges = List.filled_by(width + 1, cell => cell * side / width)
   tables = palette.map(colors => List.filled_by(3, channel => canvases.channel_of(colors, channel)))
-  lines = parallel.filled_by(width, line => {
-    sums = sum_cells(board, tables, edges[line], edges[line + 1], edges)
-    List.filled_by(width, cell => {
-      count = (edges[line + 1] - edges[line]) * (edges[cell + 1] - edges[cell])
-      var average: Rgb = [0; 3]
-      for channel, sum in sums[cell] { average[channel] = u8(sum * 255 / (count * brightest)) }
-      average
-    })
+  var lines = List.filled(width, List.filled(width, [u8(0); 3]))
+  lines.parallel_chunks(max(width * pixels_per_part / (side * side), 1), (first, edit part) => {
+    for index, edit line in part {
+      (from, to) = (edges[first + index], edges[first + index + 1])
+      for cell, sums in sum_cells(board, tables, from, to, edges) {
+        count = (to - from) * (edges[cell + 1] - edges[cell])
+        for channel, sum in sums { line[cell][channel] = u8(sum * 255 / (count * brightest)) }
+      }
+    }
   })
 
   if not board.layout.is_transposed { return lines }
