@@ -260,9 +260,8 @@ pub fn Canvas.of(dough: Dough) -> Canvas {
 
 // Returns a row's pixels as 0xRRGGBB, working them out one at a time.
 pub fn colors_in_row(planes: [Plane], palette: List<Rgb>?, y: Size) -> List<u32> {
-  List.filled_by(planes[0].side, x => {
-    number = number_at(planes, x, y)
-    some(colors) = palette else return number
+  some(colors) = palette else return List.filled_by(planes[0].side, x => number_at(planes, x, y))
+  planes[0].row(y).map(number => {
     [red, green, blue] = colors[number]
     (u32(red) << 16) | (u32(green) << 8) | u32(blue)
   })

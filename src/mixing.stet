@@ -141,7 +141,7 @@ type Meter {
 
 fn Meter.new(board: Board, colors: Size, measure: Measure) -> Meter {
   side = board.side
-  parts = min(side * side / pixels_per_part, most_counts / colors).clamp(1, most_parts)
+  parts = min(side * side / pixels_per_part, max(most_counts / colors, 4)).clamp(1, most_parts)
   var counts = List.filled(parts, List.filled(colors, u32(0))), totals = List.filled(colors, u32(0))
   counts.parallel_each((part, edit own) => {
     rows = Patch {

@@ -1,7 +1,6 @@
 // Reads and writes drawings: squares of text, where each character is a color, and PPM pictures.
 import ./canvases { Band, Canvas }
 import ./geometry { Side }
-import ./kneading { Dough }
 
 pub type Level = Int where 1 <= it <= 255
 
@@ -61,7 +60,7 @@ fn decode_text(file: [u8]) -> Picture {
   if file.count(byte => byte == '\n') > geometry.max_side { fail Problem.too_large }
   lines = text.lines()
   side = checked_side(lines.size)
-  var pixels = List<u32>()
+  var levels = List<u8>()
   for y, line in lines {
     width = line.char_count()
     if width != side { fail Problem.uneven_line(y + 1, width, side) }
@@ -70,11 +69,11 @@ fn decode_text(file: [u8]) -> Picture {
         fail Problem.control_character(y + 1)
       }
 
-      pixels.push(u32(Int(letter)))
+      levels.extend(u32(Int(letter)).be_bytes()[1..])
     }
   }
 
-  Picture { format: :text, canvas: Canvas.of(Dough { side, pixels }) }
+  Picture { format: :text, canvas: Canvas.of_levels(side, levels) }
 }
 
 fn checked_side(pixels: Int) -> Side {

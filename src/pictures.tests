@@ -1,4 +1,5 @@
 import sim
+import ./kneading { Dough }
 
 type SmallSide = Int where 1 <= it <= 6
 

@@ -27,6 +27,12 @@ pub inline fn each_number(planes: [Plane], patch: Patch, visit: fn(u32)) {
         (highs, lows) = (high.row(y), low.row(y))
         for x in patch.left..patch.right { visit((u32(highs[x]) << 8) | u32(lows[x])) }
       }
+      [high, middle, low] => {
+        (highs, middles, lows) = (high.row(y), middle.row(y), low.row(y))
+        for x in patch.left..patch.right {
+          visit((u32(highs[x]) << 16) | (u32(middles[x]) << 8) | u32(lows[x]))
+        }
+      }
       else => for x in patch.left..patch.right { visit(canvases.number_at(planes, x, y)) }
     }
   }
