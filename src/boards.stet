@@ -2,11 +2,11 @@
 //
 // A cut, a flip or a turn only changes how the planes are to be read, which the axes record. A fold
 // or a stack reads them that way as it interleaves, so it's the only step that costs a pass.
-import ./byte_shuffles
+import ./shuffles
 import ./canvases { Plane, band_height }
 import ./geometry { Side }
-import ./kneading { Direction }
-import ./recipes { Step }
+import ./plain_kneading
+import ./recipes { Direction, Step }
 import ./strands { Axis, Strand }
 
 pub type Board {
@@ -87,8 +87,8 @@ fn Board.numbers(self) -> List<u32> {
 
 fn Board.perform(edit self, step: Step, direction: Direction) {
   tested claim match direction {
-    :forward => kneading.is_moved_by(step, @side, (old self).numbers(), @numbers())
-    :backward => kneading.is_moved_by(step, @side, @numbers(), (old self).numbers())
+    :forward => plain_kneading.is_moved_by(step, @side, (old self).numbers(), @numbers())
+    :backward => plain_kneading.is_moved_by(step, @side, @numbers(), (old self).numbers())
   }
 
   side = @side
@@ -228,7 +228,7 @@ pub fn Board.settle(edit self) {
   if @layout.is_transposed {
     @replace_bands((plane, top, edit band) => {
       for number, from in plane.bands {
-        byte_shuffles.transpose(
+        shuffles.transpose(
           from[top..],
           edit band[number * band_height..],
           side,

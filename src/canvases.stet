@@ -4,7 +4,7 @@
 import parallel
 import cpu/simd512
 import ./geometry { Side }
-import ./kneading { Dough }
+import ./plain_kneading { Dough }
 
 // The rows that are allocated together, and that one core works on at a time.
 pub const band_height = 32

@@ -1,4 +1,4 @@
-import ./kneading { Dough }
+import ./plain_kneading { Dough }
 
 expect bar(0, 4) == "····"
 expect bar(40, 4) == "█▌··"

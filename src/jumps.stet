@@ -9,9 +9,8 @@ import cpu/simd512
 import ./boards
 import ./canvases { Canvas, Plane, band_count, band_height }
 import ./cycles { Cycles }
-import ./kneading { Direction }
 import ./multiples { remainder }
-import ./recipes { Step }
+import ./recipes { Direction, Step }
 import ./runs { Run }
 import ./snapshots { Depth, Snapshot, strip }
 import ./walkers { Route, group, lanes }

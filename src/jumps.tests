@@ -1,5 +1,5 @@
 import sim
-import ./kneading { Dough }
+import ./plain_kneading { Dough }
 import ./markers { Sparseness }
 import ./plain_cycles
 
@@ -33,5 +33,5 @@ test "a jump carries a photograph across bands, and a painting over its backgrou
   recipe = recipes.parse("fold,cut:1/7")
   direction = each(Direction.all)
   expect jump(Canvas.of(start), cycles.follow(recipe, 70, 1), Nat.from_u64(9), direction).dough()
-    == kneading.knead(start, recipe, 9, direction)
+    == plain_kneading.knead(start, recipe, 9, direction)
 }

@@ -1,5 +1,5 @@
 import sim
-import ./kneading { Dough }
+import ./plain_kneading { Dough }
 import ./markers { Sparseness }
 import ./plain_cycles
 import ./recipes { Step }

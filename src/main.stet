@@ -9,11 +9,10 @@ import ./charts
 import ./filmstrip
 import ./geometry { Side }
 import ./jumps
-import ./kneading
 import ./mixing { Measure }
 import ./pictures { Picture }
 import ./predictions
-import ./recipes { Step }
+import ./recipes { Direction, Step }
 import ./sources
 
 // Kneads a square drawing like dough, and predicts when it will come back.
@@ -105,7 +104,7 @@ fn show(drawing: cli.FileOrDash, recipe: [Step], options: ShowOptions) {
 
 fn run(drawing: cli.FileOrDash, recipe: [Step], options: RunOptions) {
   Picture { format, canvas } = read_drawing(drawing, options.out)
-  direction: kneading.Direction = if options.backward { :backward } else { :forward }
+  direction: Direction = if options.backward { :backward } else { :forward }
   kneaded = Picture { format, canvas: jumps.knead_far(canvas, recipe, options.rounds, direction) }
   io.save_or_print(options.out?.path(), add => pictures.write(kneaded, add)) catch e {
     fail Failure.output_lost("{e}")

@@ -1,5 +1,5 @@
 import sim
-import ./kneading { Dough }
+import ./plain_kneading { Dough }
 
 type SmallSide = Int where 1 <= it <= 10
 
@@ -71,7 +71,7 @@ test "each reading matches a plain count" (
   readings = survey(Canvas.of(drawing), [step], 2, measure)
   expect readings.size == 3
   for round, reading in readings {
-    kneaded = kneading.knead(start, [step], round)
+    kneaded = plain_kneading.knead(start, [step], round)
     (evenness, is_mixed) = plain_reading(kneaded.pixels, side, measure)
     expect reading == Reading { evenness, is_mixed, is_back: round > 0 and kneaded == start }
   }
@@ -86,5 +86,5 @@ test "numbers that need two planes are counted, on a board that's turned and cut
   start = if measure.tracer is :colors { drawing } else { Dough { side, pixels: origins } }
   reading = survey(Canvas.of(drawing), recipe, 1, measure)[1]
   expect (reading.evenness, reading.is_mixed)
-    == plain_reading(kneading.knead(start, recipe, 1).pixels, side, measure)
+    == plain_reading(plain_kneading.knead(start, recipe, 1).pixels, side, measure)
 }

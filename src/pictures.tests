@@ -1,5 +1,5 @@
 import sim
-import ./kneading { Dough }
+import ./plain_kneading { Dough }
 
 type SmallSide = Int where 1 <= it <= 6
 

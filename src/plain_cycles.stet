@@ -1,12 +1,13 @@
-// A recipe moves every pixel around a cycle of positions. Their lengths say when the pixels come
-// home, without kneading any round but the first.
+// Follows a recipe's cycles one pixel at a time, through a table of positions. The commands never
+// do this: it's the proved version that the walkers' cycles, lookalikes and jumps are compared
+// with.
 part proofs/plain_cycles
 
 import big { Nat }
 import ./geometry { Side }
-import ./kneading { Direction, Dough }
+import ./plain_kneading { Dough }
 import ./multiples { AnyCount, is_multiple, least_common_multiple, remainder }
-import ./recipes { Step }
+import ./recipes { Direction, Step }
 
 // Where one cycle is in `Cycles.positions`.
 data Span { start: u32, end: u32 }
@@ -44,7 +45,7 @@ pub type Cycles {
   }
 
 pub fn Cycles.of(recipe: [Step], side: Side) -> Cycles {
-  follow(kneading.knead(Dough.numbered(side), recipe, 1).pixels)
+  follow(plain_kneading.knead(Dough.numbered(side), recipe, 1).pixels)
 }
 
 fn follow(sources: [u32]) -> Cycles {

@@ -4,11 +4,11 @@ import sim
 type SmallSide = Int where 1 <= it <= 5
 
 fn rounds_until_equal(start: Dough, recipe: [Step]) -> Nat {
-  var board = kneading.Board(start), rounds: u64 = 0
+  var dough = copy start, rounds: u64 = 0
   loop {
-    board.knead(recipe)
+    dough = plain_kneading.knead(dough, recipe, 1)
     rounds += 1
-    if board.pixels == start.pixels { return Nat.from_u64(rounds) }
+    if dough == start { return Nat.from_u64(rounds) }
   }
 }
 
@@ -52,6 +52,6 @@ test "a jump lands where kneading does" (
   direction: Direction,
 ) {
   start = Dough.numbered(side)
-  expected = kneading.knead(start, [a, b], rounds, direction)
+  expected = plain_kneading.knead(start, [a, b], rounds, direction)
   expect Cycles.of([a, b], side).jump(start, Nat.from_u64(rounds), direction) == expected
 }

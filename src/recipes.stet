@@ -12,6 +12,8 @@ pub type Step =
   | turn           // A quarter turn clockwise.
   | flip           // Turn it over, left to right.
 
+pub type Direction = forward | backward
+
 pub type Problem = empty | unknown_step(Text) | bad_fraction(Text)
 
 pub Problem is Shown {

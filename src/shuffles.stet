@@ -1,47 +1,73 @@
-// The vector loops. Each compiles to unpacks and permutes that move eight pixels at a time on AVX2.
-import ./geometry { Side }
+// The vector loops that move pixels. Each compiles to unpacks and permutes of 32 or 64 at a time.
+import cpu/simd512
 
 // Writes even[0], odd[0], even[1], odd[1] and so on.
-pub simd fn interleave(even: [u32], odd: [u32], edit merged: [u32]) {
+pub simd fn interleave(even: [u8], odd: [u8], edit merged: [u8]) {
   require even.size == odd.size, merged.size == 2 * even.size
 
   claim every i in 0..even.size { merged[2 * i] == even[i] and merged[2 * i + 1] == odd[i] }
 
+  simd512.enable()
   for i in 0..even.size {
     merged[2 * i] = even[i]
     merged[2 * i + 1] = odd[i]
   }
 }
 
-pub simd fn deinterleave(merged: [u32], edit even: [u32], edit odd: [u32]) {
+// The same, reading both from their ends.
+pub simd fn interleave_reversed(even: [u8], odd: [u8], edit merged: [u8]) {
   require even.size == odd.size, merged.size == 2 * even.size
 
-  claim every i in 0..even.size { merged[2 * i] == even[i] and merged[2 * i + 1] == odd[i] }
+  claim every i in 0..even.size {
+    merged[2 * i] == even[even.size - 1 - i] and merged[2 * i + 1] == odd[even.size - 1 - i]
+  }
 
+  simd512.enable()
   for i in 0..even.size {
-    even[i] = merged[2 * i]
-    odd[i] = merged[2 * i + 1]
+    merged[2 * i] = even[even.size - 1 - i]
+    merged[2 * i + 1] = odd[even.size - 1 - i]
   }
 }
 
-pub simd fn copy_reversed(from: [u32], edit to: [u32]) {
+// Writes from[0], from[2] and so on, to the last.
+pub simd fn copy_alternate(from: [u8], edit to: [u8]) {
+  require from.size == 2 * to.size - 1
+
+  claim every i in 0..to.size { to[i] == from[2 * i] }
+
+  simd512.enable()
+  for i in 0..to.size { to[i] = from[2 * i] }
+}
+
+// The same, reading from the end.
+pub simd fn copy_alternate_reversed(from: [u8], edit to: [u8]) {
+  require from.size == 2 * to.size - 1
+
+  claim every i in 0..to.size { to[i] == from[from.size - 1 - 2 * i] }
+
+  simd512.enable()
+  for i in 0..to.size { to[i] = from[from.size - 1 - 2 * i] }
+}
+
+pub simd fn copy_reversed(from: [u8], edit to: [u8]) {
   require from.size == to.size
 
   claim every i in 0..from.size { to[i] == from[from.size - 1 - i] }
 
+  simd512.enable()
   for i in 0..from.size { to[i] = from[from.size - 1 - i] }
 }
 
-const lanes = 8
+const lanes = 16
 
 // A square of pixels that fits in the vector registers.
-type Block = [[u32; lanes]; lanes]
+type Block = [[u8; lanes]; lanes]
 
-// Interleaves the top half of a block with the bottom half. That rotates the six bits of each
-// pixel's index by one, so doing it three times swaps its row with its column.
+// Interleaves the top half of a block with the bottom half. That rotates the eight bits of each
+// pixel's index by one, so doing it four times swaps its row with its column.
 inline fn riffle(block: Block) -> Block {
   half = lanes / 2
-  var riffled = [[u32(0); lanes]; lanes]
+  var riffled = [[u8(0); lanes]; lanes]
   for row in 0..lanes {
     for k in 0..lanes {
       column = row % 2 * half + k / 2
@@ -56,39 +82,29 @@ inline fn riffle(block: Block) -> Block {
   riffled
 }
 
-// A quarter turn is a transposition that reads the rows from the bottom up, if it's clockwise, and
-// otherwise writes them so.
-pub simd fn quarter_turn(from: [u32], edit to: [u32], side: Side, is_clockwise: Bool) {
-  require from.size == side * side, to.size == from.size
+// Writes the first `width` columns of `height` rows as rows. In both, rows start `stride` apart.
+pub simd fn transpose(from: [u8], edit to: [u8], stride: Size, width: Size, height: Size) {
+  if width % lanes != 0 or height % lanes != 0 {
+    for x in 0..width {
+      for y in 0..height { to[x * stride + y] = from[y * stride + x] }
+    }
 
-  blocked = side - side % lanes
-  for x in 0..blocked by lanes {
-    for y in 0..blocked by lanes {
-      var block = [[u32(0); lanes]; lanes]
+    return
+  }
+
+  for x in 0..width by lanes {
+    for y in 0..height by lanes {
+      var block = [[u8(0); lanes]; lanes]
       for row in 0..lanes {
-        at = row_start(y + row, side, is_clockwise) + x
-        line = from[at..at + lanes]
+        line = from[(y + row) * stride + x..][..lanes]
         for k in 0..lanes { block[row][k] = line[k] }
       }
 
-      block = riffle(riffle(riffle(block)))
+      block = riffle(riffle(riffle(riffle(block))))
       for row in 0..lanes {
-        at = row_start(x + row, side, not is_clockwise) + y
-        edit line = to[at..at + lanes]
+        edit line = to[(x + row) * stride + y..][..lanes]
         for k in 0..lanes { line[k] = block[row][k] }
       }
     }
   }
-
-  // The two edges that whole blocks don't cover.
-  for y in 0..side {
-    first = if y < blocked { blocked } else { 0 }
-    for x in first..side {
-      to[row_start(x, side, not is_clockwise) + y] = from[row_start(y, side, is_clockwise) + x]
-    }
-  }
-}
-
-inline fn row_start(row: Int, side: Side, is_from_bottom: Bool) -> Int {
-  side * if is_from_bottom { side - 1 - row } else { row }
 }

@@ -1,6 +1,6 @@
 // Reads a line of pixels from any point and in either direction, wrapping around at its ends. That
 // lets a cut or a flip be noted, and left for the next step that has to move the pixels anyway.
-import ./byte_shuffles
+import ./shuffles
 
 // Where the pixels of a row or a column are stored: the first at `start`, and the rest after it,
 // or before it if it's reversed.
@@ -65,7 +65,7 @@ pub fn Strand.copy_to(self, edit to: [u8]) {
   while done < to.size {
     count = min(to.size - done, rest.unbroken())
     if @axis.is_reversed {
-      byte_shuffles.copy_reversed(rest.stored(count), edit to[done..][..count])
+      shuffles.copy_reversed(rest.stored(count), edit to[done..][..count])
     } else {
       to[done..][..count].copy_from(rest.stored(count))
     }
@@ -82,9 +82,9 @@ pub inline fn Strand.copy_alternate_to(self, edit to: [u8]) {
     rest = @skipping(2 * done)
     count = min(to.size - done, (rest.unbroken() + 1) / 2)
     if @axis.is_reversed {
-      byte_shuffles.copy_alternate_reversed(rest.stored(2 * count - 1), edit to[done..][..count])
+      shuffles.copy_alternate_reversed(rest.stored(2 * count - 1), edit to[done..][..count])
     } else {
-      byte_shuffles.copy_alternate(rest.stored(2 * count - 1), edit to[done..][..count])
+      shuffles.copy_alternate(rest.stored(2 * count - 1), edit to[done..][..count])
     }
 
     done += count
@@ -108,9 +108,9 @@ pub inline fn interleave(even: Strand, odd: Strand, edit to: [u8]) {
     count = min(pairs - done, min(evens.unbroken(), odds.unbroken()))
     edit merged = to[2 * done..][..2 * count]
     if even.axis.is_reversed {
-      byte_shuffles.interleave_reversed(evens.stored(count), odds.stored(count), edit merged)
+      shuffles.interleave_reversed(evens.stored(count), odds.stored(count), edit merged)
     } else {
-      byte_shuffles.interleave(evens.stored(count), odds.stored(count), edit merged)
+      shuffles.interleave(evens.stored(count), odds.stored(count), edit merged)
     }
 
     done += count

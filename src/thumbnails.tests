@@ -1,6 +1,6 @@
 import sim
 import ./canvases { Canvas }
-import ./kneading { Dough }
+import ./plain_kneading { Dough }
 import ./recipes { Step }
 
 type SmallSide = Int where 1 <= it <= 24
@@ -31,7 +31,7 @@ test "a thumbnail matches a plain average" (side: SmallSide, recipe: List<Step>)
   board.knead(steps)
   width = 1 + Sim.below(side)
   expect shrink(board, canvas.palette, width, 255)
-    == plain_shrink(kneading.knead(dough, steps, 1), width, 255)
+    == plain_shrink(plain_kneading.knead(dough, steps, 1), width, 255)
 }
 
 test "a cell can be too tall for one sum" {
