@@ -4,7 +4,6 @@
 // moved in waves: first each core walks some runs and sorts their pixels into bins by where they're
 // going, and then each empties the bins of its own rows.
 import big { Nat }
-import hint
 import cpu/simd512
 import ./boards
 import ./canvases { Canvas, Plane, band_count, band_height }
@@ -186,7 +185,6 @@ simd fn collect(
 
 // Moves the parcels that aren't background to the front, and returns how many there are.
 fn keep_painted(edit parcels: [Parcel], is_painted: [Bool]) -> Int {
-  hint.no_inline()
   var kept = 0
   for index in 0..parcels.size {
     parcel = parcels[index]
@@ -201,7 +199,6 @@ fn keep_painted(edit parcels: [Parcel], is_painted: [Bool]) -> Int {
 fn post(parcels: [Parcel], before: Snapshot, bin_shift: Int, edit bins: [List<Parcel>]) {
   require 0 <= bin_shift <= 10
 
-  hint.no_inline()
   (bytes, depth) = (before.bytes[..], before.depth)
   for index in 0..parcels.size - fetch_distance {
     bytes.prefetch(depth * Int(u32.wrap(parcels[index + fetch_distance])))
@@ -215,7 +212,6 @@ fn post(parcels: [Parcel], before: Snapshot, bin_shift: Int, edit bins: [List<Pa
 fn deliver(parcels: [Parcel], first: Size, depth: Depth, channel: Int, edit bands: [List<u8>]) {
   require 0 <= channel < 3
 
-  hint.no_inline()
   for parcel in parcels {
     number = Int(parcel >> (32 + offset_bits)) - first
     bands[number * depth + channel][Int(parcel >> 32) % (1 << offset_bits)] =

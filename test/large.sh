@@ -26,8 +26,14 @@ for side in 333 2048; do
     count_colors mixed | cmp - counts
   fi
 
-  # Thirty rounds are kneaded step by step, and sixty by the cycles.
+  # Ten rounds are kneaded step by step, and sixty by the cycles.
   "$PROGRAM" run start $recipe -n 60 -o jumped
+  cp start stepped
+  for _ in 1 2 3 4 5 6; do
+    "$PROGRAM" run stepped $recipe -n 10 > next
+    mv next stepped
+  done
+  cmp stepped jumped
   "$PROGRAM" run mixed $recipe -n 30 | cmp - jumped
 
   home=$("$PROGRAM" predict start $recipe | sed -n 's/^Every pixel is first home after \([0-9]*\) .*/\1/p')

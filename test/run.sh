@@ -36,3 +36,27 @@ expect_text err 'no such file or folder'
 
 expect_exit 0 "$PROGRAM" --help
 expect_text out 'cut:1/3'
+
+# A large PPM is read in bands, and has to be refused in the same ways as a small one.
+large_picture() { printf 'P6\n300 300\n%d\n' "$1"; seq 1 999999 | head -c "$2"; }
+large_picture 255 270000 > large
+expect_exit 2 "$PROGRAM" run large fold -o large
+expect_text err 'would overwrite'
+expect_exit 2 "$PROGRAM" run - fold -o large < large
+expect_text err 'would overwrite'
+large_picture 255 269999 > short
+expect_exit 1 "$PROGRAM" run short fold
+expect_text err 'ends before its last pixel'
+large_picture 255 270001 > long
+expect_exit 1 "$PROGRAM" chart long fold --measure origins
+expect_text err 'goes on after its last pixel'
+{ large_picture 57 269999; printf ':'; } > bright
+expect_exit 1 "$PROGRAM" predict bright fold
+expect_text err "isn't a number from 0 to the PPM's brightest level"
+
+mkfifo pipe
+cat large > pipe &
+"$PROGRAM" run pipe fold -n 0 | cmp - large
+if [ -w /dev/full ]; then
+  expect_exit 3 sh -c '"$PROGRAM" run large fold > /dev/full'
+fi
