@@ -10,7 +10,9 @@ import ./walkers { LaneCount, Place, Route, Walkers, busy_mask, group, lanes }
 // The leaders of the cycles of each length, with the length as the index.
 pub type ByLength = List<List<Place>>
 
+// Each part needs enough places to keep the lanes full, and has a count for every row.
 const places_per_part = 1 << 17
+const most_parts = 64
 
 // Returns the leaders, in several parts. `unvisited` is how many places in each row have a cycle
 // with no marker. Some recipes leave a few of the shortest cycles in every row, and searching every
@@ -68,7 +70,7 @@ fn search(
   }
 
   // Walks from the top rows last longest, so each part gets some of those.
-  part_count = (rows.size * route.side).ceil_div(places_per_part)
+  part_count = min((rows.size * route.side).ceil_div(places_per_part), most_parts)
   parallel.filled_by(part_count, part => {
     var own = Search { route, sparseness, shortest, longest }
     for index in part..rows.size by part_count { own.start_row(rows[index]) }
