@@ -45,12 +45,8 @@ pub fn follow(recipe: [Step], side: Side, sparseness: Sparseness) -> Cycles {
     }
   })
 
-  for part in leaders.find(
-    route,
-    sparseness,
-    unvisited,
-    common_length(families, side, sparseness),
-  ) {
+  common = common_length(families, side, sparseness)
+  for part in leaders.find(route, sparseness, unvisited, common) {
     for length, places in part {
       if places.is_empty() { continue }
       families.get_or_insert_by(length, () => Family { length }).short.extend(places)

@@ -87,6 +87,8 @@ inline fn count_batch(plane: Plane, patch: Patch, first: Int, is_only: Bool) -> 
   width: Side = patch.width()
   blocks = width.ceil_div(block)
   eights: Side = patch.bottom.ceil_div(8) - patch.top / 8
+
+  // The invariants remove the guards from the inner loop, where they'd be half of its instructions.
   var sums = [u64(0); batch * words]
   for eight in 0..eights {
     invariant every i in 0..batch * words { sums[i] <= eight * 32_768 }

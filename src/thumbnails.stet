@@ -81,14 +81,8 @@ inline fn sum_columns(rows: [[u8]], edit sums: [u16], level_of: fn(u8) -> u8) {
   require rows.size <= rows_per_sum
 
   sums.fill(0)
-  for done, whole in rows {
-    invariant every x in 0..sums.size { sums[x] <= 255 * done }
-
+  for whole in rows {
     row = whole[..sums.size]
-    for x in 0..sums.size {
-      invariant every other in 0..sums.size { sums[other] <= 255 * (done + Int(other < x)) }
-
-      sums[x] += level_of(row[x])
-    }
+    for x in 0..sums.size { sums[x] += level_of(row[x]) }
   }
 }
