@@ -146,8 +146,8 @@ simd fn collect(
   for edit bin in bins {
     bin.clear()
 
-    // An even share and a little more, where growing would double it.
-    if before.background is none { bin.reserve_exact(share + share / 8) }
+    // Runs seldom spread evenly, and a bin that had to grow would double.
+    if before.background is none { bin.reserve_exact(share + share / 2) }
   }
 
   var parcels = [u64(0); parcels_per_read + lanes + fetch_distance], size = 0
