@@ -5,7 +5,7 @@
 - Every recipe unmixes the drawing again when it comes home, so "leaves regions unmixed" can't be
   about the last round. Here it means that no round that was looked at has all regions mixed at once.
 - SPEC.md names no file format. Drawings are squares of text or PPM pictures, and PNG isn't read.
-- SPEC.md gives no size. A side is at most 32,768, so that a pixel's position fits in a 32-bit lane
+- SPEC.md gives no size. A side is at most 32,768, so that a coordinate fits in a 16-bit lane
   and the measure's arithmetic stays exact.
 
 ## Rules that must always hold

@@ -47,34 +47,46 @@ judges the recipe itself. Use it for a photograph too, whose colors may each be 
 ## How sure it is
 
 Proved:
-- For the shuffle that one round makes, repeating it the announced number of times brings every
-  pixel home, and no smaller number does, however large the count. Getting that shuffle from the
-  recipe, and printing the count, are only tested.
+- The announced count is the first round at which every cycle that was found has gone whole laps,
+  however large the count. Finding the cycles, and printing the count, are only tested.
 - Each step, as src/geometry.stet defines it, keeps every pixel on the board and never puts two in
   one place.
-- The vector loops that interleave, separate and reverse rows put each pixel where they should.
+- The vector loops that interleave two rows, take every other pixel of one, or reverse one, put each
+  pixel where they should. Choosing their rows, and transposing, are only tested.
 - A recipe is called unmixed exactly when the start and every charted round have an unmixed region.
   If it's called mixed, the round named is the first with none. Measuring the regions is only tested.
 
 Only tested:
 - That whole steps in vector code match that definition, and so that each color's count never
   changes and that running backward restores the drawing.
+- That the cycles are the right ones, and so that every pixel is first home after the announced
+  count. They're compared with those of src/plain_cycles.stet, which the commands don't use. Its count
+  is proved to be exactly the first with every pixel home, given the shuffle that one round makes.
 - The earlier round at which a drawing may merely look the same, and jumping to a far round. Both are
-  compared with kneading round by round.
-- The measure, against a plain count. The file formats, the reports, and that the drawing isn't
-  overwritten.
+  compared with plain versions, and those with kneading round by round.
+- The measure and `show`'s averages, against plain counts. The file formats, the reports, and that the
+  drawing isn't overwritten.
 
-Checked at run time: whenever cycles are followed, that no pixel went to two places.
+Checked at run time: whenever cycles are followed, that their lengths add up to the picture's size.
 
 ## Speed
 
-Steps move eight pixels at a time with AVX2, and a turn is three rounds of interleaves on 8 x 8
-blocks. These times are for `fold,cut:1/3,flip`, on one core of a Xeon.
+The work is shared among all cores, and uses AVX-512 or AVX2 where there is one.
 
-| Side | `run` | `chart` | `predict` |
-|-|-|-|-|
-| 1,000 | 0.01 s | 0.06 s | 0.05 s |
-| 4,096 | 0.2 s | 1.5 s | 3 s |
+- A picture of up to 255 colors is held as one byte a pixel, and any other as three planes of bytes.
+- Only a fold or a stack moves pixels. Cuts, flips and turns change how the next one reads them.
+- Cycles are followed by working out where pixels go, 32 in a vector, with no table of positions.
 
-The largest side is 32,768, where `run` takes 14 s and 8 GB, and `chart` needs 16 GB. `predict` takes
-78 s at half that side.
+These times are for `fold,cut:1/3,flip` on a painting, on four cores of a Xeon with AVX-512.
+
+| Side | `run` | `chart` | `predict` | Most memory |
+|-|-|-|-|-|
+| 1,080 | 3 ms | 5 ms | 5 ms | under 15 MB |
+| 4,096 | 16 ms | 35 ms | 20 ms | 60 MB |
+| 32,768, the largest | 0.7 s | 3 s | 1.4 s | 3.3 GB |
+
+They leave out the time that a disk takes to store `run`'s picture. Text, and a picture that comes
+through a pipe, are read whole on one core.
+
+`python3 bench/load.py OLD NEW` times builds on a queue of visitors' pictures, and checks that they
+print the same. It takes 2.9 s and 77 MB, or 3.6 s without AVX-512, or 6.6 s on one core.

@@ -2,7 +2,8 @@
 // to, so that code must never call these functions.
 import ./recipes { Step }
 
-// With this many pixels on a side, a pixel's number fits in 32 bits, and a product of two in 64.
+// With this many pixels on a side, twice a coordinate fits in 16 bits, a pixel's number in 32, and
+// a product of two numbers in 64.
 pub const max_side = 32_768
 
 pub type Side = Int where 1 <= it <= max_side
