@@ -7,6 +7,8 @@
 - SPEC.md names no file format. Drawings are squares of text or PPM pictures, and PNG isn't read.
 - SPEC.md gives no size. A side is at most 32,768, so that a coordinate fits in a 16-bit lane
   and the measure's arithmetic stays exact.
+- SPEC.md gives no limit on rounds. `show`, `chart` and `compare` hold every round until they print,
+  so they refuse more than a million, or than fit in about a gigabyte. One round is always allowed.
 
 ## Rules that must always hold
 1. Kneading never changes how many pixels of each color my drawing has.

@@ -14,10 +14,21 @@ const gap = 2
 // A larger PPM is shrunk. Text is always shown as it was typed.
 const widest_frame = 64
 
+fn shown_width(picture: Picture, display: Display) -> Int {
+  side = picture.canvas.side
+  if picture.format is :text { side } else { min(side, min(widest_frame, display.columns)) }
+}
+
+// Returns about how much memory each round takes. A PPM's pixels need codes for their colors.
+pub fn frame_bytes(picture: Picture, display: Display) -> Int {
+  width = shown_width(picture, display)
+  width * width * if picture.format is :text { 4 } else { 64 }
+}
+
 pub fn draw(take picture: Picture, recipe: [Step], rounds: Size, display: Display) -> Text {
+  width = shown_width(picture, display)
   Picture { format, canvas } = take picture
   Canvas { side, planes, palette } = take canvas
-  width = if format is :text { side } else { min(side, min(widest_frame, display.columns)) }
   var board = Board(planes), frames = List<List<Text>>()
   frame_width = max(width, "round {rounds}".size)
   for round in 0..=rounds {

@@ -65,7 +65,24 @@ fn ChartOptions.measure_for(self, side: Side) -> Measure {
     fail Failure.bad_request("--grid can be at most the drawing's side, {side}")
   }
 
+  check_rounds(@rounds, grid * grid)
   Measure { tracer: @measure, grid, tolerance: @tolerance }
+}
+
+// `show`, `chart` and `compare` hold every round until they print, so they limit the rounds.
+const most_rounds = 1_000_000
+const most_bytes_held = 1 << 30
+
+fn check_rounds(rounds: Size, bytes_per_round: Int) {
+  require bytes_per_round > 0
+
+  claim fails
+    == (rounds > most_rounds or (rounds > 1 and rounds * bytes_per_round > most_bytes_held))
+
+  limit = (most_bytes_held / bytes_per_round).clamp(1, most_rounds)
+  if rounds > limit {
+    fail Failure.bad_request("--rounds can be at most {limit} here")
+  }
 }
 
 // The ways that a command can fail. Each holds the message for the user.
@@ -99,7 +116,9 @@ fn write(output: [u8]) {
 fn show(drawing: cli.FileOrDash, recipe: [Step], options: ShowOptions) {
   columns = if Terminal.size(:output) is :ok(width, _) and width > 0 { width } else { 80 }
   display = filmstrip.Display { columns, palette: terminal.palette(:output) }
-  write(filmstrip.draw(read_drawing(drawing), recipe, options.rounds, display))
+  picture = read_drawing(drawing)
+  check_rounds(options.rounds, filmstrip.frame_bytes(picture, display))
+  write(filmstrip.draw(picture, recipe, options.rounds, display))
 }
 
 fn run(drawing: cli.FileOrDash, recipe: [Step], options: RunOptions) {

@@ -103,6 +103,29 @@ test "a region is at least a pixel, and a chart at least a round" with scenarios
   })
 }
 
+test "more rounds than memory could hold are refused" with scenarios {
+  command = each("show", "chart", "compare")
+  rounds = each(1_000_001, 100_000_000_000)
+  with_tool(() => {
+    expect run_command("{command} letters fold -n {rounds}")
+      == refusal(2, "--rounds can be at most 1000000 here")
+  })
+}
+
+test "large frames and fine grids allow fewer rounds" with scenarios {
+  (text, ppm) = (("a".repeat(64) + "\n").repeat(64), "P6 64 64 255\n" + "a".repeat(3 * 64 * 64))
+  (arguments, input, limit) = each(
+    ("show - fold", text, 65_536),
+    ("show - fold", ppm, 4096),
+    ("chart - fold --grid 64", text, 262_144),
+  )
+
+  with_tool(() => {
+    expect run_command("{arguments} -n {limit + 1}", input: input)
+      == refusal(2, "--rounds can be at most {limit} here")
+  })
+}
+
 test "compare sets folding beside stacking" with scenarios {
   with_tool(() => {
     expect run_command("compare - --grid 2 -n 5", input: "##..\n".repeat(4)) == printed("""
