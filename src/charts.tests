@@ -29,6 +29,16 @@ test "the unmixed regions are mapped" {
     """
 }
 
+test "the map tells a region that's mixed in another round from one that never is" {
+  readings = ["xx..", ".xxx", "x.xx"].map(round => Reading {
+    evenness: 0,
+    is_mixed: round.bytes.map(mark => mark == '.'),
+    is_back: false,
+  })
+
+  expect verdict_text(readings, quarters).lines()[1..3] == ["    . +", "    # #"]
+}
+
 test "a verdict isn't final until the drawing is back" {
   expect chart(Canvas.of(half_mixed), [:flip], 1, quarters)
     .ends_with("That covers 1 round. More might still mix it.\n")

@@ -48,8 +48,18 @@ pub type RegionState = mixed | unmixed | never_mixed
 // Returns the state of each region after `round`. One that no round of kneading left mixed is told
 // apart from one that was mixed at some other time.
 pub fn region_states(readings: [Reading], round: Int) -> List<RegionState> {
+  require every reading in readings { reading.is_mixed.size == readings[0].is_mixed.size }
+
   claim result.size == readings[round].is_mixed.size
   claim every region, state in result { (state is :mixed) == readings[round].is_mixed[region] }
+
+  // The start doesn't count, since no kneading mixed it.
+  claim if round >= 1 {
+    every region, state in result {
+      (state is :never_mixed)
+        == every later in 1..readings.size { not readings[later].is_mixed[region] }
+    }
+  }
 
   var states = List<RegionState>()
   for region, is_mixed in readings[round].is_mixed {
