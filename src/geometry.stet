@@ -53,3 +53,27 @@ pub proof fn pixels_never_collide(step: Step, side: Side, one: Spot, other: Spot
 
   claim destination(step, side, one) != destination(step, side, other)
 }
+
+// `destination`, for claims. A spot that's off the board stays where it is.
+pub spec fn after_step(step: Step, side: Side, spot: Spot) -> Spot {
+  opaque
+
+  claim is_inside(result, side) == is_inside(spot, side)
+
+  if is_inside(spot, side) { destination(step, side, spot) } else { spot }
+}
+
+// Where the pixel that starts at `spot` is after some steps, such as one round of a recipe.
+pub spec fn after_steps(steps: [Step], side: Side, spot: Spot) -> Spot {
+  claim is_inside(result, side) == is_inside(spot, side)
+
+  last = steps.last() else return spot
+  after_step(last, side, after_steps(steps[..steps.size - 1], side, spot))
+}
+
+pub spec fn after_rounds(recipe: [Step], side: Side, spot: Spot, rounds: Int) -> Spot {
+  claim is_inside(result, side) == is_inside(spot, side)
+
+  if rounds <= 0 { return spot }
+  after_steps(recipe, side, after_rounds(recipe, side, spot, rounds - 1))
+}

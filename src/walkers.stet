@@ -2,18 +2,38 @@
 // from their coordinates, which is far quicker than looking them up in a table as big as the
 // picture.
 import cpu/simd512
-import ./geometry { Side }
+import ./geometry { Side, Spot, after_rounds, after_step, after_steps, is_inside }
 import ./recipes { Step }
 
 pub data Place { x: u16, y: u16 }
 
+pub spec fn Place.spot(self) -> Spot { Spot { x: @x, y: @y } }
+
 // A step, with a cut's position in pixels.
 type Move = stack | fold | cut(knife: u16) | turn | flip
 
+spec fn Move.performs(self, step: Step, side: Side) -> Bool {
+  match step {
+    :stack => self is :stack
+    :fold => self is :fold
+    :cut(at) => self is :cut(knife) and knife == side * at.part / at.whole
+    :turn => self is :turn
+    :flip => self is :flip
+  }
+}
+
 // A recipe on a board of some size.
-pub type Route { pub readonly side: Side, moves: List<Move> }
+pub type Route {
+  pub readonly side: Side,
+  moves: List<Move>,
+  pub readonly recipe: ProofOnly<List<Step>>,
+}
+  claim @moves.size == @recipe.size
+  claim every i, move in @moves { move.performs(@recipe[i], @side) }
 
 pub fn Route.new(recipe: [Step], side: Side) -> Route {
+  claim result.recipe == recipe and result.side == side
+
   moves: List<Move> = recipe.map(step => match step {
     :stack => :stack
     :fold => :fold
@@ -22,7 +42,36 @@ pub fn Route.new(recipe: [Step], side: Side) -> Route {
     :flip => :flip
   })
 
-  Route { side, moves }
+  Route { side, moves, recipe: proof_only(recipe) }
+}
+
+pub spec fn Route.has(self, place: Place) -> Bool { place.x < @side and place.y < @side }
+
+// Where the definition puts a pixel in one round.
+pub spec fn Route.next(self, place: Place) -> Place {
+  opaque
+
+  claim if @has(place) { @has(result) }
+
+  if not @has(place) { return place }
+  spot = after_steps(@recipe, @side, place.spot())
+  Place { x: u16(spot.x), y: u16(spot.y) }
+}
+
+pub spec fn Route.after(self, place: Place, rounds: Int) -> Place {
+  claim if @has(place) { @has(result) }
+
+  if rounds <= 0 { place } else { @next(@after(place, rounds - 1)) }
+}
+
+pub proof fn after_is_defined(route: Route, place: Place, rounds: Int) {
+  require route.has(place)
+  decreases rounds
+
+  claim route.after(place, rounds).spot()
+    == after_rounds(route.recipe, route.side, place.spot(), rounds)
+
+  if rounds > 0 { after_is_defined(route, place, rounds - 1) }
 }
 
 // There are enough lanes to hide the time that it takes to choose each step's loop.
@@ -49,23 +98,65 @@ pub inline fn busy_mask(first: Int, count: LaneCount) -> u32 {
 
 // Moves the first `count` lanes through one round.
 pub simd fn Walkers.advance(edit self, route: Route, count: LaneCount) {
+  claim every lane in 0..count {
+    if route.has((old self).place(lane)) { @place(lane) == route.next((old self).place(lane)) }
+  }
+
   simd512.enable()
-  side = u16(route.side)
-  last = side - 1
-  for move in route.moves {
-    match move {
-      :stack => @move_each(count, (x, y) => layered(x, y, side, false))
-      :fold => @move_each(count, (x, y) => layered(x, y, side, true))
-      :cut(knife) =>
-        @move_each(count, (x, y) => (if x < knife { side - (knife - x) } else { x - knife }, y))
-      :turn => @move_each(count, (x, y) => (last - y, x))
-      :flip => @move_each(count, (x, y) => (last - x, y))
+  spec start = self
+  for done, move in route.moves {
+    invariant every lane in 0..count {
+      if route.has(start.place(lane)) {
+        @place(lane).spot()
+          == after_steps(route.recipe[..done], route.side, start.place(lane).spot())
+      }
     }
+
+    @make(move, route.side, count, proof_only(route.recipe[done]))
+  }
+}
+
+inline fn Walkers.make(
+  edit self,
+  move: Move,
+  board_side: Side,
+  count: LaneCount,
+  step: ProofOnly<Step>,
+) {
+  proved require move.performs(step, board_side)
+  claim every lane in 0..count {
+    if is_inside((old self).place(lane).spot(), board_side) {
+      @place(lane).spot() == after_step(step, board_side, (old self).place(lane).spot())
+    }
+  }
+
+  side = u16(board_side)
+  last = side - 1
+  match move {
+    :stack => @move_each(count, (x, y) => layered(x, y, side, false))
+    :fold => @move_each(count, (x, y) => layered(x, y, side, true))
+    :cut(knife) =>
+      @move_each(count, (x, y) => (if x < knife { side - (knife - x) } else { x - knife }, y))
+    :turn => @move_each(count, (x, y) => (last - y, x))
+    :flip => @move_each(count, (x, y) => (last - x, y))
   }
 }
 
 inline fn Walkers.move_each(edit self, count: LaneCount, moved: fn(u16, u16) -> (u16, u16)) {
+  claim every lane in 0..count {
+    (@xs[lane], @ys[lane]) == moved((old @xs)[lane], (old @ys)[lane])
+  }
+
+  spec start = self
   for first in 0..count by group {
+    invariant every lane in 0..min(first, lanes) {
+      (@xs[lane], @ys[lane]) == moved(start.xs[lane], start.ys[lane])
+    }
+
+    invariant every lane in first..lanes {
+      @xs[lane] == start.xs[lane] and @ys[lane] == start.ys[lane]
+    }
+
     var xs = [u16(0); group], ys = [u16(0); group]
     for k in 0..group { (xs[k], ys[k]) = moved(@xs[first + k], @ys[first + k]) }
     for k in 0..group { (@xs[first + k], @ys[first + k]) = (xs[k], ys[k]) }
@@ -74,6 +165,11 @@ inline fn Walkers.move_each(edit self, count: LaneCount, moved: fn(u16, u16) -> 
 
 // An odd side's bottom row has no pair, and goes between the two layers.
 inline fn layered(x: u16, y: u16, side: u16, is_folded: Bool) -> (u16, u16) {
+  claim if x < side and y < side and side <= geometry.max_side {
+    Place { x: result.0, y: result.1 }.spot()
+      == after_step(if is_folded { :fold } else { :stack }, side, Spot { x, y })
+  }
+
   height = side >> 1
   along = (x << 1) | (y & 1)
   pair = y >> 1
