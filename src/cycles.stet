@@ -33,17 +33,18 @@ pub fn follow(recipe: [Step], side: Side, sparseness: Sparseness) -> Cycles {
   tested claim result.census() == plain_cycles.Cycles.of(recipe, side).census
 
   route = Route(recipe, side)
-  hops = Hops.of(route, sparseness)
+  var hops = Hops.of(route, sparseness), posts = List<Post>()
   var families = Map<Int, Family>()
   unvisited = hops.unvisited
-  hops.join((posts, length) => {
+  for cell in 0..hops.cell_count() {
+    length = hops.take_cycle(cell, edit posts) else continue
     edit family = families.get_or_insert_by(length, () => Family { length })
     if posts.size <= hops_per_run {
       family.short.push(posts[0].place)
     } else {
       family.long.push(copy posts)
     }
-  })
+  }
 
   common = common_length(families, side, sparseness)
   for part in leaders.find(route, sparseness, unvisited, common) {

@@ -93,6 +93,8 @@ pub inline fn Walkers.put(edit self, lane: Int, place: Place) {
 
 // Returns a bit for each lane of the group at `first`, set if it's one of the first `count` lanes.
 pub inline fn busy_mask(first: Int, count: LaneCount) -> u32 {
+  claim every k in 0..group { has_bit(result, k) == (first + k < count) }
+
   u32((1 << min(count - first, group)) - 1)
 }
 
