@@ -88,6 +88,7 @@ pub type Hops {
   pub readonly unvisited: List<u32>,  // How many places in each row have a cycle with no marker.
 }
   claim @cells_per_row == @route.side.ceil_div(1 << @sparseness)
+  claim @unvisited.size == @route.side
   claim every cell, hop in @hops { hop.is_right(@route, @sparseness, cell) }
 
 // A share of the work, which is large enough to keep the lanes full.
