@@ -1,5 +1,6 @@
 // What each step means, one pixel at a time. This is the definition that the vector code is held
 // to, so that code must never call these functions.
+import ./multiples { AnyCount }
 import ./recipes { Step }
 
 // With this many pixels on a side, twice a coordinate fits in 16 bits, a pixel's number in 32, and
@@ -76,4 +77,17 @@ pub spec fn after_rounds(recipe: [Step], side: Side, spot: Spot, rounds: Int) ->
 
   if rounds <= 0 { return spot }
   after_steps(recipe, side, after_rounds(recipe, side, spot, rounds - 1))
+}
+
+pub spec fn are_all_home(recipe: [Step], side: Side, rounds: Int) -> Bool {
+  every spot: Spot {
+    if is_inside(spot, side) { after_rounds(recipe, side, spot, rounds) == spot }
+  }
+}
+
+// Every pixel is home after this many rounds, and after no earlier round.
+pub spec fn is_first_return(recipe: [Step], side: Side, rounds: Int) -> Bool {
+  rounds > 0 and are_all_home(recipe, side, rounds) and every k: AnyCount {
+    if 0 < k.count < rounds { not are_all_home(recipe, side, k.count) }
+  }
 }
