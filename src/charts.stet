@@ -18,6 +18,9 @@ pub fn chart(drawing: Canvas, recipe: [Step], rounds: Rounds, measure: Measure) 
 
 // Charts a recipe twice, side by side: once with every layering a fold, and once a stack.
 pub fn comparison(drawing: Canvas, recipe: [Step], rounds: Rounds, measure: Measure) -> Text {
+  claim predictions.announces_return(result, recipes.layered_by(recipe, :fold), drawing.side)
+  claim predictions.announces_return(result, recipes.layered_by(recipe, :stack), drawing.side)
+
   folding = recipes.layered_by(recipe, :fold)
   stacking = recipes.layered_by(recipe, :stack)
   folded = mixing.survey(drawing, folding, rounds, measure)
@@ -28,14 +31,29 @@ pub fn comparison(drawing: Canvas, recipe: [Step], rounds: Rounds, measure: Meas
     report.add(line("{round}", [column(folded[round], narrow), column(stacked[round], narrow)]))
   }
 
-  report.add("\nFolding {outcome_text(drawing, folding, folded, measure)}")
-  report.add("\nStacking {outcome_text(drawing, stacking, stacked, measure)}")
-  "{report}\n{winner_text(verdicts.judge(folded), verdicts.judge(stacked))}\n"
+  folds = outcome_text(drawing, folding, folded, measure)
+  stacks = outcome_text(drawing, stacking, stacked, measure)
+  ending = "\n{winner_text(verdicts.judge(folded), verdicts.judge(stacked))}\n"
+  report.add("\nFolding ")
+  proof predictions.still_announces(
+    report,
+    folds,
+    "\nStacking ".bytes + stacks.bytes + ending.bytes,
+    folding,
+    drawing.side,
+  )
+  report.add("{folds}\nStacking ")
+  proof predictions.still_announces(report, stacks, ending, stacking, drawing.side)
+  "{report}{stacks}{ending}"
 }
 
 fn outcome_text(drawing: Canvas, recipe: [Step], readings: [Reading], measure: Measure) -> Text {
-  returns = predictions.return_text(drawing, Cycles.of(recipe, drawing.side))
-  "({recipes.text(recipe)})\n{verdict_text(readings, measure)}{returns}"
+  claim predictions.announces_return(result, recipe, drawing.side)
+
+  verdict = "({recipes.text(recipe)})\n{verdict_text(readings, measure)}"
+  forecast = predictions.return_text(drawing, Cycles.of(recipe, drawing.side))
+  proof predictions.still_announces(verdict, forecast, [], recipe, drawing.side)
+  verdict + forecast
 }
 
 fn winner_text(folded: Verdict, stacked: Verdict) -> Text {

@@ -2,19 +2,58 @@
 import big { Nat }
 import ./canvases { Canvas }
 import ./cycles { Cycles }
+import ./geometry { Side, is_first_return }
 import ./lookalikes
+import ./multiples { AnyCount }
 import ./recipes { Step }
 
 const cycle_lengths_listed = 8
 
+spec fn announcement(count: Int) -> [u8] {
+  "Every pixel is first home after ".bytes
+    + signed_decimal(count)
+    + if count == 1 { " round.\n".bytes } else { " rounds.\n".bytes }
+}
+
+// The text says when every pixel is first home, and is right.
+pub spec fn announces_return(text: [u8], recipe: [Step], side: Side) -> Bool {
+  opaque
+
+  any k: AnyCount {
+    is_first_return(recipe, side, k.count)
+      and any at in 0..text.size { appears_at(text, announcement(k.count), at) }
+  }
+}
+
+pub proof fn still_announces(before: [u8], text: [u8], after: [u8], recipe: [Step], side: Side) {
+  require announces_return(text, recipe, side)
+
+  claim announces_return(before + text + after, recipe, side)
+
+  prove every k: AnyCount {
+    every at in 0..text.size {
+      if appears_at(text, announcement(k.count), at) {
+        appears_at(before + text + after, announcement(k.count), before.size + at)
+      }
+    }
+  }
+}
+
 pub fn report(drawing: Canvas, recipe: [Step]) -> Text {
+  claim announces_return(result, recipe, drawing.side)
+
   found = Cycles.of(recipe, drawing.side)
   heading = "Recipe {recipes.text(recipe)} on {drawing.side} x {drawing.side} pixels"
-  "{heading}\n\n{census_table(found.census())}\n{return_text(drawing, found)}"
+  cycles_text = "{heading}\n\n{census_table(found.census())}\n"
+  forecast = return_text(drawing, found)
+  proof still_announces(cycles_text, forecast, [], recipe, drawing.side)
+  cycles_text + forecast
 }
 
 // The counts have no commas, so that they can be pasted after `run --rounds`.
 pub fn return_text(drawing: Canvas, found: Cycles) -> Text {
+  claim announces_return(result, found.route.recipe, found.route.side)
+
   home = found.return_count()
   lookalike = lookalikes.first_round(found, drawing)
   var text = "Every pixel is first home after {rounds_text(home)}.\n"
@@ -28,6 +67,7 @@ pub fn return_text(drawing: Canvas, found: Cycles) -> Text {
     }
   )
 
+  prove appears_at(text, announcement(AnyCount { count: home.value() }.count), 0)
   text
 }
 
@@ -49,7 +89,13 @@ fn census_table(census: Map<Int, Int>) -> Text {
 fn rounds_text(count: Nat) -> Text { quantity(count, "round") }
 
 fn quantity(count: Nat, unit: Str) -> Text {
-  if count.to_u64() == 1 { "1 {unit}" } else { "{count} {unit}s" }
+  claim result.bytes
+    == decimal(count.value())
+      + " ".bytes
+      + unit.bytes
+      + if count.value() == 1 { "".bytes } else { "s".bytes }
+
+  if count.to_u64() == 1 { "1 {unit}" } else { "{count.decimal()} {unit}s" }
 }
 
 table TimeUnit | seconds: u64 {
