@@ -2,10 +2,12 @@
 //
 // A cut, a flip or a turn only changes how the planes are to be read, which the axes record. A fold
 // or a stack reads them that way as it interleaves, so it's the only step that costs a pass.
-import ./shuffles
+part proofs/boards
+
+import ./shuffles { Crossing, pixel_in }
 import ./canvases { Plane, band_height }
-import ./geometry { Side }
-import ./plain_kneading
+import ./geometry { Side, Spot, after_rounds, after_step, after_steps, is_inside }
+import ./kneadings { is_kneaded }
 import ./recipes { Direction, Step }
 import ./strands { Axis, Strand }
 
@@ -33,6 +35,30 @@ pub fn Layout.along(self) -> Axis {
   if @is_transposed { @y } else { @x }
 }
 
+// What a board means: one plane's byte for the pixel at a spot of the picture.
+pub spec fn Board.at(self, channel: Int, spot: Spot) -> u8 {
+  opaque
+
+  plane = @planes.get(channel) else return 0
+  (x, y) = (@layout.x.stored_at(spot.x, @side), @layout.y.stored_at(spot.y, @side))
+  if @layout.is_transposed { plane.at(y, x) } else { plane.at(x, y) }
+}
+
+// Every byte of this board's picture is in the other's, where these steps put its pixel.
+pub spec fn Board.leads_to(self, other: Board, steps: [Step]) -> Bool {
+  every channel in 0..@planes.size {
+    every spot: Spot {
+      if is_inside(spot, @side) {
+        other.at(channel, after_steps(steps, @side, spot)) == @at(channel, spot)
+      }
+    }
+  }
+}
+
+pub spec fn Board.has_shape_of(self, other: Board) -> Bool {
+  @side == other.side and @planes.size == other.planes.size
+}
+
 pub fn Board.new(take planes: List<Plane>) -> Board { Board { side: planes[0].side, planes } }
 
 // Copies planes to a board, on all cores.
@@ -44,9 +70,30 @@ pub fn Board.copy_of(planes: [Plane]) -> Board {
 
 // Performs one round of a recipe, or undoes one.
 pub fn Board.knead(edit self, recipe: [Step], direction: Direction = :forward) {
+  claim @has_shape_of(old self)
+  claim match direction {
+    :forward => (old self).leads_to(self, recipe)
+    :backward => @leads_to(old self, recipe)
+  }
+
+  spec start = self
   match direction {
-    :forward => for step in recipe { @perform(step, direction) }
-    :backward => for step in reverse recipe { @perform(step, direction) }
+    :forward => for done, step in recipe {
+      invariant @has_shape_of(start) and start.leads_to(self, recipe[..done])
+
+      @perform(step, direction)
+    }
+    :backward => for left, step in reverse recipe {
+      invariant @has_shape_of(start) and @leads_to(start, recipe[left..])
+
+      @perform(step, direction)
+      prove every spot: Spot {
+        after_steps(recipe[left..], @side, spot)
+          == after_steps(recipe[left + 1..], @side, after_step(step, @side, spot))
+      } by {
+        geometry.first_step_comes_first(recipe[left..], @side, spot)
+      }
+    }
   }
 }
 
@@ -72,30 +119,28 @@ pub inline fn Board.each_patch(self, part: Patch, visit: fn(Patch)) {
   })
 }
 
-// Returns each pixel's number, row by row. This is what a board means, and it's only for checking.
-fn Board.numbers(self) -> List<u32> {
-  List.filled_by(@side * @side, at => {
-    x = @layout.x.position(at % @side, @side)
-    y = @layout.y.position(at / @side, @side)
-    if @layout.is_transposed {
-      canvases.number_at(@planes, y, x)
-    } else {
-      canvases.number_at(@planes, x, y)
-    }
-  })
-}
-
 fn Board.perform(edit self, step: Step, direction: Direction) {
-  tested claim match direction {
-    :forward => plain_kneading.is_moved_by(step, @side, (old self).numbers(), @numbers())
-    :backward => plain_kneading.is_moved_by(step, @side, @numbers(), (old self).numbers())
+  claim @has_shape_of(old self)
+  claim every channel in 0..@planes.size {
+    every spot: Spot {
+      to = after_step(step, @side, spot)
+      if is_inside(spot, @side) {
+        match direction {
+          :forward => @at(channel, to) == (old self).at(channel, spot)
+          :backward => @at(channel, spot) == (old self).at(channel, to)
+        }
+      }
+    }
   }
 
   side = @side
   is_forward = direction is :forward
   Layout { x, y, is_transposed } = @layout
   match step {
-    :stack | :fold => if side > 1 { @layer(step is :fold, is_forward) }
+    :stack | :fold => if side > 1 {
+      @rewrite(if is_forward { :layer(step is :fold) } else { :unlayer(step is :fold) })
+      proof layering_is_undone(step, side)
+    }
     :cut(at) => {
       left_width = side * at.part / at.whole
       @layout.x = x.skipping(if is_forward { left_width } else { side - left_width }, side)
@@ -109,49 +154,155 @@ fn Board.perform(edit self, step: Step, direction: Direction) {
   }
 }
 
-fn Board.layer(edit self, is_folded: Bool, is_forward: Bool) {
-  match (is_forward, @layout.is_transposed) {
-    (true, false) => @rewrite((from, y, edit to) => layered_row(from, y, is_folded, edit to))
-    (true, true) => @rewrite((from, x, edit to) => layered_column(from, x, is_folded, edit to))
-    (false, false) => @rewrite((from, y, edit to) => unlayered_row(from, y, is_folded, edit to))
-    (false, true) => @rewrite((from, x, edit to) => unlayered_column(from, x, is_folded, edit to))
+// A pass over the planes. The Bool says that it's for a fold, and not for a stack.
+type Pass = layer(Bool) | unlayer(Bool) | straighten
+
+// Where in the picture a pass gets the pixel that it puts at `spot`.
+spec fn Pass.source(self, side: Side, spot: Spot) -> Spot {
+  match self {
+    :layer(is_folded) => before_layering(is_folded, side, spot)
+    :unlayer(is_folded) => after_step(if is_folded { :fold } else { :stack }, side, spot)
+    :straighten => spot
   }
 }
 
 // A plane as it's to be read: as the picture's rows, or as its columns if it's transposed.
 type Lines { plane: read Plane, across: Axis, along: Axis }
 
+spec fn Lines.pixel(self, line: Int, index: Int) -> u8 {
+  @plane.at(@along.stored_at(index, @plane.side), @across.stored_at(line, @plane.side))
+}
+
+spec fn Lines.can_make(self, line: Int, size: Int) -> Bool {
+  size == @plane.side and 0 <= line < size and @across.fits(size) and @along.fits(size)
+}
+
+// The byte that a pass puts at an index of a line.
+spec fn Lines.made_by(self, pass: Pass, is_transposed: Bool, line: Int, index: Int) -> u8 {
+  opaque
+
+  if not (0 <= line < @plane.side and 0 <= index < @plane.side) { return 0 }
+  if is_transposed {
+    from = pass.source(@plane.side, Spot { x: line, y: index })
+    @pixel(from.x, from.y)
+  } else {
+    from = pass.source(@plane.side, Spot { x: index, y: line })
+    @pixel(from.y, from.x)
+  }
+}
+
 inline fn Lines.at(self, index: Int) -> Strand {
   Strand { line: @plane.row(@across.position(index, @plane.side)), axis: @along }
 }
 
-// Replaces each line of each plane by what `write` makes, given the old lines and its number.
-inline fn Board.rewrite(edit self, write: pure fn(Lines, Int, edit [u8])) {
+fn Board.rewrite(edit self, pass: Pass) {
+  proved require @side > 1 or pass is :straighten
+  proved require not (pass is :straighten and @layout.is_transposed)
+  claim @has_shape_of(old self) and @layout == Layout { is_transposed: old @layout.is_transposed }
+  claim every channel in 0..@planes.size {
+    every spot: Spot {
+      if is_inside(spot, @side) {
+        @at(channel, spot) == (old self).at(channel, pass.source(@side, spot))
+      }
+    }
+  }
+
   side = @side
-  (across, along) = (@layout.across(), @layout.along())
-  @replace_bands((plane, top, edit band) => {
-    lines = Lines { plane, across, along }
-    for index in 0..band.size / side { write(lines, top + index, edit band.chunk(index, side)) }
-  })
+  (across, along, is_transposed) = (@layout.across(), @layout.along(), @layout.is_transposed)
+  spec before = @planes
+  var spare = @take_spare()
+  for channel, edit plane in @planes {
+    invariant spare.side == side and @planes.size == before.size
+    invariant every other in channel..before.size { @planes[other] == before[other] }
+    invariant every other in 0..channel {
+      lines = Lines { plane: before[other], across, along }
+      @planes[other].side == side and every y in 0..side {
+        every x in 0..side {
+          @planes[other].at(x, y) == lines.made_by(pass, is_transposed, y, x)
+        }
+      }
+    }
 
-  @layout = Layout { is_transposed: @layout.is_transposed }
-}
-
-// Replaces each band of each plane by what `write` makes, given the old plane and the band's top.
-inline fn Board.replace_bands(edit self, write: pure fn(Plane, Int, edit [u8])) {
-  var spare = @spare.take() else Plane.filled_by(@side, (_, edit _) => {})
-  for edit plane in @planes {
-    spare.write_bands((number, edit band) => write(plane, number * band_height, edit band))
+    write_plane(Lines { plane, across, along }, pass, is_transposed, edit spare)
     swap(edit plane, edit spare)
   }
 
   @spare = spare
+  @layout = Layout { is_transposed }
+}
+
+inline fn Board.take_spare(edit self) -> Plane {
+  claim result.side == @side
+
+  @spare.take() else Plane.filled_by(@side, (_, edit _) => {})
+}
+
+inline fn write_plane(lines: Lines, pass: Pass, is_transposed: Bool, edit to: Plane) {
+  proved require lines.can_make(0, to.side), to.side > 1 or pass is :straighten
+  proved require not (pass is :straighten and is_transposed)
+  claim to.side == old to.side
+  claim every y in 0..to.side {
+    every x in 0..to.side { to.at(x, y) == lines.made_by(pass, is_transposed, y, x) }
+  }
+
+  side = to.side
+  to.bands.parallel_each((number, edit band) => {
+    invariant every other, bytes in to.bands { bytes.size == canvases.band_size(side, other) }
+    invariant every y in 0..min(number * band_height, side) {
+      every x in 0..side {
+        pixel_in(to.bands[y / band_height], side, x, y % band_height)
+          == lines.made_by(pass, is_transposed, y, x)
+      }
+    }
+
+    write_band(lines, pass, is_transposed, number * band_height, edit band)
+  })
+}
+
+fn write_band(lines: Lines, pass: Pass, is_transposed: Bool, top: Int, edit band: [u8]) {
+  spec height = min(band_height, lines.plane.side - top)
+  proved require lines.can_make(top, lines.plane.side), band.size == lines.plane.side * height
+  proved require lines.plane.side > 1 or pass is :straighten
+  proved require not (pass is :straighten and is_transposed)
+  claim every y in 0..height {
+    every x in 0..lines.plane.side {
+      pixel_in(band, lines.plane.side, x, y) == lines.made_by(pass, is_transposed, top + y, x)
+    }
+  }
+
+  side = lines.plane.side
+  for index in 0..min(band_height, side - top) {
+    invariant every y in 0..index {
+      every x in 0..side {
+        pixel_in(band, side, x, y) == lines.made_by(pass, is_transposed, top + y, x)
+      }
+    }
+
+    write_line(lines, pass, is_transposed, top + index, edit band.chunk(index, side))
+  }
+}
+
+inline fn write_line(lines: Lines, pass: Pass, is_transposed: Bool, line: Int, edit to: [u8]) {
+  proved require lines.can_make(line, to.size), to.size > 1 or pass is :straighten
+  proved require not (pass is :straighten and is_transposed)
+  claim every i in 0..to.size { to[i] == lines.made_by(pass, is_transposed, line, i) }
+
+  match (pass, is_transposed) {
+    (:layer(is_folded), false) => layered_row(lines, line, is_folded, edit to)
+    (:layer(is_folded), true) => layered_column(lines, line, is_folded, edit to)
+    (:unlayer(is_folded), false) => unlayered_row(lines, line, is_folded, edit to)
+    (:unlayer(is_folded), true) => unlayered_column(lines, line, is_folded, edit to)
+    (:straighten, _) => lines.at(line).copy_to(edit to)
+  }
 }
 
 // Stretching merges each pair of rows into one that's twice as long, whose left half goes in the
 // lower layer and whose right half goes in the upper. An odd side's bottom row goes between them.
 
 fn layered_row(rows: Lines, y: Int, is_folded: Bool, edit to: [u8]) {
+  proved require rows.can_make(y, to.size), to.size > 1
+  claim every i in 0..to.size { to[i] == rows.made_by(:layer(is_folded), false, y, i) }
+
   side = to.size
   height = side / 2
   if y >= side - height {
@@ -177,6 +328,9 @@ fn layered_row(rows: Lines, y: Int, is_folded: Bool, edit to: [u8]) {
 }
 
 fn unlayered_row(rows: Lines, y: Int, is_folded: Bool, edit to: [u8]) {
+  proved require rows.can_make(y, to.size), to.size > 1
+  claim every i in 0..to.size { to[i] == rows.made_by(:unlayer(is_folded), false, y, i) }
+
   side = to.size
   height = side / 2
   (pair, parity) = (y / 2, y % 2)
@@ -190,6 +344,9 @@ fn unlayered_row(rows: Lines, y: Int, is_folded: Bool, edit to: [u8]) {
 // Column 2x of the stretched dough is the even pixels of column x, and column 2x + 1 the odd ones.
 
 fn layered_column(columns: Lines, x: Int, is_folded: Bool, edit to: [u8]) {
+  proved require columns.can_make(x, to.size), to.size > 1
+  claim every i in 0..to.size { to[i] == columns.made_by(:layer(is_folded), true, x, i) }
+
   side = to.size
   height = side / 2
   right = if is_folded { 2 * side - 1 - x } else { side + x }
@@ -202,6 +359,9 @@ fn layered_column(columns: Lines, x: Int, is_folded: Bool, edit to: [u8]) {
 }
 
 fn unlayered_column(columns: Lines, x: Int, is_folded: Bool, edit to: [u8]) {
+  proved require columns.can_make(x, to.size), to.size > 1
+  claim every i in 0..to.size { to[i] == columns.made_by(:unlayer(is_folded), true, x, i) }
+
   side = to.size
   height = side / 2
   strands.interleave(
@@ -222,26 +382,107 @@ inline fn stretched_column(columns: Lines, x: Int, is_folded: Bool) -> Strand {
 
 // Moves the pixels so that the planes can be read as they are.
 pub fn Board.settle(edit self) {
-  tested claim @numbers() == (old self).numbers() and @layout == Layout {}
+  claim @has_shape_of(old self) and @layout == Layout {}
+  claim (old self).leads_to(self, [])
 
-  side = @side
-  if @layout.is_transposed {
-    @replace_bands((plane, top, edit band) => {
-      for number, from in plane.bands {
-        shuffles.transpose(
-          from[top..],
-          edit band[number * band_height..],
-          side,
-          band.size / side,
-          from.size / side,
-        )
-      }
-    })
+  if @layout.is_transposed { @transpose() }
+  if @layout != Layout {} { @rewrite(:straighten) }
+}
 
-    @layout.is_transposed = false
+fn Board.transpose(edit self) {
+  proved require @layout.is_transposed
+  claim @has_shape_of(old self) and not @layout.is_transposed
+  claim every channel in 0..@planes.size {
+    every spot: Spot {
+      if is_inside(spot, @side) { @at(channel, spot) == (old self).at(channel, spot) }
+    }
   }
 
-  if @layout != Layout {} { @rewrite((rows, y, edit to) => rows.at(y).copy_to(edit to)) }
+  spec (side, before) = (@side, @planes)
+  var spare = @take_spare()
+  for channel, edit plane in @planes {
+    invariant spare.side == side and @planes.size == before.size
+    invariant every other in channel..before.size { @planes[other] == before[other] }
+    invariant every other in 0..channel {
+      @planes[other].side == side and every y in 0..side {
+        every x in 0..side { @planes[other].at(x, y) == before[other].at(y, x) }
+      }
+    }
+
+    transpose_plane(plane, edit spare)
+    swap(edit plane, edit spare)
+  }
+
+  @spare = spare
+  @layout.is_transposed = false
+}
+
+inline fn transpose_plane(from: Plane, edit to: Plane) {
+  proved require to.side == from.side
+  claim to.side == from.side
+  claim every y in 0..to.side {
+    every x in 0..to.side { to.at(x, y) == from.at(y, x) }
+  }
+
+  spec side = to.side
+  to.bands.parallel_each((number, edit band) => {
+    invariant every other, bytes in to.bands { bytes.size == canvases.band_size(side, other) }
+    invariant every y in 0..min(number * band_height, side) {
+      every x in 0..side {
+        pixel_in(to.bands[y / band_height], side, x, y % band_height) == from.at(y, x)
+      }
+    }
+
+    transpose_band(from, number * band_height, edit band)
+  })
+}
+
+// Makes a band's rows from the columns that begin with `top`.
+fn transpose_band(plane: Plane, top: Size, edit band: [u8]) {
+  spec height = min(band_height, plane.side - top)
+  proved require top < plane.side
+  claim every y in 0..height {
+    every x in 0..plane.side { pixel_in(band, plane.side, x, y) == plane.at(top + y, x) }
+  }
+
+  side = plane.side
+  for number, from in plane.bands {
+    invariant every y in 0..height {
+      every x in 0..min(number * band_height, side) {
+        pixel_in(band, side, x, y) == plane.at(top + y, x)
+      }
+    }
+
+    left = number * band_height
+    shuffles.transpose(
+      from,
+      edit band,
+      Crossing { side, top, left },
+      min(band_height, side - top),
+      min(band_height, side - left),
+    )
+  }
+}
+
+// The board's picture is `start`, kneaded for this many rounds.
+pub spec fn Board.shows(
+  self,
+  start: [Plane],
+  recipe: [Step],
+  rounds: Int,
+  direction: Direction,
+) -> Bool {
+  start.size == @planes.size and every channel in 0..start.size {
+    every spot: Spot {
+      to = after_rounds(recipe, @side, spot, rounds)
+      if is_inside(spot, @side) {
+        match direction {
+          :forward => @at(channel, to) == start[channel].at(spot.x, spot.y)
+          :backward => @at(channel, spot) == start[channel].at(to.x, to.y)
+        }
+      }
+    }
+  }
 }
 
 pub fn knead(
@@ -250,8 +491,18 @@ pub fn knead(
   rounds: Size,
   direction: Direction = :forward,
 ) -> List<Plane> {
+  claim is_kneaded(old planes, result, recipe, (old planes)[0].side, rounds, direction)
+
+  spec start = planes
   var board = Board(planes)
-  for _ in 0..rounds { board.knead(recipe, direction) }
+  for round in 0..rounds {
+    invariant board.side == start[0].side and board.shows(start, recipe, round, direction)
+
+    spec before = board
+    board.knead(recipe, direction)
+    proof one_more_round(start, before, board, recipe, round, direction)
+  }
+
   board.settle()
   take board.planes
 }

@@ -5,6 +5,7 @@ import parallel
 import cpu/simd512
 import ./geometry { Side }
 import ./plain_kneading { Dough }
+import ./shuffles { pixel_in }
 
 // The rows that are allocated together, and that one core works on at a time.
 pub const band_height = 32
@@ -24,6 +25,17 @@ pub data Plane { side: Side, bands: List<List<u8>> }
   where bands.size == band_count(side),
     every number, band in bands { band.size == band_size(side, number) }
 
+// What a plane means: the byte that it has for a pixel.
+pub spec fn Plane.at(self, x: Int, y: Int) -> u8 {
+  opaque
+
+  if y >= 0 and @bands.get(y / band_height) is some(band) {
+    pixel_in(band, @side, x, y % band_height)
+  } else {
+    0
+  }
+}
+
 // Calls `write` with the number and the bytes of each band, on all cores.
 pub inline fn Plane.write_bands(edit self, write: pure fn(Int, edit [u8])) {
   @bands.parallel_each((number, edit band) => write(number, edit band))
@@ -41,6 +53,8 @@ pub inline fn Plane.filled_by(side: Side, fill: pure fn(Int, edit [u8])) -> Plan
 }
 
 pub inline fn Plane.row(self, y: Size) -> [u8] {
+  claim result.size == @side and every x in 0..@side { result[x] == @at(x, y) }
+
   @bands[y / band_height][y % band_height * @side..][..@side]
 }
 

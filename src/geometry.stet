@@ -91,3 +91,22 @@ pub spec fn is_first_return(recipe: [Step], side: Side, rounds: Int) -> Bool {
     if 0 < k.count < rounds { not are_all_home(recipe, side, k.count) }
   }
 }
+
+pub proof fn first_step_comes_first(steps: [Step], side: Side, spot: Spot) {
+  require steps.size > 0
+
+  claim after_steps(steps, side, spot)
+    == after_steps(steps[1..], side, after_step(steps[0], side, spot))
+
+  if steps.size > 1 { first_step_comes_first(steps[..steps.size - 1], side, spot) }
+}
+
+pub proof fn rounds_add(recipe: [Step], side: Side, spot: Spot, first: Int, more: Int) {
+  require first >= 0, more >= 0
+  decreases more
+
+  claim after_rounds(recipe, side, after_rounds(recipe, side, spot, first), more)
+    == after_rounds(recipe, side, spot, first + more)
+
+  if more > 0 { rounds_add(recipe, side, spot, first, more - 1) }
+}

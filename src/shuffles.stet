@@ -66,6 +66,12 @@ type Block = [[u8; lanes]; lanes]
 // Interleaves the top half of a block with the bottom half. That rotates the eight bits of each
 // pixel's index by one, so doing it four times swaps its row with its column.
 inline fn riffle(block: Block) -> Block {
+  claim every row in 0..lanes {
+    every k in 0..lanes {
+      result[row][k] == block[k % 2 * 8 + row / 2][row % 2 * 8 + k / 2]
+    }
+  }
+
   half = lanes / 2
   var riffled = [[u8(0); lanes]; lanes]
   for row in 0..lanes {
@@ -82,29 +88,160 @@ inline fn riffle(block: Block) -> Block {
   riffled
 }
 
-// Writes the first `width` columns of `height` rows as rows. In both, rows start `stride` apart.
-pub simd fn transpose(from: [u8], edit to: [u8], stride: Size, width: Size, height: Size) {
+inline fn transposed(block: Block) -> Block {
+  claim every row in 0..lanes {
+    every k in 0..lanes { result[row][k] == block[k][row] }
+  }
+
+  riffle(riffle(riffle(riffle(block))))
+}
+
+// The pixel at a column and a row of some rows that are `side` long.
+pub spec fn pixel_in(rows: [u8], side: Int, x: Int, y: Int) -> u8 {
+  opaque
+
+  rows.get(y * side + x) else 0
+}
+
+// Writes `pixels` to the row `y`, from the column `left` on.
+inline fn write_to_row(edit rows: [u8], side: Size, left: Size, y: Size, pixels: [u8]) {
+  proved require left + pixels.size <= side
+  claim every row in 0..side {
+    every x in 0..side {
+      pixel_in(rows, side, x, row)
+        == if row == y and left <= x < left + pixels.size {
+          pixels[x - left]
+        } else {
+          pixel_in(old rows, side, x, row)
+        }
+    }
+  }
+
+  rows[y * side + left..][..pixels.size].copy_from(pixels)
+}
+
+// A band's columns from `top` on become another's rows, from the column `left` on.
+pub data Crossing { side: Size, top: Size, left: Size }
+
+// In the first `rows` of `to`, the first `columns` from `left` have been written. The rest are as
+// they were `before`.
+pub spec fn Crossing.is_written(
+  self,
+  from: [u8],
+  before: [u8],
+  to: [u8],
+  rows: Int,
+  columns: Int,
+) -> Bool {
+  every y in 0..@side {
+    every x in 0..@side {
+      pixel_in(to, @side, x, y)
+        == if y < rows and @left <= x < @left + columns {
+          pixel_in(from, @side, @top + y, x - @left)
+        } else {
+          pixel_in(before, @side, x, y)
+        }
+    }
+  }
+}
+
+// Writes `width` columns of `height` rows as rows.
+pub simd fn transpose(from: [u8], edit to: [u8], crossing: Crossing, width: Size, height: Size) {
+  proved require crossing.left + height <= crossing.side, width <= crossing.side
+  claim crossing.is_written(from, old to, to, width, height)
+
+  Crossing { side, top, left } = crossing
+  spec before = to
   if width % lanes != 0 or height % lanes != 0 {
     for x in 0..width {
-      for y in 0..height { to[x * stride + y] = from[y * stride + x] }
+      invariant crossing.is_written(from, before, to, x, height)
+
+      for y in 0..height {
+        invariant every row in 0..side {
+          every column in 0..side {
+            pixel_in(to, side, column, row)
+              == if row <= x and left <= column < left + (if row < x { height } else { y }) {
+                pixel_in(from, side, top + row, column - left)
+              } else {
+                pixel_in(before, side, column, row)
+              }
+          }
+        }
+
+        write_to_row(edit to, side, left + y, x, [from[y * side + top + x]])
+      }
     }
 
     return
   }
 
-  for x in 0..width by lanes {
-    for y in 0..height by lanes {
-      var block = [[u8(0); lanes]; lanes]
-      for row in 0..lanes {
-        line = from[(y + row) * stride + x..][..lanes]
-        for k in 0..lanes { block[row][k] = line[k] }
+  for across in 0..width / lanes {
+    invariant crossing.is_written(from, before, to, across * lanes, height)
+
+    x = across * lanes
+    for down in 0..height / lanes {
+      invariant every row in 0..side {
+        every column in 0..side {
+          pixel_in(to, side, column, row)
+            == if row < x + lanes
+                and left <= column < left + (if row < x { height } else { down * lanes }) {
+                  pixel_in(from, side, top + row, column - left)
+                } else {
+                  pixel_in(before, side, column, row)
+                }
+        }
       }
 
-      block = riffle(riffle(riffle(riffle(block))))
-      for row in 0..lanes {
-        edit line = to[(x + row) * stride + y..][..lanes]
-        for k in 0..lanes { line[k] = block[row][k] }
+      y = down * lanes
+      write_block(edit to, side, left + y, x, transposed(read_block(from, side, top + x, y)))
+    }
+  }
+}
+
+inline fn read_block(rows: [u8], side: Size, left: Size, top: Size) -> Block {
+  claim every row in 0..lanes {
+    every k in 0..lanes { result[row][k] == pixel_in(rows, side, left + k, top + row) }
+  }
+
+  var block = [[u8(0); lanes]; lanes]
+  for row in 0..lanes {
+    invariant every done in 0..row {
+      every k in 0..lanes { block[done][k] == pixel_in(rows, side, left + k, top + done) }
+    }
+
+    line = rows[(top + row) * side + left..][..lanes]
+    for k in 0..lanes { block[row][k] = line[k] }
+  }
+
+  block
+}
+
+inline fn write_block(edit rows: [u8], side: Size, left: Size, top: Size, block: Block) {
+  proved require left + lanes <= side
+  claim every y in 0..side {
+    every x in 0..side {
+      pixel_in(rows, side, x, y)
+        == if top <= y < top + lanes and left <= x < left + lanes {
+          block[y - top][x - left]
+        } else {
+          pixel_in(old rows, side, x, y)
+        }
+    }
+  }
+
+  spec before = rows
+  for row in 0..lanes {
+    invariant every y in 0..side {
+      every x in 0..side {
+        pixel_in(rows, side, x, y)
+          == if top <= y < top + row and left <= x < left + lanes {
+            block[y - top][x - left]
+          } else {
+            pixel_in(before, side, x, y)
+          }
       }
     }
+
+    write_to_row(edit rows, side, left, top + row, block[row])
   }
 }

@@ -6,6 +6,20 @@ import ./shuffles
 // or before it if it's reversed.
 pub data Axis { start: Int = 0, is_reversed: Bool = false }
 
+pub spec fn Axis.fits(self, size: Int) -> Bool { 0 <= @start < size }
+
+// What an axis means: where the pixel at `index` is stored, if the line has `size` of them.
+pub spec fn Axis.stored_at(self, index: Int, size: Int) -> Int {
+  unwrapped = if @is_reversed { @start - index } else { @start + index }
+  if unwrapped < 0 {
+    unwrapped + size
+  } else if unwrapped >= size {
+    unwrapped - size
+  } else {
+    unwrapped
+  }
+}
+
 // Returns where a pixel is stored, if the line has `size` of them.
 pub inline fn Axis.position(self, index: Int, size: Int) -> Int {
   require 0 <= index <= size
@@ -39,6 +53,14 @@ pub inline fn Axis.each_span(self, from: Int, to: Int, size: Int, visit: fn(Int,
 
 pub data Strand { line: [u8], axis: Axis }
 
+pub spec fn Strand.pixel(self, index: Int) -> u8 {
+  @line.get(@axis.stored_at(index, @line.size)) else 0
+}
+
+pub spec fn Strand.has_room_for(self, count: Int) -> Bool {
+  @axis.fits(@line.size) and count <= @line.size
+}
+
 pub inline fn Strand.at(self, index: Int) -> u8 { @line[@axis.position(index, @line.size)] }
 
 pub inline fn Strand.skipping(self, count: Int) -> Strand {
@@ -61,8 +83,14 @@ inline fn Strand.stored(self, count: Int) -> [u8] {
 
 // Fills `to` with the strand's first pixels.
 pub fn Strand.copy_to(self, edit to: [u8]) {
-  var rest = self, done = 0
+  proved require @has_room_for(to.size)
+  claim every i in 0..to.size { to[i] == @pixel(i) }
+
+  var done = 0
   while done < to.size {
+    invariant every i in 0..done { to[i] == @pixel(i) }
+
+    rest = @skipping(done)
     count = min(to.size - done, rest.unbroken())
     if @axis.is_reversed {
       shuffles.copy_reversed(rest.stored(count), edit to[done..][..count])
@@ -70,15 +98,19 @@ pub fn Strand.copy_to(self, edit to: [u8]) {
       to[done..][..count].copy_from(rest.stored(count))
     }
 
-    rest = rest.skipping(count)
     done += count
   }
 }
 
 // Fills `to` with the strand's first pixel, its third, and so on.
 pub inline fn Strand.copy_alternate_to(self, edit to: [u8]) {
+  proved require @has_room_for(2 * to.size - 1)
+  claim every i in 0..to.size { to[i] == @pixel(2 * i) }
+
   var done = 0
   while done < to.size {
+    invariant every i in 0..done { to[i] == @pixel(2 * i) }
+
     rest = @skipping(2 * done)
     count = min(to.size - done, (rest.unbroken() + 1) / 2)
     if @axis.is_reversed {
@@ -91,19 +123,37 @@ pub inline fn Strand.copy_alternate_to(self, edit to: [u8]) {
   }
 }
 
+pub spec fn alternating(even: Strand, odd: Strand, index: Int) -> u8 {
+  if index % 2 == 0 { even.pixel(index / 2) } else { odd.pixel(index / 2) }
+}
+
 // Fills `to` with pixels from each strand in turn.
 pub inline fn interleave(even: Strand, odd: Strand, edit to: [u8]) {
+  proved require even.has_room_for((to.size + 1) / 2), odd.has_room_for(to.size / 2)
+  claim every i in 0..to.size { to[i] == alternating(even, odd, i) }
+
   pairs = to.size / 2
   if to.size % 2 == 1 { to[2 * pairs] = even.at(pairs) }
 
   // At most one line of a picture is made from strands that go opposite ways.
   if even.axis.is_reversed != odd.axis.is_reversed {
-    for i in 0..pairs { (to[2 * i], to[2 * i + 1]) = (even.at(i), odd.at(i)) }
+    for i in 0..pairs {
+      invariant every at in 0..to.size {
+        if at < 2 * i or at >= 2 * pairs { to[at] == alternating(even, odd, at) }
+      }
+
+      (to[2 * i], to[2 * i + 1]) = (even.at(i), odd.at(i))
+    }
+
     return
   }
 
   var done = 0
   while done < pairs {
+    invariant every at in 0..to.size {
+      if at < 2 * done or at >= 2 * pairs { to[at] == alternating(even, odd, at) }
+    }
+
     (evens, odds) = (even.skipping(done), odd.skipping(done))
     count = min(pairs - done, min(evens.unbroken(), odds.unbroken()))
     edit merged = to[2 * done..][..2 * count]
@@ -111,6 +161,15 @@ pub inline fn interleave(even: Strand, odd: Strand, edit to: [u8]) {
       shuffles.interleave_reversed(evens.stored(count), odds.stored(count), edit merged)
     } else {
       shuffles.interleave(evens.stored(count), odds.stored(count), edit merged)
+    }
+
+    prove every i in 0..count {
+      merged[2 * i] == even.pixel(done + i) and merged[2 * i + 1] == odd.pixel(done + i)
+    }
+
+    prove every at in 0..2 * count { merged[at] == alternating(even, odd, 2 * done + at) } by {
+      prove merged[2 * (at / 2)] == even.pixel(done + at / 2)
+        and merged[2 * (at / 2) + 1] == odd.pixel(done + at / 2)
     }
 
     done += count
