@@ -4,9 +4,8 @@ import ./plain_kneading { Dough }
 type SmallSide = Int where 1 <= it <= 20
 
 fn kneaded(dough: Dough, recipe: [Step], rounds: Size, direction: Direction) -> Dough {
-  var canvas = Canvas.of(dough)
-  canvas.planes = knead(canvas.planes, recipe, rounds, direction)
-  canvas.dough()
+  canvas = Canvas.of(dough)
+  Canvas(dough.side, knead(canvas.planes, recipe, rounds, direction), canvas.palette).dough()
 }
 
 test "a board agrees with plain kneading" (

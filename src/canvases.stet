@@ -60,20 +60,90 @@ pub inline fn Plane.row(self, y: Size) -> [u8] {
 
 // Returns the number whose bytes are in `planes`, with the highest first.
 pub inline fn number_at(planes: [Plane], x: Size, y: Size) -> u32 {
+  claim result == big_endian(planes.map(plane => plane.at(x, y)))
+
   var number: u32 = 0
-  for plane in planes { number = (number << 8) | u32(plane.row(y)[x]) }
+  for done, plane in planes {
+    invariant number == big_endian(planes[..done].map(plane_done => plane_done.at(x, y)))
+
+    number = number * 256 + u32(plane.row(y)[x])
+  }
+
   number
 }
 
 pub type Rgb = [u8; 3]
 
-// Each of the palette's colors is different, and is somewhere in the picture.
-pub data Canvas { side: Side, planes: List<Plane>, palette: List<Rgb>? }
+// The color of a pixel, in a file's run of reds, greens and blues.
+pub spec fn color_among(levels: [u8], pixel: Int) -> Rgb {
+  [levels.get(3 * pixel) else 0, levels.get(3 * pixel + 1) else 0, levels.get(3 * pixel + 2) else 0]
+}
+
+spec fn color_in(palette: [Rgb], number: u8) -> Rgb { palette.get(number) else [0, 0, 0] }
+
+// Each pixel's number is in the palette, and no color has two numbers.
+pub spec fn is_numbered_by(plane: Plane, palette: [Rgb]) -> Bool {
+  palette.all_distinct(color => color) and every y in 0..plane.side {
+    every x in 0..plane.side { plane.at(x, y) < palette.size }
+  }
+}
+
+pub type Canvas {
+  pub readonly side: Side,
+  pub readonly planes: List<Plane>,
+  pub readonly palette: List<Rgb>?,
+}
   where planes.size == (if palette is none { 3 } else { 1 }),
     planes.all(plane => plane.side == side)
+  claim if @palette is some(colors) { is_numbered_by(@planes[0], colors) }
+
+pub fn Canvas.new(side: Side, take planes: List<Plane>, take palette: List<Rgb>?) -> Canvas {
+  proved require if palette is some(colors) {
+    planes.size == 1 and is_numbered_by(planes[0], colors)
+  }
+
+  claim result.side == side and result.planes == old planes and result.palette == old palette
+
+  Canvas { side, planes, palette }
+}
+
+pub fn Canvas.into_parts(take self) -> (List<Plane>, List<Rgb>?) {
+  claim result.0 == old @planes and result.1 == old @palette
+
+  Canvas { planes, palette, .. } = take self
+  (planes, palette)
+}
+
+// What a canvas means: the color of the pixel at a column and a row.
+pub spec fn Canvas.color(self, x: Int, y: Int) -> Rgb {
+  opaque
+
+  if @palette is some(colors) { return color_in(colors, @planes[0].at(x, y)) }
+  [@planes[0].at(x, y), @planes[1].at(x, y), @planes[2].at(x, y)]
+}
+
+// A band's pixels, as numbers in a palette.
+pub type Numbered { numbers: List<u8>, palette: List<Rgb> }
+  claim every number in @numbers { number < @palette.size }
 
 // One band of a picture. It has a palette of its own, so that bands can be read in any order.
-pub type Band = numbered(List<u8>, List<Rgb>) | split(List<List<u8>>)
+pub type Band = numbered(Numbered) | split(List<u8>, List<u8>, List<u8>)
+
+// What a band means: the color of each of its pixels, row by row.
+pub spec fn Band.color(self, pixel: Int) -> Rgb {
+  match self {
+    :numbered(own) => if own.numbers.get(pixel) is some(number) {
+      color_in(own.palette, number)
+    } else {
+      [0, 0, 0]
+    }
+    :split(reds, greens, blues) => [
+      reds.get(pixel) else 0,
+      greens.get(pixel) else 0,
+      blues.get(pixel) else 0,
+    ]
+  }
+}
 
 // This isn't the number of any color, so a palette has at most this many.
 const unnumbered: u8 = 255
@@ -83,16 +153,23 @@ const stretch = 1024
 
 // `levels` has the red, green and blue of each pixel.
 pub fn Band.of(levels: [u8]) -> Band {
+  claim every pixel in 0..levels.size / 3 { result.color(pixel) == color_among(levels, pixel) }
+
   count = levels.size / 3
   var numbers = List.filled(count, u8(0))
-  if number_colors(levels, edit numbers) is some(palette) { return :numbered(numbers, palette) }
+  if number_colors(levels, edit numbers) is some(palette) {
+    return :numbered(Numbered { numbers, palette })
+  }
+
   var greens = List.filled(count, u8(0)), blues = List.filled(count, u8(0))
   separate(levels, edit numbers, edit greens, edit blues)
-  :split([numbers, greens, blues])
+  :split(numbers, greens, blues)
 }
 
 simd fn separate(levels: [u8], edit reds: [u8], edit greens: [u8], edit blues: [u8]) {
   require levels.size == 3 * reds.size, greens.size == reds.size, blues.size == reds.size
+
+  claim every i in 0..reds.size { color_among(levels, i) == [reds[i], greens[i], blues[i]] }
 
   simd512.enable()
   for i in 0..reds.size {
@@ -103,56 +180,111 @@ simd fn separate(levels: [u8], edit reds: [u8], edit greens: [u8], edit blues: [
 simd fn combine(reds: [u8], greens: [u8], blues: [u8], edit levels: [u8]) {
   require levels.size == 3 * reds.size, greens.size == reds.size, blues.size == reds.size
 
+  claim every i in 0..reds.size { color_among(levels, i) == [reds[i], greens[i], blues[i]] }
+
   simd512.enable()
   for i in 0..reds.size {
     (levels[3 * i], levels[3 * i + 1], levels[3 * i + 2]) = (reds[i], greens[i], blues[i])
   }
 }
 
+spec fn stands_for(number: u8, palette: [Rgb], color: Rgb) -> Bool {
+  number < palette.size and palette[number] == color
+}
+
 // Returns the palette, or none if there are too many colors for one.
 fn number_colors(levels: [u8], edit numbers: [u8]) -> List<Rgb>? {
-  var palette = List<Rgb>()
-  var reds = [u8(0); stretch], greens = [u8(0); stretch], blues = [u8(0); stretch]
-  for start in 0..numbers.size by stretch {
-    count = min(stretch, numbers.size - start)
-    piece = levels[3 * start..][..3 * count]
-    edit numbered = numbers[start..][..count]
+  claim if result is some(palette) {
+    every i in 0..numbers.size { stands_for(numbers[i], palette, color_among(levels, i)) }
+  }
 
-    // Much of a painting is flat.
-    first: Rgb = [piece[0], piece[1], piece[2]]
-    if piece[3..] == piece[..piece.size - 3] and palette.find(first) is some(number) {
-      numbered.fill(u8(number))
-      continue
+  var palette = List<Rgb>(), scratch = Channels {}
+  for part in 0..numbers.size.ceil_div(stretch) {
+    invariant palette.size <= unnumbered
+    invariant every i in 0..min(part * stretch, numbers.size) {
+      stands_for(numbers[i], palette, color_among(levels, i))
     }
 
-    separate(piece, edit reds[..count], edit greens[..count], edit blues[..count])
-    numbered.fill(unnumbered)
-    var marked = 0
-    loop {
-      for number in marked..palette.size {
-        mark(
-          reds[..count],
-          greens[..count],
-          blues[..count],
-          palette[number],
-          u8(number),
-          edit numbered,
-        )
-      }
+    start = part * stretch
+    count = min(stretch, numbers.size - start)
+    piece = levels[3 * start..][..3 * count]
+    if not number_stretch(piece, edit numbers[start..][..count], edit palette, edit scratch) {
+      return none
+    }
 
-      marked = palette.size
-      at = numbered.find(unnumbered) else break
-      if palette.size == unnumbered { return none }
-      palette.push([reds[at], greens[at], blues[at]])
+    prove every i in start..start + count {
+      color_among(levels, i) == color_among(piece, i - start)
     }
   }
 
   palette
 }
 
+type Channels {
+  reds: [u8; stretch] = [0; stretch],
+  greens: [u8; stretch] = [0; stretch],
+  blues: [u8; stretch] = [0; stretch],
+}
+
+// Adds any new colors to the palette. Returns false if there's no room for them.
+inline fn number_stretch(
+  levels: [u8],
+  edit numbers: [u8],
+  edit palette: List<Rgb>,
+  edit scratch: Channels,
+) -> Bool {
+  proved require levels.size == 3 * numbers.size, palette.size <= unnumbered
+  claim (old palette).is_prefix_of(palette) and palette.size <= unnumbered
+  claim if result {
+    every i in 0..numbers.size { stands_for(numbers[i], palette, color_among(levels, i)) }
+  }
+
+  // Much of a painting is flat.
+  first: Rgb = [levels[0], levels[1], levels[2]]
+  if levels[3..] == levels[..levels.size - 3] and palette.find(first) is some(number) {
+    numbers.fill(u8(number))
+    return true
+  }
+
+  count = numbers.size
+  separate(
+    levels,
+    edit scratch.reds[..count],
+    edit scratch.greens[..count],
+    edit scratch.blues[..count],
+  )
+  (reds, greens, blues) = (scratch.reds[..count], scratch.greens[..count], scratch.blues[..count])
+  numbers.fill(unnumbered)
+  spec known = palette
+  var marked = 0
+  loop {
+    invariant known.is_prefix_of(palette) and palette.size <= unnumbered
+    invariant every i in 0..count {
+      numbers[i] == unnumbered or stands_for(numbers[i], palette, color_among(levels, i))
+    }
+
+    for number in marked..palette.size {
+      invariant every i in 0..count {
+        numbers[i] == unnumbered or stands_for(numbers[i], palette, color_among(levels, i))
+      }
+
+      mark(reds, greens, blues, palette[number], u8(number), edit numbers)
+    }
+
+    marked = palette.size
+    at = numbers.find(unnumbered) else return true
+    if palette.size == unnumbered { return false }
+    palette.push([reds[at], greens[at], blues[at]])
+  }
+}
+
 // Gives `number` to the pixels of one color.
 simd fn mark(reds: [u8], greens: [u8], blues: [u8], color: Rgb, number: u8, edit numbers: [u8]) {
   require reds.size == numbers.size, greens.size == numbers.size, blues.size == numbers.size
+
+  claim every i in 0..numbers.size {
+    numbers[i] == if color == [reds[i], greens[i], blues[i]] { number } else { (old numbers)[i] }
+  }
 
   simd512.enable()
   for i in 0..numbers.size {
@@ -165,6 +297,8 @@ simd fn mark(reds: [u8], greens: [u8], blues: [u8], color: Rgb, number: u8, edit
 pub const small_table = 16
 
 pub inline fn as_small_table(table: [u8]) -> [u8; small_table] {
+  claim every i, entry in table { result[i] == entry }
+
   var small = [u8(0); small_table]
   small[..table.size].copy_from(table)
   small
@@ -172,6 +306,10 @@ pub inline fn as_small_table(table: [u8]) -> [u8; small_table] {
 
 // Replaces each number by its entry in `table`.
 simd fn look_up(table: [u8], edit numbers: [u8]) {
+  claim every i, number in old numbers {
+    if number < table.size { numbers[i] == table[number] }
+  }
+
   simd512.enable()
   if table.size <= small_table {
     small = as_small_table(table)
@@ -184,43 +322,118 @@ simd fn look_up(table: [u8], edit numbers: [u8]) {
 // Returns the reds, the greens or the blues of a palette.
 pub fn channel_of(palette: [Rgb], channel: Int) -> List<u8> { palette.map(color => color[channel]) }
 
-fn looked_up(table: [u8], numbers: [u8]) -> List<u8> {
-  var entries = copy numbers
-  look_up(table, edit entries)
-  entries
-}
-
 // Joins a picture's bands, from the top down.
 pub fn Canvas.of_bands(side: Side, take bands: List<Band>) -> Canvas {
-  palette = shared_palette(bands)
-  var joined = bands
-  joined.parallel_each((_, edit band) => {
-    if edit band is :numbered(numbers, own) and palette is some(colors) {
-      table = own.map(color => u8(colors.find(color) else panic("the palette has every color")))
-      if not colors.starts_with(own) { look_up(table, edit numbers) }
-    } else if band is :numbered(numbers, own) {
-      band = :split(List.filled_by(3, channel => looked_up(channel_of(own, channel), numbers)))
-    }
-  })
-
-  var planes = List.filled(if palette is none { 3 } else { 1 }, List<List<u8>>())
-  for band in take joined {
-    match take band {
-      :numbered(numbers, _) => planes[0].push(numbers)
-      :split(channels) => for channel, bytes in take channels { planes[channel].push(bytes) }
+  claim result.side == side and (old bands).size == band_count(side)
+  claim every y in 0..side {
+    every x in 0..side {
+      result.color(x, y) == (old bands)[y / band_height].color(y % band_height * side + x)
     }
   }
 
-  var whole = List<Plane>()
-  for plane in take planes { whole.push(Plane { side, bands: plane }) }
-  Canvas { side, planes: whole, palette }
+  spec given = bands
+  palette = shared_palette(bands)
+  var joined = bands
+  joined.parallel_each((number, edit band) => {
+    invariant joined.size == given.size
+      and every other in number..given.size { joined[other] == given[other] }
+    invariant every other in 0..number { joined[other].is_form_of(given[other], palette) }
+
+    band.adopt(palette)
+  })
+
+  spec adopted = joined
+  var firsts = List<List<u8>>(), all_greens = List<List<u8>>(), all_blues = List<List<u8>>()
+  for number, band in take joined {
+    invariant firsts.size == number
+      and (palette is not none or (all_greens.size == number and all_blues.size == number))
+    invariant every other in 0..number {
+      match adopted[other] {
+        :numbered(own) => firsts[other] == own.numbers
+        :split(reds, greens, blues) =>
+          firsts[other] == reds and all_greens[other] == greens and all_blues[other] == blues
+      }
+    }
+
+    match take band {
+      :numbered(own) => firsts.push(own.into_numbers())
+      :split(reds, greens, blues) => {
+        firsts.push(reds)
+        all_greens.push(greens)
+        all_blues.push(blues)
+      }
+    }
+  }
+
+  var planes: List<Plane> = [Plane { side, bands: firsts }]
+  if palette is none {
+    planes.push(Plane { side, bands: all_greens })
+    planes.push(Plane { side, bands: all_blues })
+  }
+
+  proof pixels_are_in_bands(side)
+  Canvas { side, planes, palette }
+}
+
+inline fn Numbered.into_numbers(take self) -> List<u8> { take @numbers }
+
+pub proof fn pixels_are_in_bands(side: Side) {
+  claim every y in 0..side {
+    every x in 0..side {
+      y / band_height < band_count(side)
+        and 0 <= y % band_height * side + x < band_size(side, y / band_height)
+    }
+  }
+}
+
+// This band has the other's colors, in the form that a canvas with this palette needs.
+spec fn Band.is_form_of(self, other: Band, palette: List<Rgb>?) -> Bool {
+  (every pixel: Int { @color(pixel) == other.color(pixel) }) and match self {
+    :numbered(own) => palette == own.palette
+    :split(_, _, _) => palette is none
+  }
+}
+
+fn Band.adopt(edit self, palette: List<Rgb>?) {
+  proved require palette is none or self is :numbered(_)
+  claim @is_form_of(old self, palette)
+
+  if edit self is :numbered(own) and palette is some(colors) {
+    own.renumber(colors)
+  } else if self is :numbered(own) {
+    self = :split(own.channel(0), own.channel(1), own.channel(2))
+  }
+}
+
+fn Numbered.renumber(edit self, colors: [Rgb]) {
+  claim @palette == colors and @numbers.size == old @numbers.size
+  claim every i, number in @numbers { colors[number] == (old @palette)[(old @numbers)[i]] }
+
+  table = @palette.map(color => u8(colors.find(color) else panic("the palette has every color")))
+  if not colors.starts_with(@palette) { look_up(table, edit @numbers) }
+  @palette = copy colors
+}
+
+fn Numbered.channel(self, channel: Int) -> List<u8> {
+  require 0 <= channel < 3
+
+  claim result.size == @numbers.size
+    and every i, number in @numbers { result[i] == @palette[number][channel] }
+
+  var levels = copy @numbers
+  look_up(channel_of(@palette, channel), edit levels)
+  levels
 }
 
 fn shared_palette(bands: [Band]) -> List<Rgb>? {
+  claim if result is some(palette) {
+    palette.all_distinct(color => color) and every band in bands { band is :numbered(_) }
+  }
+
   var colors = Set<Rgb>()
   for band in bands {
-    :numbered(_, own) = band else return none
-    colors.extend(own)
+    :numbered(own) = band else return none
+    colors.extend(own.palette)
     if colors.size > unnumbered { return none }
   }
 
@@ -231,11 +444,37 @@ fn shared_palette(bands: [Band]) -> List<Rgb>? {
 pub fn Canvas.of_levels(side: Side, levels: [u8]) -> Canvas {
   require levels.size == 3 * side * side
 
-  Canvas.of_bands(side, parallel.map(levels.chunks(3 * side * band_height).list(), Band.of))
+  claim result.side == side
+  claim every y in 0..side {
+    every x in 0..side { result.color(x, y) == color_among(levels, y * side + x) }
+  }
+
+  bands = parallel.filled_by(band_count(side), band => Band.of(levels_of_band(levels, side, band)))
+  proof pixels_are_in_bands(side)
+  prove every y in 0..side {
+    every x in 0..side {
+      color_among(levels_of_band(levels, side, y / band_height), y % band_height * side + x)
+        == color_among(levels, y * side + x)
+    }
+  }
+
+  Canvas.of_bands(side, bands)
+}
+
+inline fn levels_of_band(levels: [u8], side: Side, band: Int) -> [u8] {
+  levels[3 * side * band_height * band..][..3 * band_size(side, band)]
 }
 
 // Writes the red, green and blue of each pixel in a band.
 pub fn Canvas.write_levels(self, band: Size, edit levels: [u8]) {
+  claim levels.size == 3 * band_size(@side, band)
+  claim every y in band * band_height..min((band + 1) * band_height, @side) {
+    every x in 0..@side {
+      color_among(levels, y % band_height * @side + x) == @color(x, y)
+    }
+  }
+
+  proof pixels_are_in_bands(@side)
   first = @planes[0].bands[band]
   some(palette) =
     @palette else return combine(first, @planes[1].bands[band], @planes[2].bands[band], edit levels)
@@ -245,6 +484,10 @@ pub fn Canvas.write_levels(self, band: Size, edit levels: [u8]) {
 
 simd fn paint(palette: [Rgb], numbers: [u8], edit levels: [u8]) {
   require levels.size == 3 * numbers.size
+
+  claim every i, number in numbers {
+    if number < palette.size { color_among(levels, i) == palette[number] }
+  }
 
   simd512.enable()
   if palette.size > small_table {
@@ -272,6 +515,15 @@ pub fn Canvas.of(dough: Dough) -> Canvas {
   Canvas.of_levels(dough.side, levels)
 }
 
+pub spec fn code_of(color: Rgb) -> Int { color[0] * 65_536 + color[1] * 256 + color[2] }
+
+// Returns a row's pixels as 0xRRGGBB, for text.
+pub fn Canvas.row(self, y: Size) -> List<u32> {
+  claim result.size == @side and every x, code in result { code == code_of(@color(x, y)) }
+
+  colors_in_row(@planes, @palette, y)
+}
+
 // Returns a row's pixels as 0xRRGGBB, working them out one at a time.
 pub fn colors_in_row(planes: [Plane], palette: List<Rgb>?, y: Size) -> List<u32> {
   some(colors) = palette else return List.filled_by(planes[0].side, x => number_at(planes, x, y))
@@ -282,8 +534,5 @@ pub fn colors_in_row(planes: [Plane], palette: List<Rgb>?, y: Size) -> List<u32>
 }
 
 pub fn Canvas.dough(self) -> Dough {
-  Dough {
-    side: @side,
-    pixels: List.filled_by(@side, y => colors_in_row(@planes, @palette, y)).flatten(),
-  }
+  Dough { side: @side, pixels: List.filled_by(@side, y => @row(y)).flatten() }
 }

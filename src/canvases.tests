@@ -31,6 +31,15 @@ test "bands have palettes of their own, which may be too many together" {
   check_round_trip(Dough { side: 70, pixels: List.filled_by(4900, at => u32(at * colors / 4900)) })
 }
 
+test "a stretch is flat only if red, green and blue all are" {
+  odd_color = each(1, 1 << 8, 1 << 16)
+  odd_at = each(1, 1025, 2047)
+  check_round_trip(Dough {
+    side: 64,
+    pixels: List.filled_by(4096, at => u32(odd_color * Int(at == odd_at))),
+  })
+}
+
 test "a flat stretch can end at any pixel" {
   mark_at = each(0, 1023, 1024, 1025, 2047, 2048, 4095)
   check_round_trip(Dough { side: 64, pixels: List.filled_by(4096, at => u32(Int(at == mark_at))) })

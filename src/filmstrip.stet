@@ -28,7 +28,8 @@ pub fn frame_bytes(picture: Picture, display: Display) -> Int {
 pub fn draw(take picture: Picture, recipe: [Step], rounds: Size, display: Display) -> Text {
   width = shown_width(picture, display)
   Picture { format, canvas } = take picture
-  Canvas { side, planes, palette } = take canvas
+  side = canvas.side
+  (planes, palette) = canvas.into_parts()
   var board = Board(planes), frames = List<List<Text>>()
   frame_width = max(width, "round {rounds}".size)
   for round in 0..=rounds {

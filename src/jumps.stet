@@ -30,8 +30,9 @@ pub fn knead_far(take canvas: Canvas, recipe: [Step], rounds: Nat, direction: Di
 }
 
 fn knead(take canvas: Canvas, recipe: [Step], rounds: Size, direction: Direction) -> Canvas {
-  Canvas { side, planes, palette } = take canvas
-  Canvas { side, planes: boards.knead(planes, recipe, rounds, direction), palette }
+  side = canvas.side
+  (planes, palette) = canvas.into_parts()
+  Canvas(side, boards.knead(planes, recipe, rounds, direction), palette)
 }
 
 // A jump costs about as much as this many passes over one plane, and as two more for each step.
@@ -58,7 +59,8 @@ const pixels_per_job = 1 << 17
 
 fn jump(take canvas: Canvas, found: Cycles, rounds: Nat, direction: Direction) -> Canvas {
   before = Snapshot.of(canvas)
-  Canvas { side, planes, palette } = take canvas
+  side = canvas.side
+  (planes, palette) = canvas.into_parts()
   depth = planes.size
 
   // The planes' bands are dealt together, so that a bin's are all in one stretch.
@@ -92,7 +94,7 @@ fn jump(take canvas: Canvas, found: Cycles, rounds: Nat, direction: Direction) -
     bands: List.filled_by(band_count(side), number => bands[number * depth + channel].take()),
   })
 
-  Canvas { side, planes: moved, palette }
+  Canvas(side, moved, palette)
 }
 
 // A cycle that has gone whole laps is left out, unless its pixels were erased.

@@ -195,11 +195,7 @@ fn Fields.decimal_levels(edit self) -> List<u8> {
 pub fn write<E>(picture: Picture, add: fn([u8]) fails E) {
   side = picture.canvas.side
   match picture.format {
-    :text => for y in 0..side {
-      add(
-        "{letters_of(canvases.colors_in_row(picture.canvas.planes, picture.canvas.palette, y))}\n"
-      )
-    }
+    :text => for y in 0..side { add("{letters_of(picture.canvas.row(y))}\n") }
     :ppm(brightest) => {
       add("P6\n{side} {side}\n{brightest}\n")
       var buffer = List.filled(3 * canvases.band_size(side, 0), u8(0))
