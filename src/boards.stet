@@ -492,6 +492,7 @@ pub fn knead(
   direction: Direction = :forward,
 ) -> List<Plane> {
   claim is_kneaded(old planes, result, recipe, (old planes)[0].side, rounds, direction)
+  claim every plane in result { plane.side == (old planes)[0].side }
 
   spec start = planes
   var board = Board(planes)

@@ -101,6 +101,40 @@ pub proof fn first_step_comes_first(steps: [Step], side: Side, spot: Spot) {
   if steps.size > 1 { first_step_comes_first(steps[..steps.size - 1], side, spot) }
 }
 
+pub proof fn steps_never_collide(steps: [Step], side: Side, one: Spot, other: Spot) {
+  require is_inside(one, side), is_inside(other, side), one != other
+
+  claim after_steps(steps, side, one) != after_steps(steps, side, other)
+
+  if steps.last() is some(last) {
+    earlier = steps[..steps.size - 1]
+    steps_never_collide(earlier, side, one, other)
+    pixels_never_collide(
+      last,
+      side,
+      after_steps(earlier, side, one),
+      after_steps(earlier, side, other),
+    )
+  }
+}
+
+pub proof fn rounds_never_collide(recipe: [Step], side: Side, one: Spot, other: Spot, rounds: Int) {
+  require is_inside(one, side), is_inside(other, side), one != other
+  decreases rounds
+
+  claim after_rounds(recipe, side, one, rounds) != after_rounds(recipe, side, other, rounds)
+
+  if rounds > 0 {
+    rounds_never_collide(recipe, side, one, other, rounds - 1)
+    steps_never_collide(
+      recipe,
+      side,
+      after_rounds(recipe, side, one, rounds - 1),
+      after_rounds(recipe, side, other, rounds - 1),
+    )
+  }
+}
+
 pub proof fn rounds_add(recipe: [Step], side: Side, spot: Spot, first: Int, more: Int) {
   require first >= 0, more >= 0
   decreases more

@@ -8,6 +8,7 @@ import cpu/simd512
 import ./boards
 import ./canvases { Canvas, Plane, band_count, band_height }
 import ./cycles { Cycles }
+import ./kneadings { is_kneading_of }
 import ./multiples { remainder }
 import ./recipes { Direction, Step }
 import ./runs { Run }
@@ -30,9 +31,14 @@ pub fn knead_far(take canvas: Canvas, recipe: [Step], rounds: Nat, direction: Di
 }
 
 fn knead(take canvas: Canvas, recipe: [Step], rounds: Size, direction: Direction) -> Canvas {
+  claim is_kneading_of(result, old canvas, recipe, rounds, direction)
+
+  spec before = canvas
   side = canvas.side
   (planes, palette) = canvas.into_parts()
-  Canvas(side, boards.knead(planes, recipe, rounds, direction), palette)
+  kneaded = boards.knead(planes, recipe, rounds, direction)
+  proof kneadings.numbers_are_kept(before, kneaded, recipe, rounds, direction)
+  Canvas(side, kneaded, palette)
 }
 
 // A jump costs about as much as this many passes over one plane, and as two more for each step.
