@@ -9,9 +9,9 @@ import ./boards
 import ./canvases { Canvas, Plane, band_count, band_height }
 import ./cycles { Cycles }
 import ./kneadings { is_kneading_of }
-import ./multiples { remainder }
+import ./multiples { AnyCount, remainder }
 import ./recipes { Direction, Step }
-import ./runs { Run }
+import ./runs { Run, Walk }
 import ./snapshots { Depth, Snapshot, strip }
 import ./walkers { Route, group, lanes }
 
@@ -110,7 +110,7 @@ fn runs_to_move(found: Cycles, rounds: Nat, direction: Direction, is_erased: Boo
     ahead = remainder(rounds, family.length)
     if ahead == 0 and not is_erased { continue }
     shift = if direction is :forward { ahead } else { (family.length - ahead) % family.length }
-    all_runs.append(runs.of(family, shift))
+    all_runs.append(runs.of(found.route, family, shift))
     if not family.long.is_empty() { uneven = all_runs.size }
   }
 
@@ -160,7 +160,9 @@ simd fn collect(
 
   var parcels = [u64(0); parcels_per_read + lanes + fetch_distance], size = 0
   side = u32(route.side)
-  _ = runs.walk(route, job, (from, to, count) => {
+  var walk = Walk(route, job, proof_only(AnyCount { count: 0 }))
+  while walk.busy > 0 {
+    (from, to, count) = (walk.behind, walk.ahead, walk.busy)
     edit added = parcels[size..][..lanes]
     for first in 0..count by group {
       var sources = [u32(0); group], targets = [u32(0); group]
@@ -185,8 +187,8 @@ simd fn collect(
       size = 0
     }
 
-    true
-  })
+    walk.advance()
+  }
 
   post(parcels[..size + fetch_distance], before, bin_shift, edit bins)
 }

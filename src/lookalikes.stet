@@ -8,8 +8,8 @@
 import big { Nat }
 import ./canvases { Canvas }
 import ./cycles { Cycles, Family }
-import ./multiples { least_common_multiple }
-import ./runs
+import ./multiples { AnyCount, least_common_multiple }
+import ./runs { Walk }
 import ./walkers { Place, Route }
 
 pub fn first_round(found: Cycles, drawing: Canvas) -> Nat {
@@ -72,20 +72,23 @@ inline fn color_at(place: Place, drawing: Canvas) -> u32 {
 }
 
 fn repeats_after(shift: Size, family: Family, route: Route, drawing: Canvas) -> Bool {
-  var checked = 0, limit = 1
+  proved require family.is_sound(route)
+
+  var limit = 1
   loop {
-    first_runs = runs.of(family, shift, limit)
-    are_alike = runs.walk(route, first_runs[checked..], (behind, ahead, count) => {
-      for lane in 0..count {
-        if color_at(behind.place(lane), drawing) != color_at(ahead.place(lane), drawing) {
+    first_runs = runs.of(route, family, shift, limit)
+    var walk = Walk(route, first_runs, proof_only(AnyCount { count: shift }))
+    while walk.busy > 0 {
+      for lane in 0..walk.busy {
+        if color_at(walk.behind.place(lane), drawing) != color_at(walk.ahead.place(lane), drawing) {
           return false
         }
       }
 
-      true
-    })
+      walk.advance()
+    }
 
-    if not are_alike or first_runs.size < limit { return are_alike }
-    (checked, limit) = (limit, 16 * limit)
+    if first_runs.size < limit { return true }
+    limit *= 16
   }
 }
