@@ -1,28 +1,32 @@
 // Kneads any number of rounds at once, by rotating each cycle.
-//
-// A core may only write to its own part of the picture, but a cycle goes all over it. So pixels are
-// moved in waves: first each core walks some runs and sorts their pixels into bins by where they're
-// going, and then each empties the bins of its own rows.
+part proofs/jumps
+
 import big { Nat }
-import cpu/simd512
 import ./boards
-import ./canvases { Canvas, Plane, band_count, band_height }
-import ./cycles { Cycles }
-import ./kneadings { is_kneading_of }
+import ./canvases { Canvas, Plane, band_count }
+import ./cycles { Cycles, Family }
+import ./geometry { Side, Spot, after_rounds, are_all_home }
+import ./kneadings { is_kneaded, is_kneading_of }
 import ./multiples { AnyCount, remainder }
+import ./orbits
+import ./parcels { Delivery, Parcel, pixels_per_job }
 import ./recipes { Direction, Step }
-import ./runs { Run, Walk }
-import ./snapshots { Depth, Snapshot, strip }
-import ./walkers { Route, group, lanes }
+import ./runs { Run, cover }
+import ./snapshots { Snapshot }
+import ./walkers { Place, Route }
 
 // Kneads step by step or by the cycles, whichever is quicker.
 pub fn knead_far(take canvas: Canvas, recipe: [Step], rounds: Nat, direction: Direction) -> Canvas {
+  claim is_kneading_of(result, old canvas, recipe, rounds.value(), direction)
+
   if few_enough(rounds, recipe, canvas) is some(few) {
     return knead(canvas, recipe, few, direction)
   }
 
   found = Cycles.of(recipe, canvas.side)
-  laps = rounds.div_rem(found.return_count()) else panic("the return count isn't 0")
+  home = found.return_count()
+  laps = rounds.div_rem(home) else panic("the return count isn't 0")
+  proof whole_returns_cancel(recipe, canvas.side, home.value(), rounds.value())
   if few_enough(laps.remainder, recipe, canvas) is some(few) {
     return knead(canvas, recipe, few, direction)
   }
@@ -49,6 +53,8 @@ const pixels_per_step = 256
 
 // Returns the rounds if kneading them one by one is quicker than a jump.
 fn few_enough(rounds: Nat, recipe: [Step], canvas: Canvas) -> Size? {
+  claim if result is some(few) { few == rounds.value() }
+
   count = try u32.of(try rounds.to_u64())
   area = i128(canvas.side * canvas.side)
   passes = recipe.count(step => step is :fold | :stack) * canvas.planes.size
@@ -59,69 +65,142 @@ fn few_enough(rounds: Nat, recipe: [Step], canvas: Canvas) -> Size? {
 // Each bin's bands should fit in a core's cache.
 const most_bins = 32
 
-// A wave has this many jobs, each of about this many pixels.
 const jobs_per_wave = 8
-const pixels_per_job = 1 << 17
 
 fn jump(take canvas: Canvas, found: Cycles, rounds: Nat, direction: Direction) -> Canvas {
+  proved require canvas.side == found.route.side
+  claim is_kneading_of(result, old canvas, found.route.recipe, rounds.value(), direction)
+
+  spec start = canvas
   before = Snapshot.of(canvas)
   side = canvas.side
-  (planes, palette) = canvas.into_parts()
-  depth = planes.size
+  var (planes, palette) = canvas.into_parts()
+  if before.background is some(number) { erase(edit planes[0], number) }
 
-  // The planes' bands are dealt together, so that a bin's are all in one stretch.
-  var bands = List.filled(depth * band_count(side), List<u8>())
-  for channel, plane in take planes {
-    for number, band in take plane.bands { bands[number * depth + channel] = band }
-  }
-
-  if before.background is some(number) { bands.parallel_each((_, edit band) => band.fill(number)) }
   bin_shift = (band_count(side).ceil_div(most_bins) - 1).bit_width()
-  bin_count = band_count(side).ceil_div(1 << bin_shift)
-  var bins = List.filled(jobs_per_wave, List.filled(bin_count, List<Parcel>()))
+  shift: ProofOnly<AnyCount> =
+    proof_only(AnyCount { count: forward_rounds(found, rounds.value(), direction) })
+  delivery = Delivery { route: found.route, before, bin_shift, shift }
   all_runs = runs_to_move(found, rounds, direction, before.background is not none)
-  for wave in jobs_of(all_runs).chunks(jobs_per_wave) {
-    bins[..wave.size].parallel_each((job, edit own) => {
-      collect(found.route, wave[job], before, bin_shift, edit own)
-    })
+  send_all(delivery, all_runs, edit planes)
 
-    bands.parallel_chunks(depth << bin_shift, (start, edit part) => {
-      first = start / depth
-      for channel in 0..depth {
-        for own in bins[..wave.size] {
-          deliver(own[first >> bin_shift], first, depth, channel, edit part)
-        }
-      }
-    })
+  prove every channel, plane in planes {
+    every from: Place {
+      if found.route.has(from) { delivery.is_placed(plane, channel, from) }
+    }
   }
 
-  moved = List.filled_by(depth, channel => Plane {
-    side,
-    bands: List.filled_by(band_count(side), number => bands[number * depth + channel].take()),
+  proof jump_is_kneading(start.planes, planes, found, rounds.value(), direction)
+  proof kneadings.numbers_are_kept(start, planes, found.route.recipe, rounds.value(), direction)
+  Canvas(side, planes, palette)
+}
+
+fn erase(edit plane: Plane, background: u8) {
+  claim plane.side == old plane.side
+  claim every y in 0..plane.side {
+    every x in 0..plane.side { plane.at(x, y) == background }
+  }
+
+  spec side = plane.side
+  plane.bands.parallel_each((number, edit band) => {
+    invariant every other, bytes in plane.bands { bytes.size == canvases.band_size(side, other) }
+    invariant every done in 0..number {
+      every byte in plane.bands[done] { byte == background }
+    }
+
+    band.fill(background)
   })
 
-  Canvas(side, moved, palette)
+  proof canvases.pixels_are_in_bands(side)
+}
+
+// `planes` has every pixel that was in place at the start, and every one on these runs that isn't
+// background.
+spec fn has_arrived(planes: [Plane], start: [Plane], delivery: Delivery, sent: [[Run]]) -> Bool {
+  planes.size == start.size and every channel, plane in planes {
+    plane.side == delivery.route.side and every from: Place {
+      is_sent = not delivery.is_background(from)
+        and any job in sent { cover(job, delivery.route, from) }
+      if delivery.route.has(from)
+          and (is_sent or delivery.is_placed(start[channel], channel, from)) {
+        delivery.is_placed(plane, channel, from)
+      }
+    }
+  }
+}
+
+fn send_all(delivery: Delivery, all_runs: [Run], edit planes: [Plane]) {
+  proved require delivery.can_walk(all_runs), planes.size == delivery.before.depth
+  proved require every plane in planes { plane.side == delivery.route.side }
+  claim has_arrived(planes, old planes, delivery, [all_runs])
+
+  spec start = planes
+  bin_count = band_count(delivery.route.side).ceil_div(1 << delivery.bin_shift)
+  var bins = List.filled(jobs_per_wave, List.filled(bin_count, List<Parcel>()))
+  jobs = jobs_of(all_runs)
+  for number in 0..jobs.size.ceil_div(jobs_per_wave) {
+    invariant has_arrived(planes, start, delivery, jobs[..min(number * jobs_per_wave, jobs.size)])
+
+    wave = jobs[number * jobs_per_wave..].first_items(jobs_per_wave)
+    delivery.send(wave, edit bins[..wave.size], edit planes)
+  }
 }
 
 // A cycle that has gone whole laps is left out, unless its pixels were erased.
 fn runs_to_move(found: Cycles, rounds: Nat, direction: Direction, is_erased: Bool) -> List<Run> {
+  spec route = found.route
+  spec forward = forward_rounds(found, rounds.value(), direction)
+  claim every run in result { run.looks_ahead(route, forward) }
+  claim every place: Place {
+    if route.has(place) {
+      cover(result, route, place) or (not is_erased and route.after(place, forward) == place)
+    }
+  }
+
   var all_runs = List<Run>(), uneven = 0
-  for family in found.families {
+  for done, family in found.families {
+    invariant every run in all_runs { run.looks_ahead(route, forward) }
+    invariant every place: Place {
+      if any earlier in found.families[..done] { earlier.covers(route, place) } {
+        cover(all_runs, route, place) or (not is_erased and route.after(place, forward) == place)
+      }
+    }
+
     ahead = remainder(rounds, family.length)
-    if ahead == 0 and not is_erased { continue }
     shift = if direction is :forward { ahead } else { (family.length - ahead) % family.length }
+    proof shift_will_do(found, family, rounds.value(), direction, shift)
+    if shift == 0 and not is_erased { continue }
     all_runs.append(runs.of(found.route, family, shift))
     if not family.long.is_empty() { uneven = all_runs.size }
   }
 
   // Runs of about the same length keep all of the lanes busy. Those of short cycles are in order.
+  spec unsorted = all_runs
   all_runs[..uneven].sort_by_int(run => run.length)
+  proof runs.order_is_ignored(route, all_runs, unsorted)
   all_runs
 }
 
 fn jobs_of(all_runs: [Run]) -> List<[Run]> {
+  claim every job in result {
+    every run in job { all_runs.has(run) }
+  }
+
+  claim every run in all_runs {
+    any job in result { job.has(run) }
+  }
+
   var jobs = List<[Run]>(), first = 0, pixels = 0
   for index, run in all_runs {
+    invariant first <= index and (index < all_runs.size or first == index)
+    invariant every job in jobs {
+      every own in job { all_runs.has(own) }
+    }
+
+    invariant every done in all_runs[..first] {
+      any job in jobs { job.has(done) }
+    }
+
     pixels += run.length
     if pixels >= pixels_per_job or index == all_runs.size - 1 {
       jobs.push(all_runs[first..index + 1])
@@ -130,101 +209,4 @@ fn jobs_of(all_runs: [Run]) -> List<[Run]> {
   }
 
   jobs
-}
-
-// A pixel on its way. The high half is its band and its offset there. The low half is first its
-// position in the snapshot, and then a byte for each plane.
-type Parcel = u64
-
-const offset_bits = 20
-
-// How many parcels are gathered before their pixels are read, and how far ahead those are fetched.
-const parcels_per_read = 2048
-const fetch_distance = 24
-
-simd fn collect(
-  route: Route,
-  job: [Run],
-  before: Snapshot,
-  bin_shift: Int,
-  edit bins: [List<Parcel>],
-) {
-  simd512.enable()
-  share = min(pixels_per_job, route.side * route.side) / bins.size
-  for edit bin in bins {
-    bin.clear()
-
-    // Runs seldom spread evenly, and a bin that had to grow would double.
-    if before.background is none { bin.reserve_exact(share + share / 2) }
-  }
-
-  var parcels = [u64(0); parcels_per_read + lanes + fetch_distance], size = 0
-  side = u32(route.side)
-  var walk = Walk(route, job, proof_only(AnyCount { count: 0 }))
-  while walk.busy > 0 {
-    (from, to, count) = (walk.behind, walk.ahead, walk.busy)
-    edit added = parcels[size..][..lanes]
-    for first in 0..count by group {
-      var sources = [u32(0); group], targets = [u32(0); group]
-      for k in 0..group {
-        sources[k] = u32(from.ys[first + k]) * side + u32(from.xs[first + k])
-        y = u32(to.ys[first + k])
-        targets[k] =
-          ((y / band_height) << offset_bits) | (y % band_height * side + u32(to.xs[first + k]))
-      }
-
-      for k in 0..group { added[first + k] = (u64(targets[k]) << 32) | u64(sources[k]) }
-    }
-
-    size += if before.background is none {
-      count
-    } else {
-      keep_painted(edit added[..count], before.is_painted)
-    }
-
-    if size >= parcels_per_read {
-      post(parcels[..size + fetch_distance], before, bin_shift, edit bins)
-      size = 0
-    }
-
-    walk.advance()
-  }
-
-  post(parcels[..size + fetch_distance], before, bin_shift, edit bins)
-}
-
-// Moves the parcels that aren't background to the front, and returns how many there are.
-fn keep_painted(edit parcels: [Parcel], is_painted: [Bool]) -> Int {
-  var kept = 0
-  for index in 0..parcels.size {
-    parcel = parcels[index]
-    parcels[kept] = parcel
-    kept += Int(is_painted[u32.wrap(parcel) / strip])
-  }
-
-  kept
-}
-
-// Reads each parcel's pixel, and puts it in its bin. The last few are only there to be fetched.
-fn post(parcels: [Parcel], before: Snapshot, bin_shift: Int, edit bins: [List<Parcel>]) {
-  require 0 <= bin_shift <= 10
-
-  (bytes, depth) = (before.bytes[..], before.depth)
-  for index in 0..parcels.size - fetch_distance {
-    bytes.prefetch(depth * Int(u32.wrap(parcels[index + fetch_distance])))
-    target = parcels[index] >> 32
-    pixel = bytes.load_le32(depth * Int(u32.wrap(parcels[index])))
-    bins[Int(target >> (offset_bits + bin_shift))].push((target << 32) | u64(pixel))
-  }
-}
-
-// Writes one byte of each parcel. `bands` has every plane's bands from number `first` on.
-fn deliver(parcels: [Parcel], first: Size, depth: Depth, channel: Int, edit bands: [List<u8>]) {
-  require 0 <= channel < 3
-
-  for parcel in parcels {
-    number = Int(parcel >> (32 + offset_bits)) - first
-    bands[number * depth + channel][Int(parcel >> 32) % (1 << offset_bits)] =
-      u8.wrap(parcel >> (8 * channel))
-  }
 }
