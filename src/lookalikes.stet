@@ -8,7 +8,7 @@
 import big { Nat }
 import ./canvases { Canvas }
 import ./cycles { Cycles, Family }
-import ./multiples { AnyCount, least_common_multiple }
+import ./multiples { AnyCount, least_common_multiple, prime_factors }
 import ./runs { Walk }
 import ./walkers { Place, Route }
 
@@ -19,14 +19,12 @@ pub fn first_round(found: Cycles, drawing: Canvas) -> Nat {
   if drawing.palette?.size == 1 { return Nat.from_u64(1) }
 
   // For each prime, the families whose length it divides.
-  var multiples = Map<Int, List<Int>>()
+  var by_prime = Map<Int, List<Int>>()
   for index, family in found.families {
-    for prime in prime_factors(u32(family.length)) {
-      multiples.get_or_insert(prime, []).push(index)
-    }
+    for prime in prime_factors(u32(family.length)) { by_prime.get_or_insert(prime, []).push(index) }
   }
 
-  primes = multiples.entry_list()
+  primes = by_prime.entry_list()
   var powers = List.filled(primes.size, 1)
   is_small = drawing.side * drawing.side < canvases.pixels_per_part
   powers.parallel_chunks(if is_small { max(primes.size, 1) } else { 1 }, (first, edit part) => {
@@ -39,19 +37,6 @@ pub fn first_round(found: Cycles, drawing: Canvas) -> Nat {
   })
 
   least_common_multiple(powers)
-}
-
-// Returns each prime once.
-fn prime_factors(number: u32) -> List<Int> {
-  var primes = List<Int>(), rest = number, trial: u32 = 2
-  while rest > 1 {
-    if trial * trial > rest { trial = rest }
-    if rest % trial == 0 { primes.push(trial) }
-    while rest % trial == 0 { rest /= trial }
-    trial += 1 + trial % 2
-  }
-
-  primes
 }
 
 // Returns the highest power of `prime` that divides a period in the family, or else `known`.

@@ -6,10 +6,6 @@ import ./recipes { Step }
 
 type SmallSide = Int where 1 <= it <= 16
 
-expect prime_factors(1).is_empty()
-expect prime_factors(252) == [2, 3, 7]
-expect prime_factors(32_749 * 32_749) == [32_749]
-
 test "the count is the one that's found by reading every cycle's colors" (
   side: SmallSide,
   a: Step,

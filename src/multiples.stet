@@ -1,5 +1,5 @@
 // Arithmetic on counts of rounds, which soon outgrow a machine word.
-part proofs/multiples
+part proofs/multiples, proofs/primes
 
 import big { Nat }
 
@@ -29,6 +29,79 @@ pub fn least_common_multiple(numbers: [Int]) -> Nat {
   }
 
   multiple
+}
+
+pub spec fn is_prime(number: Int) -> Bool {
+  opaque
+
+  claim if result { number >= 2 }
+
+  number >= 2 and every divisor in 2..number { number % divisor != 0 }
+}
+
+// Every divisor of `number` but 1 is a multiple of one of these.
+pub spec fn has_every_factor(primes: [Int], number: Int) -> Bool {
+  every divisor in 2..=number {
+    if is_multiple(number, divisor) {
+      any prime in primes { is_multiple(divisor, prime) }
+    }
+  }
+}
+
+// Returns each prime once.
+pub fn prime_factors(number: u32) -> List<Int> {
+  claim every prime in result { is_prime(prime) }
+  claim has_every_factor(result, number)
+
+  var primes = List<Int>(), rest = number, trial: u32 = 2
+  while rest > 1 {
+    invariant trial >= 2 and (number == 0 or rest > 0) and every prime in primes { is_prime(prime) }
+    invariant rest == 0 or every smaller in 2..Int(trial) { not is_multiple(rest, smaller) }
+    invariant is_left_of(number, primes, rest)
+
+    if trial * trial > rest {
+      proof has_no_large_factor(rest, trial)
+      trial = rest
+    }
+
+    if rest % trial == 0 {
+      proof least_factor_is_prime(rest, trial)
+      primes.push(trial)
+    }
+
+    while rest % trial == 0 {
+      invariant rest > 0 and (rest % trial != 0 or primes.has(trial))
+      invariant every smaller in 2..Int(trial) { not is_multiple(rest, smaller) }
+      invariant is_left_of(number, primes, rest)
+
+      proof factor_is_taken_out(number, primes, rest, trial)
+      rest /= trial
+    }
+
+    proof even_is_skipped(rest, trial)
+    trial += 1 + trial % 2
+  }
+
+  primes
+}
+
+// What's left of a number when it's divided by `prime` as often as it can be.
+pub spec fn without_factor(number: Int, prime: Int) -> Int {
+  decreases number
+
+  if number > 0 and prime > 1 and number % prime == 0 {
+    without_factor(number / prime, prime)
+  } else {
+    number
+  }
+}
+
+pub spec fn is_power_of(number: Int, prime: Int) -> Bool {
+  decreases number
+  claim if result { number > 0 }
+
+  number == 1
+    or (number > 1 and prime > 1 and number % prime == 0 and is_power_of(number / prime, prime))
 }
 
 pub fn remainder(dividend: Nat, divisor: Int) -> Int {
