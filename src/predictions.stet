@@ -15,6 +15,14 @@ spec fn announcement(count: Int) -> [u8] {
     + if count == 1 { " round.\n".bytes } else { " rounds.\n".bytes }
 }
 
+spec fn reappearance(lookalike: Int, home: Int) -> [u8] {
+  if lookalike == home { return "The drawing doesn't reappear any sooner.\n".bytes }
+  "The drawing reappears after ".bytes
+    + signed_decimal(lookalike)
+    + (if lookalike == 1 { " round" } else { " rounds" }).bytes
+    + ", with pixels of one color swapped.\n".bytes
+}
+
 // The text says when every pixel is first home, and is right.
 pub spec fn announces_return(text: [u8], recipe: [Step], side: Side) -> Bool {
   opaque
@@ -53,6 +61,9 @@ pub fn report(drawing: Canvas, recipe: [Step]) -> Text {
 // The counts have no commas, so that they can be pasted after `run --rounds`.
 pub fn return_text(drawing: Canvas, found: Cycles) -> Text {
   claim announces_return(result, found.route.recipe, found.route.side)
+  claim result.bytes.ends_with(
+    reappearance(lookalikes.first_round(found, drawing).value(), found.return_count().value())
+  )
 
   home = found.return_count()
   lookalike = lookalikes.first_round(found, drawing)
