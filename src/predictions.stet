@@ -16,6 +16,8 @@ spec fn announcement(count: Int) -> [u8] {
 }
 
 spec fn reappearance(lookalike: Int, home: Int) -> [u8] {
+  opaque
+
   if lookalike == home { return "The drawing doesn't reappear any sooner.\n".bytes }
   "The drawing reappears after ".bytes
     + signed_decimal(lookalike)
@@ -70,16 +72,16 @@ pub fn return_text(drawing: Canvas, found: Cycles) -> Text {
   var text = "Every pixel is first home after {rounds_text(home)}.\n"
   if waiting_time(home) is some(wait) { text.add("At a round a second, that's at least {wait}.\n") }
 
-  text.add(
-    if lookalike == home {
-      "The drawing doesn't reappear any sooner.\n"
-    } else {
-      "The drawing reappears after {rounds_text(lookalike)}, with pixels of one color swapped.\n"
-    }
-  )
-
+  text.add(lookalike_text(lookalike, home))
   prove appears_at(text, announcement(AnyCount { count: home.value() }.count), 0)
   text
+}
+
+fn lookalike_text(lookalike: Nat, home: Nat) -> Text {
+  claim result.bytes == reappearance(lookalike.value(), home.value())
+
+  if lookalike.compare(home) == 0 { return "The drawing doesn't reappear any sooner.\n" }
+  "The drawing reappears after {rounds_text(lookalike)}, with pixels of one color swapped.\n"
 }
 
 fn census_table(census: Map<Int, Int>) -> Text {
