@@ -10,6 +10,7 @@ import ./geometry { Side, Spot, after_rounds, after_step, after_steps, is_inside
 import ./kneadings { is_kneaded }
 import ./recipes { Direction, Step }
 import ./strands { Axis, Strand }
+import ./tracings
 
 pub type Board {
   pub readonly side: Side,
@@ -104,19 +105,73 @@ pub fn Patch.width(self) -> Int { @right - @left }
 
 pub fn Patch.height(self) -> Int { @bottom - @top }
 
-// Calls `visit` with each of the patches of the planes that hold a part of the picture.
-pub inline fn Board.each_patch(self, part: Patch, visit: fn(Patch)) {
-  @layout.x.each_span(part.left, part.right, @side, (left, right) => {
-    @layout.y.each_span(part.top, part.bottom, @side, (top, bottom) => {
-      visit(
-        if @layout.is_transposed {
-          Patch { left: top, right: bottom, top: left, bottom: right }
+pub inline fn Patch.is_empty(self) -> Bool { @right <= @left or @bottom <= @top }
+
+pub spec fn Patch.is_on(self, side: Int) -> Bool {
+  0 <= @left <= @right <= side and 0 <= @top <= @bottom <= side
+}
+
+// The patches are where the spans of the part's lines cross those of the pixels along them.
+pub spec fn Board.stores(self, part: Patch, patches: [Patch; 4]) -> Bool {
+  (along, across) = (@layout.along(), @layout.across())
+  (first, last) = if @layout.is_transposed {
+    (part.top, part.bottom)
+  } else {
+    (part.left, part.right)
+  }
+
+  (first_line, last_line) = if @layout.is_transposed {
+    (part.left, part.right)
+  } else {
+    (part.top, part.bottom)
+  }
+
+  every i, patch in patches {
+    patch.left == (if i % 2 == 0 { along.span_start(first, last, @side) } else { 0 })
+      and patch.right
+        == (if i % 2 == 0 {
+          along.span_end(first, last, @side)
         } else {
-          Patch { left, right, top, bottom }
-        }
-      )
-    })
-  })
+          along.wrapped(first, last, @side)
+        })
+      and patch.top == (if i < 2 { across.span_start(first_line, last_line, @side) } else { 0 })
+      and patch.bottom
+        == (if i < 2 {
+          across.span_end(first_line, last_line, @side)
+        } else {
+          across.wrapped(first_line, last_line, @side)
+        })
+  }
+}
+
+// Returns the patches of the planes that hold a part of the picture. Three are usually empty.
+pub inline fn Board.patches(self, part: Patch) -> [Patch; 4] {
+  proved require part.is_on(@side), not part.is_empty()
+  claim every patch in result { patch.is_on(@side) }
+  claim every color: Int {
+    stored = tracings.of_planes(@planes, @side)
+    tracings.of_board(self).count(part, color)
+      == stored.count(result[0], color)
+        + stored.count(result[1], color)
+        + stored.count(result[2], color)
+        + stored.count(result[3], color)
+  } by {
+    tracings.patches_hold_the_part(self, part, result, color)
+  }
+
+  (xs, ys) =
+    (@layout.x.spans(part.left, part.right, @side), @layout.y.spans(part.top, part.bottom, @side))
+  (columns, rows) = if @layout.is_transposed { (ys, xs) } else { (xs, ys) }
+  [
+    crossing(columns[0], rows[0]),
+    crossing(columns[1], rows[0]),
+    crossing(columns[0], rows[1]),
+    crossing(columns[1], rows[1]),
+  ]
+}
+
+inline fn crossing(columns: (Int, Int), rows: (Int, Int)) -> Patch {
+  Patch { left: columns.0, right: columns.1, top: rows.0, bottom: rows.1 }
 }
 
 fn Board.perform(edit self, step: Step, direction: Direction) {

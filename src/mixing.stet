@@ -197,7 +197,11 @@ fn Meter.read(edit self, board: Board) -> (Reading, Int) {
 
 // Returns a region's surplus times the picture's size, which makes it a whole number.
 fn scaled_surplus(board: Board, region: Patch, totals: [u32], edit counts: [u32]) -> Int {
-  board.each_patch(region, patch => tallies.add(board.planes, patch, edit counts))
+  patches = board.patches(region)
+  for patch in patches {
+    if not patch.is_empty() { tallies.add(board.planes, patch, edit counts) }
+  }
+
   (size, area) = (board.side * board.side, region.width() * region.height())
 
   // Visit the colors or the region's pixels, whichever are fewer.
@@ -207,9 +211,11 @@ fn scaled_surplus(board: Board, region: Patch, totals: [u32], edit counts: [u32]
       surplus += take_surplus(edit counts[color], totals[color], size, area)
     }
   } else {
-    board.each_patch(region, patch => tallies.each_number(board.planes, patch, color => {
-      surplus += take_surplus(edit counts[color], totals[color], size, area)
-    }))
+    for patch in patches {
+      tallies.each_number(board.planes, patch, color => {
+        surplus += take_surplus(edit counts[color], totals[color], size, area)
+      })
+    }
   }
 
   surplus

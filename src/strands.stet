@@ -40,15 +40,28 @@ pub inline fn Axis.reversing(self, count: Int, size: Int) -> Axis {
   Axis { start: @position(count - 1, size), is_reversed: not @is_reversed }
 }
 
-// Calls `visit` with the start and the end of where some pixels are stored: once, or twice if they
+// Some pixels are stored from `span_start` to `span_end`. If they wrap around, the rest are from 0
+// up to `wrapped`.
+pub spec fn Axis.span_start(self, from: Int, to: Int, size: Int) -> Int {
+  @stored_at(if @is_reversed { to - 1 } else { from }, size)
+}
+
+pub spec fn Axis.span_end(self, from: Int, to: Int, size: Int) -> Int {
+  min(@span_start(from, to, size) + to - from, size)
+}
+
+pub spec fn Axis.wrapped(self, from: Int, to: Int, size: Int) -> Int {
+  max(@span_start(from, to, size) + to - from - size, 0)
+}
+
+// Returns the start and the end of where some pixels are stored, and of where the rest are if they
 // wrap around.
-pub inline fn Axis.each_span(self, from: Int, to: Int, size: Int, visit: fn(Int, Int)) {
+pub inline fn Axis.spans(self, from: Int, to: Int, size: Int) -> [(Int, Int); 2] {
   require from < to
 
   start = @position(if @is_reversed { to - 1 } else { from }, size)
   end = start + to - from
-  visit(start, min(end, size))
-  if end > size { visit(0, end - size) }
+  [(start, min(end, size)), (0, max(end - size, 0))]
 }
 
 pub data Strand { line: [u8], axis: Axis }

@@ -55,9 +55,9 @@ fn sum_cells(
       }
 
       for cell, edit sums in cells {
-        board.layout.along().each_span(edges[cell], edges[cell + 1], side, (start, end) => {
+        for (start, end) in board.layout.along().spans(edges[cell], edges[cell + 1], side) {
           sums[channel] += columns[start..end].sum(sum => Int(sum))
-        })
+        }
       }
     }
   }
