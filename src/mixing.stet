@@ -212,9 +212,11 @@ fn scaled_surplus(board: Board, region: Patch, totals: [u32], edit counts: [u32]
     }
   } else {
     for patch in patches {
-      tallies.each_number(board.planes, patch, color => {
-        surplus += take_surplus(edit counts[color], totals[color], size, area)
-      })
+      for y in patch.top..patch.bottom {
+        tallies.each_number(board.planes, y, patch.left, patch.right, (_, color) => {
+          surplus += take_surplus(edit counts[color], totals[color], size, area)
+        })
+      }
     }
   }
 

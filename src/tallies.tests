@@ -28,10 +28,6 @@ test "a number can have up to four planes" {
   depth = each(1..=4)
   planes = List.filled_by(depth, byte => Plane { side: 2, bands: [[0, u8(byte + 1), 0, 0]] })
   var numbers = List<u32>()
-  each_number(
-    planes,
-    Patch { left: 0, right: 2, top: 0, bottom: 1 },
-    number => numbers.push(number),
-  )
+  each_number(planes, 0, 0, 2, (_, number) => numbers.push(number))
   expect numbers == [0, u32(0x0102_0304 >> (32 - 8 * depth))]
 }
