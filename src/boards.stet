@@ -4,6 +4,7 @@
 // or a stack reads them that way as it interleaves, so it's the only step that costs a pass.
 part proofs/boards
 
+import parallel
 import ./shuffles { Crossing, pixel_in }
 import ./canvases { Plane, band_height }
 import ./geometry { Side, Spot, after_rounds, after_step, after_steps, is_inside }
@@ -64,9 +65,18 @@ pub fn Board.new(take planes: List<Plane>) -> Board { Board { side: planes[0].si
 
 // Copies planes to a board, on all cores.
 pub fn Board.copy_of(planes: [Plane]) -> Board {
-  Board(planes.map(plane => {
-    Plane.filled_by(plane.side, (band, edit bytes) => bytes.copy_from(plane.bands[band]))
-  }))
+  claim result.planes == planes and result.layout == Layout {}
+
+  Board(planes.map(plane => copy_plane(plane)))
+}
+
+fn copy_plane(plane: Plane) -> Plane {
+  claim result == plane
+
+  Plane {
+    side: plane.side,
+    bands: parallel.filled_by(plane.bands.size, band => copy plane.bands[band]),
+  }
 }
 
 // Performs one round of a recipe, or undoes one.

@@ -1,14 +1,13 @@
-// Measures how evenly the colors are spread over a grid of regions, round by round.
-//
-// A region's surplus is the pixels that it has beyond its fair share of each color. Its unevenness
-// is that surplus, as a part of what it would have on average if every region were all one color.
-// The mean over the regions is the multigroup dissimilarity index, and evenness is 1 minus that.
-import parallel
-import ./boards { Board, Patch }
-import ./canvases { Canvas, Plane, band_height, pixels_per_part }
+// Measures how evenly the colors are spread over a grid of regions, round by round. src/gauges.stet
+// defines the measure.
+import ./boards { Board }
+import ./canvases { Canvas, Plane, band_height }
+import ./gauges { Gauge }
 import ./geometry { Side }
+import ./meters { Meter }
 import ./recipes { Step }
 import ./tallies
+import ./tracings
 
 // What should spread: the drawing's own colors, or a different color for each region of the start.
 pub type Tracer = colors | origins
@@ -39,6 +38,16 @@ pub fn survey(drawing: Canvas, recipe: [Step], rounds: Size, measure: Measure) -
   follow(start, colors, recipe, rounds, measure)
 }
 
+// Each reading is the gauge's, of the picture after that many rounds. One is only marked as back if
+// the picture is.
+pub spec fn are_readings(readings: [Reading], gauge: Gauge, recipe: [Step]) -> Bool {
+  every round, reading in readings {
+    now = gauge.start.kneaded(recipe, gauge.side, round)
+    gauge.gives(reading.evenness, reading.is_mixed, now)
+      and (not reading.is_back or (round > 0 and now == gauge.start))
+  }
+}
+
 // `start` holds numbers from 0 up to `colors`.
 fn follow(
   start: [Plane],
@@ -47,15 +56,47 @@ fn follow(
   rounds: Size,
   measure: Measure,
 ) -> List<Reading> {
-  var board = Board.copy_of(start), meter = Meter(board, colors, measure)
+  proved require start.size > 0
+  spec side = start[0].side
+  spec gauge = Gauge { start: tracings.of_planes(start, side), side, colors, measure }
+  proved require tallies.are_square(start, side),
+    measure.grid <= side,
+    gauge.start.is_below(colors, side)
+  claim result.size == rounds + 1 and are_readings(result, gauge, recipe)
+
+  var board = Board.copy_of(start), meter = Meter(start, colors, measure)
+  proof tracings.settled_board_is_its_planes(board)
   (first, first_surplus) = meter.read(board)
   var readings: List<Reading> = [first]
-  for _ in 0..rounds {
+  for done in 0..rounds {
+    invariant meter.gauge() == gauge and board.side == side
+    invariant tracings.of_board(board) == gauge.start.kneaded(recipe, side, done)
+    invariant tracings.of_board(board).is_below(colors, side)
+    invariant readings.size == done + 1 and are_readings(readings, gauge, recipe)
+
+    spec before = board
     board.knead(recipe)
+    proof tracings.board_is_kneaded(before, board, recipe)
+    proof tracings.kneading_adds_no_color(tracings.of_board(before), recipe, side, colors)
     (reading, surplus) = meter.read(board)
     if surplus == first_surplus {
+      spec unsettled = board
       board.settle()
-      if board.planes == start { return repeated(readings, rounds) }
+      proof tracings.board_is_unmoved(unsettled, board)
+      proof tracings.settled_board_is_its_planes(board)
+      if board.planes == start {
+        all = repeated(readings, rounds)
+        prove are_readings(all, gauge, recipe) by {
+          prove every round in 0..all.size {
+            gauge.start.kneaded(recipe, side, round)
+              == gauge.start.kneaded(recipe, side, round % readings.size)
+          } by {
+            tracings.laps_repeat(gauge.start, recipe, side, readings.size, round)
+          }
+        }
+
+        return all
+      }
     }
 
     readings.push(reading)
@@ -113,117 +154,4 @@ fn number_regions(side: Side, grid: Side) -> List<Plane> {
       }
     }
   }))
-}
-
-// If the grid doesn't divide the side, regions differ by a pixel in width or height.
-fn region_at(number: Int, side: Side, grid: Side) -> Patch {
-  (row, column) = (number / grid, number % grid)
-  Patch {
-    left: side * column / grid,
-    right: side * (column + 1) / grid,
-    top: side * row / grid,
-    bottom: side * (row + 1) / grid,
-  }
-}
-
-// The regions are shared out in at most this many parts. Each needs a count for every color, and
-// has to be worth handing to a core.
-const most_parts = 16
-const most_counts = 1 << 22
-
-type Meter {
-  measure: Measure,
-  parts: Size,
-  totals: List<u32>,        // The pixels of each color in the whole picture.
-  unlike_pairs: Int,        // The ordered pairs of pixels whose colors differ.
-  counts: List<List<u32>>,  // For each part. They're all zero between regions.
-}
-
-fn Meter.new(board: Board, colors: Size, measure: Measure) -> Meter {
-  side = board.side
-  parts = min(side * side / pixels_per_part, max(most_counts / colors, 4)).clamp(1, most_parts)
-  var counts = List.filled(parts, List.filled(colors, u32(0))), totals = List.filled(colors, u32(0))
-  counts.parallel_each((part, edit own) => {
-    rows = Patch {
-      left: 0,
-      right: side,
-      top: side * part / parts,
-      bottom: side * (part + 1) / parts,
-    }
-
-    tallies.add(board.planes, rows, edit own)
-  })
-
-  for edit own in counts {
-    for color in 0..colors { totals[color] += replace(edit own[color], 0) }
-  }
-
-  unlike_pairs = totals.sum(total => Int(total) * (side * side - total))
-  Meter { measure, parts, totals, unlike_pairs, counts }
-}
-
-// Returns a reading that isn't marked as back, and the sum of the scaled surpluses. The arithmetic
-// is exact, so a region that's right at the tolerance is mixed on every machine.
-fn Meter.read(edit self, board: Board) -> (Reading, Int) {
-  Measure { grid, tolerance, .. } = @measure
-  (side, parts, unlike_pairs) = (board.side, @parts, @unlike_pairs)
-  totals = @totals[..]
-  edit counts = @counts[..]
-  var found = List.filled(parts, (List<Bool>(), 0))
-  parallel.each_index(parts, part => {
-    var is_mixed = List<Bool>(), sum = 0
-    for number in grid * grid * part / parts..grid * grid * (part + 1) / parts {
-      region = region_at(number, side, grid)
-      surplus = scaled_surplus(board, region, totals, edit counts[part])
-      allowed = i128(unlike_pairs) * (region.width() * region.height()) * tolerance
-      is_mixed.push(i128(surplus) * (side * side) * 100 <= allowed)
-      sum += surplus
-    }
-
-    found[part] = (is_mixed, sum)
-  })
-
-  surplus = found.sum(own => own.1)
-
-  // One color is as even as can be.
-  evenness = if unlike_pairs == 0 {
-    100
-  } else {
-    Int(i128(unlike_pairs - surplus) * 100 / unlike_pairs)
-  }
-
-  (Reading { evenness, is_mixed: found.flat_map(own => own.0), is_back: false }, surplus)
-}
-
-// Returns a region's surplus times the picture's size, which makes it a whole number.
-fn scaled_surplus(board: Board, region: Patch, totals: [u32], edit counts: [u32]) -> Int {
-  patches = board.patches(region)
-  for patch in patches {
-    if not patch.is_empty() { tallies.add(board.planes, patch, edit counts) }
-  }
-
-  (size, area) = (board.side * board.side, region.width() * region.height())
-
-  // Visit the colors or the region's pixels, whichever are fewer.
-  var surplus = 0
-  if totals.size <= area {
-    for color in 0..totals.size {
-      surplus += take_surplus(edit counts[color], totals[color], size, area)
-    }
-  } else {
-    for patch in patches {
-      for y in patch.top..patch.bottom {
-        tallies.each_number(board.planes, y, patch.left, patch.right, (_, color) => {
-          surplus += take_surplus(edit counts[color], totals[color], size, area)
-        })
-      }
-    }
-  }
-
-  surplus
-}
-
-// Clears a color's count, so a second call for it returns 0.
-inline fn take_surplus(edit count: u32, total: Int, size: Int, area: Int) -> Int {
-  max(Int(replace(edit count, 0)) * size - total * area, 0)
 }

@@ -4,6 +4,8 @@ part proofs/tracings
 import ./boards { Board, Patch }
 import ./canvases { Plane }
 import ./geometry { Side, Spot }
+import ./kneadings { source_of }
+import ./recipes { Step }
 import ./strands { Axis }
 
 // The number of each pixel's color, row by row.
@@ -97,4 +99,35 @@ pub spec fn Tracing.in_rows(self, top: Int, bottom: Int, left: Int, right: Int, 
 // How many pixels of a color a rectangle has.
 pub spec fn Tracing.count(self, patch: Patch, color: Int) -> Int {
   @in_rows(patch.top, patch.bottom, patch.left, patch.right, color)
+}
+
+// The picture after one round.
+pub spec fn Tracing.kneaded_once(self, recipe: [Step], side: Side) -> Tracing {
+  opaque
+
+  claim result.is_square(side)
+  claim every y in 0..side {
+    every x in 0..side { result.at(x, y) == @at_source(recipe, side, x, y) }
+  }
+
+  Tracing {
+    rows: range_list(0, side)
+      .map(y => range_list(0, side).map(x => @at_source(recipe, side, x, y))),
+  }
+}
+
+spec fn Tracing.at_source(self, recipe: [Step], side: Side, x: Int, y: Int) -> Int {
+  opaque
+
+  if not (0 <= x < side and 0 <= y < side) { return 0 }
+  from = source_of(recipe, side, 1, Spot { x, y })
+  @at(from.x, from.y)
+}
+
+pub spec fn Tracing.kneaded(self, recipe: [Step], side: Side, rounds: Int) -> Tracing {
+  if rounds <= 0 {
+    self
+  } else {
+    @kneaded(recipe, side, rounds - 1).kneaded_once(recipe, side)
+  }
 }

@@ -270,3 +270,125 @@ pub proof fn patches_hold_the_part(board: Board, part: Patch, patches: [Patch; 4
     )
   }
 }
+
+proof fn same_numbers(one: Tracing, other: Tracing, side: Side) {
+  require one.is_square(side), other.is_square(side)
+  require every y in 0..side {
+    every x in 0..side { one.at(x, y) == other.at(x, y) }
+  }
+
+  claim one == other
+
+  prove every y in 0..side { one.rows[y] == other.rows[y] } by {
+    prove every x in 0..side {
+      one.rows[y][x] == one.at(x, y) and other.rows[y][x] == other.at(x, y)
+    }
+  }
+}
+
+proof fn same_bytes_same_number(one: Board, from: Spot, other: Board, to: Spot) {
+  require other.has_shape_of(one),
+    geometry.is_inside(from, one.side),
+    geometry.is_inside(to, one.side)
+  require every channel in 0..one.planes.size { other.at(channel, to) == one.at(channel, from) }
+
+  claim of_board(other).at(to.x, to.y) == of_board(one).at(from.x, from.y)
+
+  channels = range_list(0, one.planes.size)
+  prove channels.map(channel => other.at(channel, to))
+    == channels.map(channel => one.at(channel, from))
+}
+
+pub proof fn board_is_kneaded(before: Board, now: Board, recipe: [Step]) {
+  require now.has_shape_of(before), before.leads_to(now, recipe)
+
+  side = now.side
+  claim of_board(now) == of_board(before).kneaded_once(recipe, side)
+
+  prove every y in 0..side {
+    every x in 0..side {
+      of_board(now).at(x, y) == of_board(before).at_source(recipe, side, x, y)
+    }
+  } by {
+    same_bytes_same_number(before, source_of(recipe, side, 1, Spot { x, y }), now, Spot { x, y })
+  }
+
+  same_numbers(of_board(now), of_board(before).kneaded_once(recipe, side), side)
+}
+
+pub proof fn board_is_unmoved(before: Board, now: Board) {
+  require now.has_shape_of(before), before.leads_to(now, [])
+
+  claim of_board(now) == of_board(before)
+
+  prove every y in 0..now.side {
+    every x in 0..now.side { of_board(now).at(x, y) == of_board(before).at(x, y) }
+  } by {
+    same_bytes_same_number(before, Spot { x, y }, now, Spot { x, y })
+  }
+
+  same_numbers(of_board(now), of_board(before), now.side)
+}
+
+pub proof fn settled_board_is_its_planes(board: Board) {
+  require board.layout == boards.Layout {}
+
+  claim of_board(board) == of_planes(board.planes, board.side)
+
+  board_shows_its_planes(board)
+  same_numbers(of_board(board), of_planes(board.planes, board.side), board.side)
+}
+
+pub proof fn planes_have_its_colors(board: Board, colors: Int) {
+  (side, layout) = (board.side, board.layout)
+
+  require of_board(board).is_below(colors, side)
+
+  claim of_planes(board.planes, side).is_below(colors, side)
+
+  board_shows_its_planes(board)
+  prove every row in 0..side {
+    every column in 0..side { 0 <= of_planes(board.planes, side).at(column, row) < colors }
+  } by {
+    (x, y) = if layout.is_transposed { (row, column) } else { (column, row) }
+    prove 0 <= of_board(board).at(index_at(layout.x, x, side), index_at(layout.y, y, side)) < colors
+  }
+}
+
+// Which pixel of a line is stored at a position.
+spec fn index_at(axis: Axis, position: Int, side: Int) -> Int {
+  claim if axis.fits(side) and 0 <= position < side {
+    0 <= result < side and axis.stored_at(result, side) == position
+  }
+
+  distance = if axis.is_reversed { axis.start - position } else { position - axis.start }
+  if distance < 0 { distance + side } else { distance }
+}
+
+pub proof fn kneading_adds_no_color(tracing: Tracing, recipe: [Step], side: Side, colors: Int) {
+  require tracing.is_below(colors, side)
+
+  claim tracing.kneaded_once(recipe, side).is_below(colors, side)
+}
+
+pub proof fn laps_repeat(start: Tracing, recipe: [Step], side: Side, lap: Int, rounds: Int) {
+  require lap > 0, rounds >= 0, start.kneaded(recipe, side, lap) == start
+  decreases rounds
+
+  claim start.kneaded(recipe, side, rounds) == start.kneaded(recipe, side, rounds % lap)
+
+  if rounds >= lap {
+    laps_repeat(start, recipe, side, lap, rounds - lap)
+    kneadings_add(start, recipe, side, lap, rounds - lap)
+  }
+}
+
+proof fn kneadings_add(start: Tracing, recipe: [Step], side: Side, first: Int, more: Int) {
+  require first >= 0, more >= 0
+  decreases more
+
+  claim start.kneaded(recipe, side, first).kneaded(recipe, side, more)
+    == start.kneaded(recipe, side, first + more)
+
+  if more > 0 { kneadings_add(start, recipe, side, first, more - 1) }
+}
