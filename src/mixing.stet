@@ -1,12 +1,13 @@
 // Measures how evenly the colors are spread over a grid of regions, round by round. src/gauges.stet
 // defines the measure.
 import ./boards { Board }
-import ./canvases { Canvas, Plane, band_height }
+import ./canvases { Canvas, Plane }
 import ./gauges { Gauge }
 import ./geometry { Side }
 import ./meters { Meter }
 import ./recipes { Step }
 import ./tallies
+import ./tracers
 import ./tracings
 
 // What should spread: the drawing's own colors, or a different color for each region of the start.
@@ -22,19 +23,62 @@ pub data Reading { evenness: Percent, is_mixed: List<Bool>, is_back: Bool }
 
 pub fn Reading.unmixed_count(self) -> Int { @is_mixed.count(is_mixed => not is_mixed) }
 
+// The gauge has this measure, and starts with the drawing's colors or regions as numbers.
+pub spec fn is_gauge_for(gauge: Gauge, drawing: Canvas, measure: Measure) -> Bool {
+  gauge.side == drawing.side
+    and gauge.measure == measure
+    and gauge.start.is_below(gauge.colors, gauge.side)
+    and match measure.tracer {
+      :colors => tracers.traces_colors(gauge.start, drawing)
+      :origins => tracers.traces_regions(gauge.start, drawing.side, measure.grid)
+    }
+}
+
+pub spec fn is_survey(
+  readings: [Reading],
+  drawing: Canvas,
+  recipe: [Step],
+  measure: Measure,
+) -> Bool {
+  opaque
+
+  any gauge: Gauge {
+    is_gauge_for(gauge, drawing, measure) and are_readings(readings, gauge, recipe)
+  }
+}
+
 // Returns a reading of the drawing as it is, and then one after each round.
 pub fn survey(drawing: Canvas, recipe: [Step], rounds: Size, measure: Measure) -> List<Reading> {
   require measure.grid <= drawing.side
 
+  claim result.size == rounds + 1 and is_survey(result, drawing, recipe, measure)
+
+  side = drawing.side
   if measure.tracer is :colors and drawing.palette is some(palette) {
+    proof tracers.palette_traces_colors(drawing)
+    prove is_gauge_for(
+      Gauge {
+        start: tracings.of_planes(drawing.planes, side),
+        side,
+        colors: palette.size,
+        measure,
+      },
+      drawing,
+      measure,
+    )
     return follow(drawing.planes, palette.size, recipe, rounds, measure)
   }
 
   (start, colors) = match measure.tracer {
-    :colors => number_colors(drawing)
-    :origins => (number_regions(drawing.side, measure.grid), measure.grid * measure.grid)
+    :colors => tracers.number_colors(drawing)
+    :origins => (tracers.number_regions(side, measure.grid), measure.grid * measure.grid)
   }
 
+  prove is_gauge_for(
+    Gauge { start: tracings.of_planes(start, side), side, colors, measure },
+    drawing,
+    measure,
+  )
   follow(start, colors, recipe, rounds, measure)
 }
 
@@ -110,48 +154,4 @@ fn repeated(lap: [Reading], rounds: Size) -> List<Reading> {
   List.filled_by(rounds + 1, round => {
     Reading { ..lap[round % lap.size], is_back: round > 0 and round % lap.size == 0 }
   })
-}
-
-// Returns how many planes can hold numbers from 0 up to `count`.
-fn planes_for(count: Int) -> Int { max((count - 1).bit_width().ceil_div(8), 1) }
-
-// Replaces the colors by numbers from 0 up, so that they can be counted in a list. Also returns how
-// many there are.
-fn number_colors(drawing: Canvas) -> (List<Plane>, Int) {
-  side = drawing.side
-  var numbers = Map<u32, u32>()
-  bands = List.filled_by(canvases.band_count(side), band => {
-    var levels = List.filled(3 * canvases.band_size(side, band), u8(0))
-    drawing.write_levels(band, edit levels)
-    for at in 0..levels.size by 3 {
-      color = (u32(levels[at]) << 16) | u32(levels.load_be16(at + 1))
-      unused = u32(numbers.size)
-      number = numbers.get_or_insert(color, unused)
-      levels[at] = u8(number >> 16)
-      levels.store_be16(at + 1, u16.wrap(number))
-    }
-
-    levels
-  })
-
-  depth = planes_for(numbers.size)
-  planes = List.filled_by(depth, plane => Plane.filled_by(side, (band, edit bytes) => {
-    for i in 0..bytes.size { bytes[i] = bands[band][3 * i + 3 - depth + plane] }
-  }))
-
-  (planes, numbers.size)
-}
-
-fn number_regions(side: Side, grid: Side) -> List<Plane> {
-  depth = planes_for(grid * grid)
-  List.filled_by(depth, plane => Plane.filled_by(side, (band, edit bytes) => {
-    for index in 0..bytes.size / side {
-      row = ((band * band_height + index + 1) * grid - 1) / side
-      edit line = bytes.chunk(index, side)
-      for column in 0..grid {
-        byte = u8.wrap((row * grid + column) >> (8 * (depth - 1 - plane)))
-        line[side * column / grid..side * (column + 1) / grid].fill(byte)
-      }
-    }
-  }))
 }
