@@ -9,6 +9,8 @@ import ./verdicts { RegionState, Verdict }
 pub type Rounds = Int where 1 <= it <= Size.max_items()
 
 pub fn chart(drawing: Canvas, recipe: [Step], rounds: Rounds, measure: Measure) -> Text {
+  claim result.ends_with(verdict_text(mixing.survey(drawing, recipe, rounds, measure), measure))
+
   readings = mixing.survey(drawing, recipe, rounds, measure)
   var report = heading(drawing, measure)
   report.add(line("round", [column_title(recipes.text(recipe), wide)]))
@@ -104,6 +106,10 @@ fn bar(length: Percent, width: Int) -> Text {
 }
 
 fn verdict_text(readings: [Reading], measure: Measure) -> Text {
+  claim result.starts_with("UNMIXED")
+    == every reading in readings { verdicts.has_unmixed_region(reading) }
+  claim result.starts_with("MIXED") == (verdicts.judge(readings) is :mixed(_))
+
   match verdicts.judge(readings) {
     :even_from_the_start => """
       NO VERDICT: every region is even before any kneading.
@@ -127,6 +133,8 @@ table symbol(state: RegionState) -> Str {
 }
 
 fn unmixed_text(readings: [Reading], best_round: Int, measure: Measure) -> Text {
+  claim result.starts_with("UNMIXED")
+
   states = verdicts.region_states(readings, best_round)
   unmixed = readings[best_round].unmixed_count()
   var text = "UNMIXED: at best, in round {best_round}, it leaves {unmixed} of {states.size} regions unmixed.\n"

@@ -3,9 +3,12 @@
 // A region's surplus is the pixels that it has beyond its fair share of each color. Its unevenness
 // is that surplus, as a part of what it would have on average if every region were all one color.
 // The mean over the regions is the multigroup dissimilarity index, and evenness is 1 minus that.
+part proofs/gauges
+
 import ./boards { Patch }
 import ./geometry { Side }
 import ./mixing { Measure }
+import ./tallies
 import ./tracings { Tracing }
 
 // A measure, for a picture that starts with numbers from 0 up to `colors`.
@@ -94,4 +97,50 @@ pub spec fn Gauge.gives(self, evenness: Int, is_mixed: [Bool], now: Tracing) -> 
     and every number, mark in is_mixed {
       mark == @is_mixed(now, region(number, @side, @measure.grid))
     }
+}
+
+// Whatever the formula, a region that's all one color has to be called unmixed, unless the drawing
+// is too or the tolerance is very loose.
+pub proof fn flat_region_is_unmixed(gauge: Gauge, now: Tracing, patch: Patch, color: Int) {
+  require gauge.start.is_below(gauge.colors, gauge.side), gauge.measure.tolerance <= 50
+  require 0 <= color < gauge.colors, gauge.total(color) < gauge.size()
+  require area_of(patch) > 0, now.count(patch, color) == area_of(patch)
+
+  claim not gauge.is_mixed(now, patch)
+
+  tallies.every_pixel_has_a_color(
+    gauge.start,
+    Patch { left: 0, right: gauge.side, top: 0, bottom: gauge.side },
+    gauge.side,
+    gauge.colors,
+  )
+  pairs_are_few(gauge, color, gauge.colors)
+  surplus_has_each_excess(gauge, now, patch, color, gauge.colors)
+  flat_is_over_half(
+    gauge.size(),
+    gauge.total(color),
+    area_of(patch),
+    gauge.surplus(now, patch, gauge.colors),
+    gauge.unlike_pairs(gauge.colors),
+    gauge.measure.tolerance,
+  )
+}
+
+// And one that has no more than its fair share of any color has to be called mixed.
+pub proof fn fair_region_is_mixed(gauge: Gauge, now: Tracing, patch: Patch) {
+  require gauge.start.is_below(gauge.colors, gauge.side), area_of(patch) >= 0
+  require every color in 0..gauge.colors {
+    now.count(patch, color) * gauge.size() <= gauge.total(color) * area_of(patch)
+  }
+
+  claim gauge.is_mixed(now, patch)
+
+  tallies.every_pixel_has_a_color(
+    gauge.start,
+    Patch { left: 0, right: gauge.side, top: 0, bottom: gauge.side },
+    gauge.side,
+    gauge.colors,
+  )
+  pairs_are_not_negative(gauge, gauge.colors)
+  prove every colors in 0..=gauge.colors { gauge.surplus(now, patch, colors) == 0 }
 }

@@ -8,7 +8,7 @@ pub type Verdict =
   // No round mixes every region, and this is the earliest to leave the fewest unmixed.
   | unmixed(best_round: Int)
 
-spec fn has_unmixed_region(reading: Reading) -> Bool { reading.is_mixed.has(false) }
+pub spec fn has_unmixed_region(reading: Reading) -> Bool { reading.is_mixed.has(false) }
 
 // `readings` has the start, and then each round.
 pub fn judge(readings: [Reading]) -> Verdict {

@@ -2,7 +2,7 @@
 part of tallies
 
 // How many pixels of a rectangle have the colors from 1 up to `colors`.
-spec fn in_colors(tracing: Tracing, patch: Patch, colors: Int) -> Int {
+pub spec fn in_colors(tracing: Tracing, patch: Patch, colors: Int) -> Int {
   decreases colors
 
   if colors <= 1 {
@@ -62,7 +62,7 @@ proof fn one_more_row(tracing: Tracing, patch: Patch, colors: Int) {
   if colors > 1 { one_more_row(tracing, patch, colors - 1) }
 }
 
-proof fn every_pixel_has_a_color(tracing: Tracing, patch: Patch, side: Int, colors: Int) {
+pub proof fn every_pixel_has_a_color(tracing: Tracing, patch: Patch, side: Int, colors: Int) {
   require patch.is_on(side), tracing.is_below(colors, side)
   decreases patch.bottom - patch.top
 
