@@ -1,5 +1,5 @@
 // Reads and writes drawings: squares of text, where each character is a color, and PPM pictures.
-import ./canvases { Band, Canvas }
+import ./canvases { Band, Canvas, band_height, code_of, color_among }
 import ./geometry { Side }
 
 pub type Level = Int where 1 <= it <= 255
@@ -41,8 +41,40 @@ pub Problem is Shown {
   }
 }
 
+// `levels` is the red, green and blue of each of the canvas's pixels, row by row.
+pub spec fn has_levels(canvas: Canvas, levels: [u8]) -> Bool {
+  levels.size == 3 * canvas.side * canvas.side and every y in 0..canvas.side {
+    every x in 0..canvas.side {
+      canvas.color(x, y) == color_among(levels, y * canvas.side + x)
+    }
+  }
+}
+
+// The file ends with the canvas's levels, as a binary PPM does.
+pub spec fn ends_with_levels(file: [u8], canvas: Canvas) -> Bool {
+  start = file.size - 3 * canvas.side * canvas.side
+  start >= 0 and has_levels(canvas, file[start..])
+}
+
+// Each line is a row of the canvas, with a character for each pixel.
+pub spec fn has_lines(canvas: Canvas, lines: [Str]) -> Bool {
+  lines.size == canvas.side and every y, line in lines {
+    letters = utf8_chars(line)
+    letters.size == canvas.side
+      and every x, letter in letters { code_of(canvas.color(x, y)) == Int(letter) }
+  }
+}
+
 // A square of text is always read as text, since kneading could bring a P and a 3 to its start.
 pub fn decode(file: [u8]) -> Picture {
+  claim if succeeds and result.format is :ppm(_) and file.starts_with("P6") {
+    ends_with_levels(file, result.canvas)
+  }
+
+  claim if succeeds and result.format is :text {
+    file.utf8() is some(text) and has_lines(result.canvas, text.lines())
+  }
+
   if file.starts_with("P3") or file.starts_with("P6") {
     return decode_text(file) catch _ { decode_ppm(file[2..], file[1] == '6') }
   }
@@ -54,6 +86,10 @@ pub fn decode(file: [u8]) -> Picture {
 const byte_order_mark = '\u{feff}'
 
 fn decode_text(file: [u8]) -> Picture {
+  claim if succeeds {
+    result.format is :text and file.utf8() is some(text) and has_lines(result.canvas, text.lines())
+  }
+
   text = file.utf8() else fail Problem.unknown_format
 
   // A dark PPM can be nothing but line feeds, and a list of its lines would dwarf the file.
@@ -62,18 +98,45 @@ fn decode_text(file: [u8]) -> Picture {
   side = checked_side(lines.size)
   var levels = List<u8>()
   for y, line in lines {
+    invariant levels.size == 3 * y * side
+    invariant every done in 0..y {
+      letters = utf8_chars(lines[done])
+      letters.size == side and every x, letter in letters {
+        code_of(color_among(levels, done * side + x)) == Int(letter)
+      }
+    }
+
     width = line.char_count()
     if width != side { fail Problem.uneven_line(y + 1, width, side) }
-    for letter in line.chars {
-      if letter.is_unsafe_to_print() or letter == byte_order_mark {
-        fail Problem.control_character(y + 1)
-      }
-
-      levels.extend(u32(Int(letter)).be_bytes()[1..])
-    }
+    add_letters(edit levels, line, y + 1, proof_only(y * side))
   }
 
   Picture { format: :text, canvas: Canvas.of_levels(side, levels) }
+}
+
+fn add_letters(edit levels: List<u8>, line: Str, line_number: Int, first: ProofOnly<Int>) {
+  proved require levels.size == 3 * first
+  claim if succeeds {
+    letters = utf8_chars(line)
+    levels.size == 3 * (first + letters.size)
+      and (every pixel in 0..first { color_among(levels, pixel) == color_among(old levels, pixel) })
+      and every x, letter in letters { code_of(color_among(levels, first + x)) == Int(letter) }
+  }
+
+  spec (before, letters) = (levels, utf8_chars(line))
+  spec var done = 0
+  for letter in line.chars {
+    invariant 0 <= done <= letters.size and utf8_chars(_rest) == letters[done..]
+    invariant levels.size == 3 * (first + done) and before.is_prefix_of(levels)
+    invariant every x in 0..done { code_of(color_among(levels, first + x)) == Int(letters[x]) }
+
+    if letter.is_unsafe_to_print() or letter == byte_order_mark {
+      fail Problem.control_character(line_number)
+    }
+
+    levels.extend(u32(Int(letter)).be_bytes()[1..])
+    spec done += 1
+  }
 }
 
 fn checked_side(pixels: Int) -> Side {
@@ -82,6 +145,10 @@ fn checked_side(pixels: Int) -> Side {
 }
 
 fn decode_ppm(after_magic: [u8], is_binary: Bool) -> Picture {
+  claim if succeeds {
+    result.format is :ppm(_) and (not is_binary or ends_with_levels(after_magic, result.canvas))
+  }
+
   var fields = Fields { rest: after_magic }
   (side, brightest) = fields.header()
   canvas = if is_binary {
@@ -94,6 +161,8 @@ fn decode_ppm(after_magic: [u8], is_binary: Bool) -> Picture {
 }
 
 fn canvas_of(levels: [u8], side: Side, brightest: Level) -> Canvas {
+  claim if succeeds { has_levels(result, levels) }
+
   if levels.size < 3 * side * side { fail Problem.cut_short }
   if levels.size > 3 * side * side { fail Problem.left_over }
   check_levels(levels, brightest)
@@ -143,11 +212,17 @@ const blanks = ascii_set(" \t\r\n\u{b}\u{c}")
 const digits = ascii_set("0123456789")
 const line_ends = ascii_set("\r\n")
 
+spec fn is_end_of(end: [u8], whole: [u8]) -> Bool {
+  end.size <= whole.size and end == whole[whole.size - end.size..]
+}
+
 fn Fields.skip_comment(edit self) {
   if @rest.starts_with("#") { @rest = @rest[(@rest.find_in(line_ends) else @rest.size)..] }
 }
 
 fn Fields.skip_to_field(edit self) {
+  claim is_end_of(@rest, old @rest)
+
   @skip_comment()
   while @rest.first() is some(byte) and blanks.has(byte) {
     @rest = @rest[1..]
@@ -156,6 +231,8 @@ fn Fields.skip_to_field(edit self) {
 }
 
 fn Fields.number(edit self) -> Int? {
+  claim is_end_of(@rest, old @rest)
+
   @skip_to_field()
   end = @rest.skip(0, digits)
   number = @rest[..end].to_int()
@@ -164,6 +241,8 @@ fn Fields.number(edit self) -> Int? {
 }
 
 fn Fields.header(edit self) -> (Side, Level) {
+  claim is_end_of(@rest, old @rest)
+
   width = @number() else fail Problem.bad_header
   height = @number() else fail Problem.bad_header
   depth = @number() else fail Problem.bad_header
@@ -174,6 +253,8 @@ fn Fields.header(edit self) -> (Side, Level) {
 
 // Just one blank follows the header, as the first pixel's bytes may look like more.
 fn Fields.binary_levels(edit self) -> [u8] {
+  claim if succeeds { is_end_of(result, old @rest) }
+
   @skip_comment()
   separator = @rest.first() else fail Problem.cut_short
   if not blanks.has(separator) { fail Problem.bad_header }
@@ -188,6 +269,33 @@ fn Fields.decimal_levels(edit self) -> List<u8> {
     number = @number() else fail Problem.bad_level
     levels.push(u8.of(number) else fail Problem.bad_level)
   }
+}
+
+// Returns all that `write` passes on. A claim can't name a function's calls to `add`, so this is
+// where they're proved.
+pub fn encode(picture: Picture) -> List<u8> {
+  claim if picture.format is :ppm(_) { ends_with_levels(result, picture.canvas) }
+
+  var file = List<u8>()
+  spec canvas = picture.canvas
+  var pieces = 0, start = 0
+  write(picture, piece => {
+    invariant pieces >= 0 and (pieces > 0 or file.is_empty())
+    invariant if pieces > 0 and picture.format is :ppm(_) {
+      rows = min((pieces - 1) * band_height, canvas.side)
+      start >= 0 and file.size == start + 3 * rows * canvas.side and every y in 0..rows {
+        every x in 0..canvas.side {
+          canvas.color(x, y) == color_among(file[start..], y * canvas.side + x)
+        }
+      }
+    }
+
+    file.extend(piece)
+    if pieces == 0 { start = file.size }
+    pieces += 1
+  })
+
+  file
 }
 
 // Passes a picture to `add` a piece at a time, in the format that it was read in. A PPM is always
@@ -209,8 +317,12 @@ pub fn write<E>(picture: Picture, add: fn([u8]) fails E) {
 }
 
 pub fn letters_of(row: [u32]) -> Text {
+  claim utf8_chars(result).map(letter => Int(letter)) == row.map(pixel => Int(pixel))
+
   var letters = ""
-  for pixel in row {
+  for done, pixel in row {
+    invariant utf8_chars(letters).map(letter => Int(letter)) == row[..done].map(each => Int(each))
+
     letters.push_char(Char.of(pixel) else panic("a pixel of text is a character"))
   }
 

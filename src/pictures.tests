@@ -3,12 +3,6 @@ import ./plain_kneading { Dough }
 
 type SmallSide = Int where 1 <= it <= 6
 
-fn encode(picture: Picture) -> List<u8> {
-  var file = List<u8>()
-  write(picture, piece => file.extend(piece))
-  file
-}
-
 test "text, with any line endings" {
   expected = Picture {
     format: :text,
