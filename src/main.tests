@@ -1,5 +1,7 @@
 // These tests run the real main on a simulated machine.
-import server/scenarios { CommandResult, check_all_or_nothing, read_file, run_command }
+import server/scenarios {
+  CommandResult, check_all_or_nothing, read_file, read_file_bytes, run_command, write_file,
+}
 
 const letters = "abcd\nefgh\nijkl\nmnop\n"
 
@@ -20,6 +22,21 @@ test "run kneads a drawing, and --backward restores it" with scenarios {
     expect read_file("mixed") != letters
     expect run_command("run mixed fold,turn,cut:1/4 -n 3 --backward")
       == CommandResult { stdout: letters }
+  })
+}
+
+test "a large picture is read in bands, and written as it was" with scenarios {
+  // With 300, each band has a palette, but there are too many colors for the whole to have one.
+  (side, colors) = (210, each(2, 17, 300, 44_100))
+  var file = copy "P6\n{side} {side}\n255\n".bytes
+  for at in 0..side * side {
+    file.extend(u32(at * colors / (side * side) * 379).be_bytes()[1..])
+  }
+
+  with_tool(() => {
+    write_file("large", file)
+    expect run_command("run large flip,flip -o same") == CommandResult {}
+    expect read_file_bytes("same") == file
   })
 }
 

@@ -180,6 +180,8 @@ pub data Raster { side: Side, brightest: Level, start: Size }
 // `head` is the start of a file of `size` bytes. If this returns none, use `decode`, which reads
 // the other formats, and says what's wrong with a damaged file.
 pub fn Raster.find(head: [u8], size: Int) -> Raster? {
+  claim if result is some(raster) { size == raster.start + 3 * raster.side * raster.side }
+
   // A square of text has as many lines as a line has characters, of up to four bytes each.
   line_size = try head.find('\n')
   if size <= line_size * (4 * line_size + 2) { return none }
@@ -196,12 +198,42 @@ pub fn Raster.extent(self, band: Size) -> (Size, Size) {
   (@start + 3 * band * canvases.band_height * @side, 3 * canvases.band_size(@side, band))
 }
 
+// `band` has the colors of this band of the file.
+pub spec fn Raster.has_band(self, file: [u8], number: Int, band: Band) -> Bool {
+  opaque
+
+  0 <= number < canvases.band_count(@side)
+    and @start <= file.size
+    and every pixel in 0..canvases.band_size(@side, number) {
+      band.color(pixel) == color_among(file[@start..], number * band_height * @side + pixel)
+    }
+}
+
 pub fn Raster.decode_band(self, levels: [u8]) -> Band {
+  claim every file: List<u8> {
+    every number in 0..canvases.band_count(@side) {
+      offset = @start + 3 * number * band_height * @side
+      if succeeds
+          and levels.size == 3 * canvases.band_size(@side, number)
+          and appears_at(file, levels, offset) {
+        @has_band(file, number, result)
+      }
+    }
+  }
+
   check_levels(levels, @brightest)
   Band.of(levels)
 }
 
 pub fn Raster.picture(self, take bands: List<Band>) -> Picture {
+  claim every file: List<u8> {
+    if file.size == @start + 3 * @side * @side
+        and every number, band in old bands { @has_band(file, number, band) } {
+      ends_with_levels(file, result.canvas)
+    }
+  }
+
+  proof canvases.pixels_are_in_bands(@side)
   Picture { format: :ppm(@brightest), canvas: Canvas.of_bands(@side, bands) }
 }
 
