@@ -9,9 +9,10 @@ import ./charts
 import ./filmstrip
 import ./geometry { Side }
 import ./jumps
+import ./kneadings { is_kneading_of }
 import ./mixing { Measure }
 import ./pictures { Picture }
-import ./predictions
+import ./predictions { announces_return }
 import ./recipes { Direction, Step }
 import ./sources
 
@@ -122,6 +123,20 @@ fn show(drawing: cli.FileOrDash, recipe: [Step], options: ShowOptions) {
 }
 
 fn run(drawing: cli.FileOrDash, recipe: [Step], options: RunOptions) {
+  // What's written is the drawing that was read, kneaded as the options ask.
+  claim before pictures.write(written, _) {
+    any read_drawing(_, _) returned picture {
+      written.format == picture.format
+        and is_kneading_of(
+          written.canvas,
+          picture.canvas,
+          recipe,
+          options.rounds.value(),
+          if options.backward { :backward } else { :forward },
+        )
+    }
+  }
+
   Picture { format, canvas } = read_drawing(drawing, options.out)
   direction: Direction = if options.backward { :backward } else { :forward }
   kneaded = Picture { format, canvas: jumps.knead_far(canvas, recipe, options.rounds, direction) }
@@ -131,6 +146,10 @@ fn run(drawing: cli.FileOrDash, recipe: [Step], options: RunOptions) {
 }
 
 fn predict(drawing: cli.FileOrDash, recipe: [Step]) {
+  claim before write(text) {
+    any read_drawing(_, _) returned picture { announces_return(text, recipe, picture.canvas.side) }
+  }
+
   write(predictions.report(read_drawing(drawing).canvas, recipe))
 }
 
@@ -140,6 +159,13 @@ fn chart(drawing: cli.FileOrDash, recipe: [Step], options: ChartOptions) {
 }
 
 fn compare(drawing: cli.FileOrDash, recipe: [Step], options: ChartOptions) {
+  claim before write(text) {
+    any read_drawing(_, _) returned picture {
+      announces_return(text, recipes.layered_by(recipe, :fold), picture.canvas.side)
+        and announces_return(text, recipes.layered_by(recipe, :stack), picture.canvas.side)
+    }
+  }
+
   if not recipe.any(step => step is :fold | :stack) {
     fail Failure.bad_request("the recipe has no fold or stack to compare")
   }
