@@ -4,7 +4,7 @@
 part proofs/plain_cycles
 
 import big { Nat }
-import ./geometry { Side }
+import ./geometry { Side, Spot, after_steps, is_inside }
 import ./plain_kneading { Dough }
 import ./multiples { AnyCount, is_multiple, least_common_multiple, remainder }
 import ./recipes { Direction, Step }
@@ -44,8 +44,46 @@ pub type Cycles {
     are_all_home(@sources, k.count) == ends_every_lap(@census, k.count)
   }
 
+spec fn position_of(spot: Spot, side: Side) -> Int { spot.y * side + spot.x }
+
+// `sources` has, where a round of the recipe puts each of these spots, that spot's position.
+spec fn is_shuffle_of(sources: [u32], recipe: [Step], side: Side, count: Int) -> Bool {
+  sources.size == side * side and every spot: Spot {
+    if is_inside(spot, side) and position_of(spot, side) < count {
+      sources.get(position_of(after_steps(recipe, side, spot), side)) is some(source)
+        and source == position_of(spot, side)
+    }
+  }
+}
+
 pub fn Cycles.of(recipe: [Step], side: Side) -> Cycles {
-  follow(plain_kneading.knead(Dough.numbered(side), recipe, 1).pixels)
+  claim is_shuffle_of(result.sources, recipe, side, side * side)
+
+  var sources = List.filled(side * side, u32(0))
+  for from in 0..side * side {
+    invariant is_shuffle_of(sources, recipe, side, from)
+
+    spot = Spot { x: from % side, y: from / side }
+    to = after_one_round(recipe, side, spot)
+    proof position_is_its_own(recipe, side, spot)
+    sources[to.y * side + to.x] = u32(from)
+  }
+
+  follow(sources)
+}
+
+fn after_one_round(recipe: [Step], side: Side, start: Spot) -> Spot {
+  proved require is_inside(start, side)
+  claim result == after_steps(recipe, side, start)
+
+  var spot = start
+  for done, step in recipe {
+    invariant spot == after_steps(recipe[..done], side, start)
+
+    spot = geometry.destination(step, side, spot)
+  }
+
+  spot
 }
 
 fn follow(sources: [u32]) -> Cycles {

@@ -41,3 +41,18 @@ proof fn home_after_whole_laps(sources: [u32], at: Int, length: Int) {
     if k.count >= 0 { laps_cancel(sources, at, length, k.count) }
   }
 }
+
+// No other spot has this one's position, before a round or after it.
+proof fn position_is_its_own(recipe: [Step], side: Side, spot: Spot) {
+  require is_inside(spot, side)
+
+  to = after_steps(recipe, side, spot)
+  claim every other: Spot {
+    if is_inside(other, side) and other != spot {
+      position_of(other, side) != position_of(spot, side)
+        and position_of(after_steps(recipe, side, other), side) != position_of(to, side)
+    }
+  } by {
+    geometry.steps_never_collide(recipe, side, spot, other)
+  }
+}
