@@ -2,6 +2,7 @@
 import server/scenarios {
   CommandResult, check_all_or_nothing, read_file, read_file_bytes, run_command, write_file,
 }
+import ./multiples
 
 const letters = "abcd\nefgh\nijkl\nmnop\n"
 
@@ -45,6 +46,40 @@ test "run takes any number of rounds" with scenarios {
     expect run_command("run letters turn -n 1000000000000000000000000000001")
       == CommandResult { stdout: "miea\nnjfb\nokgc\nplhd\n" }
     expect run_command("run letters turn -n -1").exit_code == 2
+  })
+}
+
+type SmallSide = Int where 2 <= it <= 9
+
+fn count_after(words: Str, report: Str) -> Text {
+  (_, rest) = report.cut_text(words)
+  (rest else panic("the report has no count")).cut(' ').0
+}
+
+test "the first three rules hold through the commands" (
+  side: SmallSide,
+  a: Step,
+  b: Step,
+  rounds: u64,
+) with scenarios {
+  recipe = recipes.text([a, b])
+
+  // No two pixels are alike, so the drawing is back only when every one is home.
+  rows =
+    List.filled_by(side, y => List.filled_by(side, x => "{Char(u8('!' + y * side + x))}").join(""))
+  drawing = "{rows.join("\n")}\n"
+  with_tool(() => {
+    mixed = run_command("run - {recipe} -n {rounds}", input: drawing).stdout
+    expect mixed.bytes.sorted() == drawing.bytes.sorted()
+    expect run_command("run - {recipe} -n {rounds} --backward", input: mixed).stdout == drawing
+
+    prediction = run_command("predict - {recipe}", input: drawing).stdout
+    home = count_after("first home after ", prediction).to_int() else panic("the count is a number")
+    for prime in multiples.prime_factors(u32(home)) {
+      expect run_command("run - {recipe} -n {home / prime}", input: drawing).stdout != drawing
+    }
+
+    expect run_command("run - {recipe} -n {home}", input: drawing).stdout == drawing
   })
 }
 
