@@ -29,6 +29,8 @@ pub spec fn looks_the_same(drawing: Canvas, recipe: [Step], rounds: Int) -> Bool
 }
 
 pub spec fn is_first_lookalike(drawing: Canvas, recipe: [Step], rounds: Int) -> Bool {
+  opaque
+
   rounds > 0 and looks_the_same(drawing, recipe, rounds) and every k: AnyCount {
     if 0 < k.count < rounds { not looks_the_same(drawing, recipe, k.count) }
   }
@@ -41,7 +43,10 @@ pub fn first_round(found: Cycles, drawing: Canvas) -> Nat {
   claim is_first_lookalike(drawing, found.route.recipe, result.value())
 
   // This is the one drawing that would have to be read all through for every prime.
-  if drawing.palette?.size == 1 { return Nat.from_u64(1) }
+  if drawing.palette?.size == 1 {
+    proof one_color_never_changes(drawing, found.route.recipe)
+    return Nat.from_u64(1)
+  }
 
   shares = shares_of(found.families)
   var powers = List.filled(shares.size, 1)

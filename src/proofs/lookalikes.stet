@@ -269,3 +269,14 @@ proof fn powers_make_the_count(
     prove every i in 0..shares.size { is_needed(powers[i], found, drawing) }
   }
 }
+
+proof fn one_color_never_changes(drawing: Canvas, recipe: [Step]) {
+  require drawing.palette is some(colors) and colors.size == 1
+
+  claim is_first_lookalike(drawing, recipe, 1)
+
+  // Every pixel has the first one's color.
+  prove every y in 0..drawing.side {
+    every x in 0..drawing.side { drawing.color(x, y) == drawing.color(0, 0) }
+  }
+}
