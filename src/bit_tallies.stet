@@ -79,19 +79,11 @@ inline fn count_batch(plane: Plane, patch: Patch, colors: Batch) -> [Int; batch]
   }
 
   var counts = [0; batch]
-  for color in 0..batch {
-    invariant every done in 0..color { counts[done] == total(sums, done) }
-
-    counts[color] = sum_words(sums, color)
-  }
+  for color in 0..batch { counts[color] = sum_words(sums, color) }
 
   // Take away the pixels that have more bits, one bit at a time.
   spec end = (patch.top / 8 + eights) * 8
   for bit in 0..4 {
-    invariant every color in colors.least()..batch {
-      counts[color] == in_rows(plane, patch, end, colors.pattern(color, bit))
-    }
-
     for color in 0..batch {
       invariant every other in colors.least()..batch {
         counts[other] == in_rows(
@@ -184,29 +176,8 @@ inline fn add_eight_rows(edit sums: Sums, plane: Plane, patch: Patch, top: Size,
     prove every x in 0..block { (mask[x] != 0) == (at + x >= number * block) }
     var pixels = [[u64(0); words]; 8]
     for row in 0..8 {
-      invariant every done in 0..row {
-        is_loaded(
-          pixels[done],
-          plane,
-          patch,
-          top + done,
-          patch.left + at,
-          patch.left + number * block,
-        )
-      }
-
       next_band.prefetch(next_start + row * side + at)
       pixels[row] = load(rows[row][at..][..block], mask, row_masks[row])
-      proof row_is_loaded(
-        pixels[row],
-        rows[row],
-        row_masks[row],
-        plane,
-        patch,
-        top + row,
-        at,
-        number * block,
-      )
     }
 
     add_block(edit sums, pixels, colors)
@@ -216,7 +187,6 @@ inline fn add_eight_rows(edit sums: Sums, plane: Plane, patch: Patch, top: Size,
         == in_eight_rows(plane, patch, top, patch.left + at + block, pattern)
           - in_eight_rows(plane, patch, top, patch.left + number * block, pattern)
     } by {
-      zero_is_not_counted(colors, color)
       block_has_its_pixels(
         pixels,
         plane,
@@ -261,7 +231,6 @@ inline fn add_block(edit sums: Sums, pixels: [Vector; 8], colors: Batch) {
   in_batch = those_in_batch(bits, colors)
   for color in 0..batch {
     invariant every i in color * words..batch * words { sums[i] == start[i] }
-    invariant every i in 0..color * words { sums[i] <= start[i] + 64 }
     invariant every done in 0..color {
       total(sums, done) == total(start, done) + in_block(pixels, colors.pattern(done, 0))
     }
@@ -286,16 +255,7 @@ inline fn add_ones(edit sums: Sums, color: Int, having: Vector) {
     sum == (old sums)[i] + if i / words == color { having[i % words].count_ones() } else { 0 }
   }
 
-  spec start = sums
-  for k in 0..words {
-    invariant every i, sum in sums {
-      sum
-        == start[i]
-          + if i / words == color and i % words < k { having[i % words].count_ones() } else { 0 }
-    }
-
-    sums[color * words + k] +%= u64(having[k].count_ones())
-  }
+  for k in 0..words { sums[color * words + k] +%= u64(having[k].count_ones()) }
 }
 
 inline fn those_in_batch(bits: [Vector; 8], colors: Batch) -> Vector {
@@ -319,15 +279,6 @@ inline fn those_having(bits: [Vector; 8], in_batch: Vector, color: Int) -> Vecto
 
   var having = copy in_batch
   for k in 0..words {
-    invariant every other in 0..words {
-      having[other]
-        == if other < k {
-          having_word(bits, other, in_batch[other], color)
-        } else {
-          in_batch[other]
-        }
-    }
-
     for bit in 0..4 {
       having[k] &= if is_set(color, bit) { bits[bit][k] } else { ~u64(0) }
     }

@@ -87,16 +87,9 @@ pub fn Board.knead(edit self, recipe: [Step], direction: Direction = :forward) {
     :backward => @leads_to(old self, recipe)
   }
 
-  spec start = self
   match direction {
-    :forward => for done, step in recipe {
-      invariant @has_shape_of(start) and start.leads_to(self, recipe[..done])
-
-      @perform(step, direction)
-    }
+    :forward => for step in recipe { @perform(step, direction) }
     :backward => for left, step in reverse recipe {
-      invariant @has_shape_of(start) and @leads_to(start, recipe[left..])
-
       @perform(step, direction)
       prove every spot: Spot {
         after_steps(recipe[left..], @side, spot)
@@ -277,8 +270,6 @@ fn Board.rewrite(edit self, pass: Pass) {
   spec before = @planes
   var spare = @take_spare()
   for channel, edit plane in @planes {
-    invariant spare.side == side and @planes.size == before.size
-    invariant every other in channel..before.size { @planes[other] == before[other] }
     invariant every other in 0..channel {
       lines = Lines { plane: before[other], across, along }
       @planes[other].side == side and every y in 0..side {
@@ -313,12 +304,6 @@ inline fn write_plane(lines: Lines, pass: Pass, is_transposed: Bool, edit to: Pl
   side = to.side
   to.bands.parallel_each((number, edit band) => {
     invariant every other, bytes in to.bands { bytes.size == canvases.band_size(side, other) }
-    invariant every y in 0..min(number * band_height, side) {
-      every x in 0..side {
-        pixel_in(to.bands[y / band_height], side, x, y % band_height)
-          == lines.made_by(pass, is_transposed, y, x)
-      }
-    }
 
     write_band(lines, pass, is_transposed, number * band_height, edit band)
   })
@@ -337,12 +322,6 @@ fn write_band(lines: Lines, pass: Pass, is_transposed: Bool, top: Int, edit band
 
   side = lines.plane.side
   for index in 0..min(band_height, side - top) {
-    invariant every y in 0..index {
-      every x in 0..side {
-        pixel_in(band, side, x, y) == lines.made_by(pass, is_transposed, top + y, x)
-      }
-    }
-
     write_line(lines, pass, is_transposed, top + index, edit band.chunk(index, side))
   }
 }
@@ -466,8 +445,6 @@ fn Board.transpose(edit self) {
   spec (side, before) = (@side, @planes)
   var spare = @take_spare()
   for channel, edit plane in @planes {
-    invariant spare.side == side and @planes.size == before.size
-    invariant every other in channel..before.size { @planes[other] == before[other] }
     invariant every other in 0..channel {
       @planes[other].side == side and every y in 0..side {
         every x in 0..side { @planes[other].at(x, y) == before[other].at(y, x) }
@@ -491,7 +468,6 @@ inline fn transpose_plane(from: Plane, edit to: Plane) {
 
   spec side = to.side
   to.bands.parallel_each((number, edit band) => {
-    invariant every other, bytes in to.bands { bytes.size == canvases.band_size(side, other) }
     invariant every y in 0..min(number * band_height, side) {
       every x in 0..side {
         pixel_in(to.bands[y / band_height], side, x, y % band_height) == from.at(y, x)

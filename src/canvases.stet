@@ -63,11 +63,7 @@ pub inline fn number_at(planes: [Plane], x: Size, y: Size) -> u32 {
   claim result == big_endian(planes.map(plane => plane.at(x, y)))
 
   var number: u32 = 0
-  for done, plane in planes {
-    invariant number == big_endian(planes[..done].map(plane_done => plane_done.at(x, y)))
-
-    number = number * 256 + u32(plane.row(y)[x])
-  }
+  for plane in planes { number = number * 256 + u32(plane.row(y)[x]) }
 
   number
 }
@@ -200,20 +196,11 @@ fn number_colors(levels: [u8], edit numbers: [u8]) -> List<Rgb>? {
 
   var palette = List<Rgb>(), scratch = Channels {}
   for part in 0..numbers.size.ceil_div(stretch) {
-    invariant palette.size <= unnumbered
-    invariant every i in 0..min(part * stretch, numbers.size) {
-      stands_for(numbers[i], palette, color_among(levels, i))
-    }
-
     start = part * stretch
     count = min(stretch, numbers.size - start)
     piece = levels[3 * start..][..3 * count]
     if not number_stretch(piece, edit numbers[start..][..count], edit palette, edit scratch) {
       return none
-    }
-
-    prove every i in start..start + count {
-      color_among(levels, i) == color_among(piece, i - start)
     }
   }
 
@@ -255,19 +242,13 @@ inline fn number_stretch(
   )
   (reds, greens, blues) = (scratch.reds[..count], scratch.greens[..count], scratch.blues[..count])
   numbers.fill(unnumbered)
-  spec known = palette
   var marked = 0
   loop {
-    invariant known.is_prefix_of(palette) and palette.size <= unnumbered
     invariant every i in 0..count {
       numbers[i] == unnumbered or stands_for(numbers[i], palette, color_among(levels, i))
     }
 
     for number in marked..palette.size {
-      invariant every i in 0..count {
-        numbers[i] == unnumbered or stands_for(numbers[i], palette, color_among(levels, i))
-      }
-
       mark(reds, greens, blues, palette[number], u8(number), edit numbers)
     }
 
@@ -335,8 +316,6 @@ pub fn Canvas.of_bands(side: Side, take bands: List<Band>) -> Canvas {
   palette = shared_palette(bands)
   var joined = bands
   joined.parallel_each((number, edit band) => {
-    invariant joined.size == given.size
-      and every other in number..given.size { joined[other] == given[other] }
     invariant every other in 0..number { joined[other].is_form_of(given[other], palette) }
 
     band.adopt(palette)
@@ -450,7 +429,6 @@ pub fn Canvas.of_levels(side: Side, levels: [u8]) -> Canvas {
   }
 
   bands = parallel.filled_by(band_count(side), band => Band.of(levels_of_band(levels, side, band)))
-  proof pixels_are_in_bands(side)
   prove every y in 0..side {
     every x in 0..side {
       color_among(levels_of_band(levels, side, y / band_height), y % band_height * side + x)
@@ -474,7 +452,6 @@ pub fn Canvas.write_levels(self, band: Size, edit levels: [u8]) {
     }
   }
 
-  proof pixels_are_in_bands(@side)
   first = @planes[0].bands[band]
   some(palette) =
     @palette else return combine(first, @planes[1].bands[band], @planes[2].bands[band], edit levels)

@@ -45,7 +45,6 @@ pub fn comparison(drawing: Canvas, recipe: [Step], rounds: Rounds, measure: Meas
     drawing.side,
   )
   report.add("{folds}\nStacking ")
-  proof predictions.still_announces(report, stacks, ending, stacking, drawing.side)
   "{report}{stacks}{ending}"
 }
 

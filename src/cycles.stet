@@ -139,15 +139,7 @@ inline fn Family.add_marked(edit self, posts: [Post], route: ProofOnly<Route>) {
   claim @is_sound(route) and @length == old @length
   claim every start in @starts() { start == posts[0].place or (old self).starts().has(start) }
 
-  spec before = self
   if posts.size <= hops_per_run { @short.push(posts[0].place) } else { @long.push(copy posts) }
-  proof starts_are_added(
-    route,
-    before,
-    self,
-    [posts[0].place],
-    if posts.size <= hops_per_run { before.short.size } else { before.starts().size },
-  )
 }
 
 fn add_unmarked(edit families: Families, parts: [ByLength], route: Route, sparseness: Sparseness) {
@@ -159,7 +151,6 @@ fn add_unmarked(edit families: Families, parts: [ByLength], route: Route, sparse
   claim are_sound(families, route)
 
   for number, part in parts {
-    invariant are_sound(families, route)
     invariant every length, family in families {
       every start in family.starts() {
         is_other_than(parts[number..], start, length, route, sparseness)
@@ -213,7 +204,6 @@ fn Family.add_leaders(edit self, places: [Place], route: Route, sparseness: Spar
   spec before = self
   @short.extend(places)
   proof leaders_are_apart(route, sparseness, places, before.starts(), @length)
-  proof starts_are_added(route, before, self, places, before.short.size)
 }
 
 // Guesses a length that almost all the cycles with no marker are within, or returns 0. The short

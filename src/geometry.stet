@@ -109,12 +109,6 @@ pub proof fn steps_never_collide(steps: [Step], side: Side, one: Spot, other: Sp
   if steps.last() is some(last) {
     earlier = steps[..steps.size - 1]
     steps_never_collide(earlier, side, one, other)
-    pixels_never_collide(
-      last,
-      side,
-      after_steps(earlier, side, one),
-      after_steps(earlier, side, other),
-    )
   }
 }
 

@@ -84,6 +84,7 @@ fn jump(take canvas: Canvas, found: Cycles, rounds: Nat, direction: Direction) -
   all_runs = runs_to_move(found, rounds, direction, before.background is not none)
   send_all(delivery, all_runs, edit planes)
 
+  // A pixel that wasn't sent is background, which is everywhere, or on a cycle that stays put.
   prove every channel, plane in planes {
     every from: Place {
       if found.route.has(from) { delivery.is_placed(plane, channel, from) }
@@ -101,17 +102,13 @@ fn erase(edit plane: Plane, background: u8) {
     every x in 0..plane.side { plane.at(x, y) == background }
   }
 
-  spec side = plane.side
   plane.bands.parallel_each((number, edit band) => {
-    invariant every other, bytes in plane.bands { bytes.size == canvases.band_size(side, other) }
     invariant every done in 0..number {
       every byte in plane.bands[done] { byte == background }
     }
 
     band.fill(background)
   })
-
-  proof canvases.pixels_are_in_bands(side)
 }
 
 // `planes` has every pixel that was in place at the start, and every one on these runs that isn't
@@ -159,7 +156,6 @@ fn runs_to_move(found: Cycles, rounds: Nat, direction: Direction, is_erased: Boo
 
   var all_runs = List<Run>(), uneven = 0
   for done, family in found.families {
-    invariant every run in all_runs { run.looks_ahead(route, forward) }
     invariant every place: Place {
       if any earlier in found.families[..done] { earlier.covers(route, place) } {
         cover(all_runs, route, place) or (not is_erased and route.after(place, forward) == place)
@@ -193,13 +189,6 @@ fn jobs_of(all_runs: [Run]) -> List<[Run]> {
   var jobs = List<[Run]>(), first = 0, pixels = 0
   for index, run in all_runs {
     invariant first <= index and (index < all_runs.size or first == index)
-    invariant every job in jobs {
-      every own in job { all_runs.has(own) }
-    }
-
-    invariant every done in all_runs[..first] {
-      any job in jobs { job.has(done) }
-    }
 
     pixels += run.length
     if pixels >= pixels_per_job or index == all_runs.size - 1 {

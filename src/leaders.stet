@@ -125,9 +125,6 @@ fn search(
   spec var index_of = List<Int>()
   for y, count in unvisited {
     invariant index_of.size == y and every index, row in rows { row < y and index_of[row] == index }
-    invariant every j in 0..rows.size {
-      every i in 0..j { rows[i] < rows[j] }
-    }
 
     spec index_of = index_of + [rows.size]
     if count > 0 { rows.push(u16(y)) }
@@ -185,14 +182,7 @@ fn search_part(goal: Goal, rows: [u16], part_count: Int) -> ByLength {
   claim every length, places in result { goal.is_met_by(places, length, no_limit) }
 
   var own = Search { goal }
-  spec var top = 0
-  for index in goal.part..rows.size by part_count {
-    invariant index % part_count == goal.part and (index >= rows.size or top <= rows[index])
-    invariant 0 <= top <= 65_536 and own.has_reached(0, first_rounds, top * 65_536)
-
-    own.start_row(rows[index])
-    spec top = rows[index] + 1
-  }
+  for index in goal.part..rows.size by part_count { own.start_row(rows[index]) }
 
   own.finish()
   take own.found
@@ -251,10 +241,6 @@ simd fn Search.start_row(edit self, y: u16) {
     invariant @has_reached(0, first_rounds, y * 65_536 + min(left, side))
 
     for lane in 0..lanes {
-      invariant every other in 0..lane {
-        @homes.xs[other] == min(left + other, side - 1) and @homes.ys[other] == y
-      }
-
       @homes.put(lane, Place { x: min(u16(left) + u16(lane), u16(side - 1)), y })
     }
 
@@ -281,11 +267,6 @@ fn Search.finish(edit self) {
 
       batch = seekers[first..].first_items(lanes)
       for lane, seeker in batch {
-        invariant every other in 0..lane {
-          @homes.place(other) == seekers[first + other].home
-            and @walkers.place(other) == seekers[first + other].at
-        }
-
         @homes.put(lane, seeker.home)
         @walkers.put(lane, seeker.at)
       }
@@ -347,38 +328,12 @@ simd fn Search.sift(edit self, count: LaneCount, done: Int, until: Int) {
   spec start = limit_at(@homes, 0, count)
   spec end = limit_at(@homes, count, count)
   var going = [u32(0); lanes / group]
-  for number in 0..groups {
-    invariant every other in 0..number {
-      @goal.are_going(going[other], @homes, other * group, count, done)
-    }
-
-    going[number] = busy_mask(number * group, count)
-  }
+  for number in 0..groups { going[number] = busy_mask(number * group, count) }
 
   for round in done + 1..until + 1 {
-    invariant round <= @goal.longest
-    invariant every lane in 0..count {
-      @walkers.place(lane) == @goal.route.after(@homes.place(lane), round - 1)
-    }
-
+    // A lane's bit stays set only while its walk has met no marker, and no earlier place.
     invariant every other in 0..groups {
       @goal.are_going(going[other], @homes, other * group, count, round - 1)
-    }
-
-    invariant every length, places in @found {
-      @goal.is_met_by(
-        places,
-        length,
-        if length <= done {
-          no_limit
-        } else if length < round {
-          end
-        } else if length <= until {
-          start
-        } else {
-          0
-        },
-      )
     }
 
     @walkers.advance(@goal.route, count)
@@ -419,11 +374,6 @@ simd fn Search.sift(edit self, count: LaneCount, done: Int, until: Int) {
       first = number * group
       (still_going, home) = compare_with_homes(@walkers, @homes, first, going[number], sparseness)
       prove @goal.are_going(still_going, @homes, first, count, round)
-      prove every k in 0..group {
-        if has_bit(home, k) {
-          first + k < count and is_leader(@goal.route, sparseness, @homes.place(first + k), round)
-        }
-      }
 
       going[number] = still_going
       any_going |= still_going
@@ -437,8 +387,6 @@ simd fn Search.sift(edit self, count: LaneCount, done: Int, until: Int) {
   }
 
   for number in 0..groups {
-    invariant @goal.is_sought_by(@waiting, until, limit_at(@homes, number * group, count))
-
     @goal.add_seekers(edit @waiting, until, @homes, @walkers, number * group, going[number], count)
   }
 }

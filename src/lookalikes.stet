@@ -43,10 +43,7 @@ pub fn first_round(found: Cycles, drawing: Canvas) -> Nat {
   claim is_first_lookalike(drawing, found.route.recipe, result.value())
 
   // This is the one drawing that would have to be read all through for every prime.
-  if drawing.palette?.size == 1 {
-    proof one_color_never_changes(drawing, found.route.recipe)
-    return Nat.from_u64(1)
-  }
+  if drawing.palette?.size == 1 { return Nat.from_u64(1) }
 
   shares = shares_of(found.families)
   var powers = List.filled(shares.size, 1)
@@ -146,13 +143,7 @@ fn highest_power(share: Share, found: Cycles, drawing: Canvas) -> Int {
   claim is_highest_power(result, share, found, drawing)
 
   var power = 1
-  for done, index in share.value {
-    invariant is_power_of(power, share.key) and is_needed(power, found, drawing)
-    invariant every earlier in share.value[..done] {
-      found.families.get(earlier) is some(family)
-        and is_enough(power, share.key, family.length, found.route, drawing)
-    }
-
+  for index in share.value {
     raised = raised_power(power, share.key, found.families[index], found, drawing)
     prove every other in found.families {
       if is_enough(power, share.key, other.length, found.route, drawing) {
@@ -186,7 +177,7 @@ fn raised_power(known: Int, prime: Int, family: Family, found: Cycles, drawing: 
 
   var power = known
   loop {
-    invariant power >= known and is_power_of(power, prime)
+    // The power is only raised once the period is known to need it.
     invariant power == known or is_multiple(period(found.route, drawing, family.length), power)
 
     proof power_is_enough_or_needed(found.route, drawing, family.length, prime, power)
@@ -237,10 +228,6 @@ fn are_alike(some_runs: [Run], shift: Size, route: Route, drawing: Canvas) -> Bo
 
   var walk = Walk(route, some_runs, proof_only(AnyCount { count: shift }))
   while walk.busy > 0 {
-    invariant walk.route == route
-      and walk.runs == some_runs
-      and walk.shift.count == shift
-      and walk.is_going()
     invariant every place: Place {
       if cover(some_runs, route, place) {
         walk.awaits(place) or is_alike_after(route, drawing, place, shift)

@@ -103,8 +103,6 @@ pub fn Hops.of(route: Route, sparseness: Sparseness) -> Hops {
   var hops = List.filled(side * cells_per_row, Hop {})
   bounds = List.filled_by(part_count + 1, part => side * part / part_count * cells_per_row)
   visits = parallel.map_parts(edit hops, bounds, (part, edit own) => {
-    invariant every cell, hop in hops { hop.is_right(route, sparseness, cell) }
-
     walk(route, sparseness, bounds[part] / cells_per_row, edit own)
   })
 
@@ -137,8 +135,6 @@ inline fn Starts.next(edit self, top: ProofOnly<Int>) -> (Place, Size)? {
   }
 
   while @cell < @cells {
-    invariant @is_in_step(top)
-
     place = Place { x: marker_column(u16(@x), u16(@y), u16((1 << @sparseness) - 1)), y: u16(@y) }
     proof marker_is_in_cell(u16(@x), u16(@y), @sparseness)
     proof next_cell(@x, @side, @sparseness)
@@ -184,7 +180,6 @@ simd fn walk(route: Route, sparseness: Sparseness, top: Int, edit hops: [Hop]) -
   var walkers = Walkers {}, errands = [Errand {}; lanes], busy: LaneCount = 0, round = 0
   var visits = List.filled(route.side, u32(0))
   loop {
-    invariant starts.is_in_step(top)
     invariant every cell, hop in hops {
       hop == before[cell] or hop.is_right(route, sparseness, first_cell + cell)
     }
@@ -194,12 +189,10 @@ simd fn walk(route: Route, sparseness: Sparseness, top: Int, edit hops: [Hop]) -
     }
 
     while busy < lanes and starts.next(proof_only(top)) is some((place, cell)) {
-      invariant starts.is_in_step(top)
       invariant every lane in 0..busy {
         errands[lane].is_at(walkers.place(lane), round, round, route, sparseness, first_cell)
       }
 
-      proof row_is_on_board(place, route.side, sparseness)
       walkers.put(busy, place)
       errands[busy] = Errand { cell, start: round, from: proof_only(place) }
       busy += 1
@@ -212,35 +205,11 @@ simd fn walk(route: Route, sparseness: Sparseness, top: Int, edit hops: [Hop]) -
 
     // The last busy lane takes the place of one that arrives, so the lanes are seen from the end.
     for number in reverse 0..busy.ceil_div(group) {
-      invariant every cell, hop in hops {
-        hop == before[cell] or hop.is_right(route, sparseness, first_cell + cell)
-      }
-
-      invariant number == 0 or busy > (number - 1) * group
-      invariant every lane in 0..busy {
-        errands[lane].is_at(
-          walkers.place(lane),
-          round,
-          if lane < number * group { round - 1 } else { round },
-          route,
-          sparseness,
-          first_cell,
-        )
-      }
-
       first = number * group
       var arrived = busy_mask(first, busy) & marked_lanes(walkers, first, sparseness)
       spec var seen = group
-      prove every k in 0..group {
-        has_bit(arrived, k)
-          == (first + k < busy and is_marked(walkers.place(first + k), sparseness))
-      }
 
       while arrived != 0 {
-        invariant every cell, hop in hops {
-          hop == before[cell] or hop.is_right(route, sparseness, first_cell + cell)
-        }
-
         invariant 0 <= seen <= group and busy >= first
         invariant every k in 0..group {
           has_bit(arrived, k)
@@ -345,9 +314,6 @@ pub inline fn Hops.take_cycle(edit self, first: Size, edit posts: List<Post>) ->
   var cell = first, length: u32 = 0
   posts.clear()
   loop {
-    invariant @hops.size == before.hops.size
-    invariant every other, hop in @hops { hop.length == 0 or hop == before.hops[other] }
-    invariant is_marked(route.after(home, length), @sparseness)
     invariant cell == cell_of(route.after(home, length), route.side, @sparseness)
     invariant every k in 1..=length { route.after(home, k) != home }
     invariant every k in 0..length {
@@ -365,10 +331,6 @@ pub inline fn Hops.take_cycle(edit self, first: Size, edit posts: List<Post>) ->
         and post.place == route.after(home, post.rank + first_length)
     }
 
-    invariant every j in 0..posts.size {
-      every i in 0..j { posts[i].rank < posts[j].rank }
-    }
-
     hop = replace(edit @hops[cell], Hop {})
     if hop.length == 0 { panic("a recipe sent two pixels to one place") }
     proof hop_goes_on(route, @sparseness, home, length, hop)
@@ -380,6 +342,8 @@ pub inline fn Hops.take_cycle(edit self, first: Size, edit posts: List<Post>) ->
   }
 
   proof one_marker_per_cell(home, route.after(home, length), route.side, @sparseness)
+
+  // The walk is back at its first marker, and wasn't there in between.
   prove has_period(route, home, length)
   proof cycle_is_taken(before, self, home, length, first_length)
   proof orbits.period_is_shared(route, home, length, first_length)

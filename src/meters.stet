@@ -15,8 +15,6 @@ fn region_at(number: Int, side: Side, grid: Side) -> Patch {
   claim result == region(number, side, grid) and result.is_on(side) and not result.is_empty()
 
   (row, column) = (number / grid, number % grid)
-  proof edges_are_apart(side, grid, row)
-  proof edges_are_apart(side, grid, column)
   Patch {
     left: side * column / grid,
     right: side * (column + 1) / grid,
@@ -74,10 +72,7 @@ pub fn Meter.new(start: [Plane], colors: Size, measure: Measure) -> Meter {
     part => count_rows(start, colors, cut_at(side, part, parts), cut_at(side, part + 1, parts)),
   )
   var totals = List.filled(colors, u32(0)), blanks = counts
-  spec counted = blanks
   for part, edit own in blanks {
-    invariant every later in part..parts { blanks[later] == counted[later] }
-    invariant every done in 0..part { is_blank(blanks[done], colors) }
     invariant every color, total in totals {
       total == tracing.in_rows(0, cut_at(side, part, parts), 0, side, color)
     }
@@ -86,7 +81,6 @@ pub fn Meter.new(start: [Plane], colors: Size, measure: Measure) -> Meter {
     prove every color, total in totals {
       total == tracing.in_rows(0, cut_at(side, part + 1, parts), 0, side, color)
     } by {
-      cuts_are_in_order(side, part, parts)
       tracings.rows_split(
         tracing,
         0,
@@ -203,7 +197,6 @@ fn Scale.read_parts(self, board: Board, edit counts: [List<u32>]) -> List<Findin
   (regions, parts) = (@measure.grid * @measure.grid, counts.size)
   var found = List.filled(parts, Findings {})
   parallel.each_index(parts, part => {
-    invariant every own in counts { is_blank(own, @gauge.colors) }
     invariant every done in 0..part {
       found[done].are_of(
         @gauge,
@@ -316,8 +309,6 @@ inline fn Scale.take_patch(
   spec start = counts
   var surplus = 0
   for y in patch.top..patch.bottom {
-    invariant surplus + excess_in(@gauge, counts, area, counts.size)
-      == excess_in(@gauge, start, area, counts.size)
     invariant every color, count in counts {
       count == 0
         or (count == start[color]
@@ -326,8 +317,6 @@ inline fn Scale.take_patch(
 
     spec before = counts
     tallies.each_number(planes, y, patch.left, patch.right, (x, number) => {
-      invariant surplus + excess_in(@gauge, counts, area, counts.size)
-        == excess_in(@gauge, start, area, counts.size)
       invariant every color, count in counts {
         count == 0 or (count == before[color] and stored.in_row(y, patch.left, x, color) == 0)
       }

@@ -56,16 +56,6 @@ pub fn survey(drawing: Canvas, recipe: [Step], rounds: Size, measure: Measure) -
   side = drawing.side
   if measure.tracer is :colors and drawing.palette is some(palette) {
     proof tracers.palette_traces_colors(drawing)
-    prove is_gauge_for(
-      Gauge {
-        start: tracings.of_planes(drawing.planes, side),
-        side,
-        colors: palette.size,
-        measure,
-      },
-      drawing,
-      measure,
-    )
     return follow(drawing.planes, palette.size, recipe, rounds, measure)
   }
 
@@ -74,11 +64,6 @@ pub fn survey(drawing: Canvas, recipe: [Step], rounds: Size, measure: Measure) -
     :origins => (tracers.number_regions(side, measure.grid), measure.grid * measure.grid)
   }
 
-  prove is_gauge_for(
-    Gauge { start: tracings.of_planes(start, side), side, colors, measure },
-    drawing,
-    measure,
-  )
   follow(start, colors, recipe, rounds, measure)
 }
 
@@ -113,9 +98,7 @@ fn follow(
   (first, first_surplus) = meter.read(board)
   var readings: List<Reading> = [first]
   for done in 0..rounds {
-    invariant meter.gauge() == gauge and board.side == side
     invariant tracings.of_board(board) == gauge.start.kneaded(recipe, side, done)
-    invariant tracings.of_board(board).is_below(colors, side)
     invariant readings.size == done + 1 and are_readings(readings, gauge, recipe)
 
     spec before = board
@@ -127,7 +110,6 @@ fn follow(
       spec unsettled = board
       board.settle()
       proof tracings.board_is_unmoved(unsettled, board)
-      proof tracings.settled_board_is_its_planes(board)
       if board.planes == start {
         all = repeated(readings, rounds)
         prove are_readings(all, gauge, recipe) by {

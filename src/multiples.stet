@@ -55,10 +55,6 @@ pub fn prime_factors(number: u32) -> List<Int> {
 
   var primes = List<Int>(), rest = number, trial: u32 = 2
   while rest > 1 {
-    invariant trial >= 2 and (number == 0 or rest > 0) and every prime in primes { is_prime(prime) }
-    invariant rest == 0 or every smaller in 2..Int(trial) { not is_multiple(rest, smaller) }
-    invariant is_left_of(number, primes, rest)
-
     if trial * trial > rest {
       proof has_no_large_factor(rest, trial)
       trial = rest
@@ -70,10 +66,6 @@ pub fn prime_factors(number: u32) -> List<Int> {
     }
 
     while rest % trial == 0 {
-      invariant rest > 0 and (rest % trial != 0 or primes.has(trial))
-      invariant every smaller in 2..Int(trial) { not is_multiple(rest, smaller) }
-      invariant is_left_of(number, primes, rest)
-
       proof factor_is_taken_out(number, primes, rest, trial)
       rest /= trial
     }

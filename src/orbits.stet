@@ -37,10 +37,7 @@ pub proof fn laps_cancel(route: Route, place: Place, length: Int, rounds: Int) {
 
   claim route.after(place, rounds) == route.after(place, rounds % length)
 
-  if rounds >= length {
-    laps_cancel(route, place, length, rounds - length)
-    rounds_add(route, place, length, rounds - length)
-  }
+  if rounds >= length { laps_cancel(route, place, length, rounds - length) }
 }
 
 pub proof fn home_after_whole_laps(route: Route, place: Place, length: Int, rounds: Int) {
@@ -72,7 +69,6 @@ pub proof fn period_is_shared(route: Route, start: Place, length: Int, rounds: I
   place = route.after(start, rounds)
   back = rest_of_lap(route, start, length, rounds)
   prove every k in 1..=length { (route.after(place, k) == place) == (k == length) } by {
-    rounds_add(route, start, rounds, k)
     rounds_add(route, start, k, rounds)
     rounds_add(route, place, k, back)
     rounds_add(route, place, back, k)

@@ -74,26 +74,9 @@ pub fn Delivery.send(self, wave: [[Run]], edit bins: [Bins], edit planes: [Plane
     }
   }
 
-  bins.parallel_each((job, edit own) => {
-    invariant every done in 0..job { @has_collected(bins[done], wave[done]) }
+  bins.parallel_each((job, edit own) => { @collect(wave[job], edit own) })
 
-    @collect(wave[job], edit own)
-  })
-
-  spec start = planes
-  for channel, edit plane in planes {
-    invariant every other in channel..planes.size { planes[other] == start[other] }
-    invariant every done in 0..channel {
-      planes[done].side == @route.side and every from: Place {
-        is_sent = any own in bins { @is_in_bins(own, from) }
-        if @route.has(from) and (is_sent or @is_placed(start[done], done, from)) {
-          @is_placed(planes[done], done, from)
-        }
-      }
-    }
-
-    @empty_bins(bins, channel, edit plane)
-  }
+  for channel, edit plane in planes { @empty_bins(bins, channel, edit plane) }
 }
 
 spec fn address_of(place: Place, side: Int) -> Int {
@@ -178,8 +161,6 @@ simd fn Delivery.collect(self, job: [Run], edit bins: [List<Parcel>]) {
   var walk = Walk(@route, job, @shift)
   while walk.busy > 0 {
     invariant walk.route == @route and walk.shift == @shift and walk.is_going()
-    invariant 0 <= size < parcels_per_read and @are_filled(bins)
-    invariant every parcel in parcels[..size] { @names_its_pixel(parcel) }
     invariant every from: Place {
       if cover(job, @route, from) {
         walk.awaits(from)
@@ -244,11 +225,6 @@ inline fn address(from: Walkers, to: Walkers, count: LaneCount, side: u32, edit 
     first = number * group
     var sources = [u32(0); group], targets = [u32(0); group]
     for k in 0..group {
-      invariant every done in 0..min(k, count - first) {
-        sources[done] == from.ys[first + done] * side + from.xs[first + done]
-          and targets[done] == address_of(to.place(first + done), side)
-      }
-
       sources[k] = u32(from.ys[first + k]) * side + u32(from.xs[first + k])
       targets[k] = packed_address(u32(to.xs[first + k]), u32(to.ys[first + k]), side)
     }
@@ -290,14 +266,6 @@ fn Delivery.keep_painted(self, edit parcels: [Parcel]) -> Size {
   is_painted = @before.is_painted[..]
   var kept = 0
   for index in 0..parcels.size {
-    invariant 0 <= kept <= index
-      and every later in index..parcels.size { parcels[later] == given[later] }
-    invariant every parcel in parcels { @names_its_pixel(parcel) }
-    invariant every done in 0..index {
-      @before.is_painted.get(u32.wrap(given[done]) / strip) == false
-        or parcels[..kept].has(given[done])
-    }
-
     parcel = parcels[index]
     parcels[kept] = parcel
     kept += Int(is_painted[u32.wrap(parcel) / strip])
@@ -326,7 +294,6 @@ fn Delivery.post(self, parcels: [Parcel], edit bins: [List<Parcel>]) {
   spec start = bins
   (bytes, depth, bin_shift) = (@before.bytes[..], @before.depth, @bin_shift)
   for index in 0..parcels.size - fetch_distance {
-    invariant @are_filled(bins)
     invariant every from: Place {
       if @is_among(parcels[..index], from) or @is_in_bins(start, from) { @is_in_bins(bins, from) }
     }
@@ -404,17 +371,7 @@ inline fn Delivery.empty_bin(
     }
   }
 
-  spec start = bands
-  for job, own in all_bins {
-    invariant every from: Place {
-      is_sent = @bin_of(from) == bin and any bins in all_bins[..job] { @is_in_bins(bins, from) }
-      if @route.has(from) and (is_sent or @has_landed(start, first, channel, from)) {
-        @has_landed(bands, first, channel, from)
-      }
-    }
-
-    @deliver(own[bin], first, channel, edit bands)
-  }
+  for own in all_bins { @deliver(own[bin], first, channel, edit bands) }
 }
 
 // Writes one byte of each parcel. `bands` has a plane's bands from number `first` on.

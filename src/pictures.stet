@@ -98,7 +98,6 @@ fn decode_text(file: [u8]) -> Picture {
   side = checked_side(lines.size)
   var levels = List<u8>()
   for y, line in lines {
-    invariant levels.size == 3 * y * side
     invariant every done in 0..y {
       letters = utf8_chars(lines[done])
       letters.size == side and every x, letter in letters {
@@ -233,7 +232,6 @@ pub fn Raster.picture(self, take bands: List<Band>) -> Picture {
     }
   }
 
-  proof canvases.pixels_are_in_bands(@side)
   Picture { format: :ppm(@brightest), canvas: Canvas.of_bands(@side, bands) }
 }
 

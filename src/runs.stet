@@ -56,7 +56,6 @@ pub fn of(route: Route, family: Family, shift: Size, limit: Size? = none) -> Lis
   })
 
   for number, posts in family.long {
-    invariant are_sound(runs, route, family.length, shift)
     invariant if is_short_of(runs.size, limit) {
       every start in family.starts()[..family.short.size + number] {
         every place: Place {
@@ -88,10 +87,8 @@ fn add_long(
     }
   }
 
-  spec before = runs
   var base = 0
   for number in 0..posts.size.ceil_div(hops_per_run) {
-    invariant are_sound(runs, route, length, shift) and before.is_prefix_of(runs)
     invariant every rounds in 0..rank_at(posts, number * hops_per_run, length) {
       cover(runs, route, route.after(posts[0].place, rounds))
     }
@@ -208,20 +205,14 @@ inline fn Walk.move_lanes(edit self) {
 
   round = @round + 1
   var busy = @busy
-  while busy > 0 and @batch[busy - 1].length <= round {
-    invariant busy <= @busy and every lane in busy..@batch.size { @batch[lane].length <= round }
-
-    busy -= 1
-  }
+  while busy > 0 and @batch[busy - 1].length <= round { busy -= 1 }
 
   advance_both(@route, edit @behind, edit @ahead, busy, @shift)
   (@busy, @round) = (busy, round)
   prove every lane in 0..busy {
     is_within(@route, @batch[lane].start, @batch[lane].length, @behind.place(lane))
   } by {
-    prove @batch[lane].length > round
     prove @behind.place(lane) == @route.after(@batch[lane].start, round)
-    round_is_within(@route, @batch[lane].start, @batch[lane].length, round)
   }
 }
 
@@ -274,18 +265,11 @@ fn Walk.start_batch(edit self) {
   @batch.sort_by_int(run => -Int(run.length))
   proof order_is_ignored(@route, @batch, unsorted)
   for lane, run in @batch {
-    invariant every other in 0..lane {
-      @behind.place(other) == @batch[other].start and @ahead.place(other) == @batch[other].base
-    }
-
     @behind.put(lane, run.start)
     @ahead.put(lane, run.base)
   }
 
   (@started, @busy, @round) = (@started + next.size, next.size, 0)
-  prove every lane, run in @batch {
-    is_within(@route, run.start, run.length, @behind.place(lane))
-  }
 }
 
 // Moves each run's base on by its lead.
@@ -294,16 +278,10 @@ fn take_leads(route: Route, edit batch: [Run], shift: ProofOnly<AnyCount>) {
   claim every run in batch { run.lead == 0 and run.looks_ahead(route, shift.count) }
   claim every place: Place { cover(batch, route, place) == cover(old batch, route, place) }
 
-  spec given = batch
   batch.sort_by_int(run => -Int(run.lead))
   spec sorted = batch
-  proof order_is_ignored(route, sorted, given)
   var walkers = Walkers {}, round: u32 = 0
-  for lane, run in batch {
-    invariant every other in 0..lane { walkers.place(other) == batch[other].base }
-
-    walkers.put(lane, run.base)
-  }
+  for lane, run in batch { walkers.put(lane, run.base) }
 
   for lane in reverse 0..batch.size {
     invariant every other in 0..lane {
@@ -321,7 +299,6 @@ fn take_leads(route: Route, edit batch: [Run], shift: ProofOnly<AnyCount>) {
     }
 
     while round < batch[lane].lead {
-      invariant round <= sorted[lane].lead
       invariant every other in 0..lane + 1 {
         walkers.place(other) == route.after(sorted[other].base, round)
       }

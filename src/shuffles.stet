@@ -154,8 +154,6 @@ pub simd fn transpose(from: [u8], edit to: [u8], crossing: Crossing, width: Size
   spec before = to
   if width % lanes != 0 or height % lanes != 0 {
     for x in 0..width {
-      invariant crossing.is_written(from, before, to, x, height)
-
       for y in 0..height {
         invariant every row in 0..side {
           every column in 0..side {
@@ -176,8 +174,6 @@ pub simd fn transpose(from: [u8], edit to: [u8], crossing: Crossing, width: Size
   }
 
   for across in 0..width / lanes {
-    invariant crossing.is_written(from, before, to, across * lanes, height)
-
     x = across * lanes
     for down in 0..height / lanes {
       invariant every row in 0..side {
@@ -205,10 +201,6 @@ inline fn read_block(rows: [u8], side: Size, left: Size, top: Size) -> Block {
 
   var block = [[u8(0); lanes]; lanes]
   for row in 0..lanes {
-    invariant every done in 0..row {
-      every k in 0..lanes { block[done][k] == pixel_in(rows, side, left + k, top + done) }
-    }
-
     line = rows[(top + row) * side + left..][..lanes]
     for k in 0..lanes { block[row][k] = line[k] }
   }

@@ -43,9 +43,6 @@ pub fn Snapshot.of(canvas: Canvas) -> Snapshot {
   size = depth * canvas.side * canvas.side
   var bytes = List.filled(size + 3, u8(0))  // Each read takes four bytes.
   copy_pixels(canvas, edit bytes[..size])
-  prove every y in 0..side {
-    every x in 0..side { 0 <= y * side + x < side * side }
-  }
 
   background = if depth == 1 { common_number(bytes[..size]) } else { none }
   var is_painted = List<Bool>()
@@ -115,8 +112,6 @@ inline fn mark_all_painted(pixels: [u8], background: u8, edit is_painted: [Bool]
   claim are_marked(is_painted, is_painted.size, pixels, background)
 
   is_painted.parallel_chunks(1 << 12, (first, edit part) => {
-    invariant are_marked(is_painted, min(first, is_painted.size), pixels, background)
-
     mark_painted(pixels[first * strip..], background, edit part)
   })
 }
@@ -126,10 +121,7 @@ simd fn mark_painted(pixels: [u8], background: u8, edit is_painted: [Bool]) {
 
   simd512.enable()
   for number, edit mark in is_painted {
-    invariant are_marked(is_painted, number, pixels, background)
-
     own = pixels[number * strip..][..strip]
     mark = masks.bitmask_x64(k => own[k] != background) != 0
-    prove mark or every k in 0..strip { own[k] == background }
   }
 }

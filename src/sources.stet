@@ -79,12 +79,9 @@ fn decode_in_bands(file: io.File, stat: io.Stat) -> Picture? {
     }
   }
 
-  prove every done in 0..parts.size - 1 { firsts[done] + per_part <= count } by {
-    prove (done + 1) * per_part <= (parts.size - 1) * per_part < count
-  }
+  prove every done in 0..parts.size - 1 { firsts[done] + per_part <= count }
 
   prove parts.size == firsts.size
-  prove every done in 0..parts.size - 1 { parts[done].size == per_part }
   decoded = joined(parts, proof_only(per_part))
   if file.stat() == stat { raster.picture(decoded) } else { none }
 }
@@ -102,11 +99,6 @@ fn read_bands(file: io.File, raster: Raster, first: Size, count: Size) -> List<B
   var buffer = List.filled(raster.extent(0).1, u8(0)), bands = List<Band>()
   for number in first..first + count {
     invariant bands.size == number - first
-    invariant every contents: List<u8> {
-      if io.holds(file.name, contents) {
-        every i, band in bands { raster.has_band(contents, first + i, band) }
-      }
-    }
 
     (offset, size) = raster.extent(number)
     if file.read_at(offset, edit buffer[..size]) < size { fail pictures.Problem.cut_short }

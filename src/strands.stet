@@ -101,8 +101,6 @@ pub fn Strand.copy_to(self, edit to: [u8]) {
 
   var done = 0
   while done < to.size {
-    invariant every i in 0..done { to[i] == @pixel(i) }
-
     rest = @skipping(done)
     count = min(to.size - done, rest.unbroken())
     if @axis.is_reversed {
@@ -122,8 +120,6 @@ pub inline fn Strand.copy_alternate_to(self, edit to: [u8]) {
 
   var done = 0
   while done < to.size {
-    invariant every i in 0..done { to[i] == @pixel(2 * i) }
-
     rest = @skipping(2 * done)
     count = min(to.size - done, (rest.unbroken() + 1) / 2)
     if @axis.is_reversed {
@@ -150,13 +146,7 @@ pub inline fn interleave(even: Strand, odd: Strand, edit to: [u8]) {
 
   // At most one line of a picture is made from strands that go opposite ways.
   if even.axis.is_reversed != odd.axis.is_reversed {
-    for i in 0..pairs {
-      invariant every at in 0..to.size {
-        if at < 2 * i or at >= 2 * pairs { to[at] == alternating(even, odd, at) }
-      }
-
-      (to[2 * i], to[2 * i + 1]) = (even.at(i), odd.at(i))
-    }
+    for i in 0..pairs { (to[2 * i], to[2 * i + 1]) = (even.at(i), odd.at(i)) }
 
     return
   }
@@ -174,15 +164,6 @@ pub inline fn interleave(even: Strand, odd: Strand, edit to: [u8]) {
       shuffles.interleave_reversed(evens.stored(count), odds.stored(count), edit merged)
     } else {
       shuffles.interleave(evens.stored(count), odds.stored(count), edit merged)
-    }
-
-    prove every i in 0..count {
-      merged[2 * i] == even.pixel(done + i) and merged[2 * i + 1] == odd.pixel(done + i)
-    }
-
-    prove every at in 0..2 * count { merged[at] == alternating(even, odd, 2 * done + at) } by {
-      prove merged[2 * (at / 2)] == even.pixel(done + at / 2)
-        and merged[2 * (at / 2) + 1] == odd.pixel(done + at / 2)
     }
 
     done += count

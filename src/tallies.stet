@@ -30,14 +30,7 @@ pub fn add(planes: [Plane], patch: Patch, edit counts: [u32]) {
     return
   }
 
-  spec start = counts
-  for y in patch.top..patch.bottom {
-    invariant every color, count in counts {
-      count == start[color] + stored.in_rows(patch.top, y, patch.left, patch.right, color)
-    }
-
-    add_row(planes, y, patch.left, patch.right, edit counts)
-  }
+  for y in patch.top..patch.bottom { add_row(planes, y, patch.left, patch.right, edit counts) }
 }
 
 inline fn add_row(planes: [Plane], y: Int, left: Int, right: Int, edit counts: [u32]) {
@@ -109,10 +102,6 @@ fn add_by_bits(plane: Plane, patch: Patch, edit counts: [u32]) {
 
     // A block is padded with zeros, so that color is counted as what's left.
     for color in max(first, 1)..min(first + batch, counts.size) {
-      invariant every other, count in counts {
-        count == start[other] + if 0 < other < color { stored.count(patch, other) } else { 0 }
-      }
-
       invariant unaccounted == patch.width() * patch.height() - in_colors(stored, patch, color)
 
       counts[color] += u32(found[color - first])

@@ -49,7 +49,6 @@ pub fn number_colors(drawing: Canvas) -> (List<Plane>, Size) {
   claim traces_colors(of_planes(result.0, side), drawing)
 
   var numbers = Map<u32, u32>(), bands = List<List<u8>>()
-  proof canvases.pixels_are_in_bands(side)
   for band in 0..band_count(drawing.side) {
     invariant is_numbering(numbers) and bands.size == band
     invariant every y in 0..min(band * band_height, side) {
@@ -110,7 +109,6 @@ fn renumber(edit levels: [u8], edit numbers: Map<u32, u32>) {
 
   spec (colors, known) = (levels, numbers)
   for pixel in 0..levels.size / 3 {
-    invariant is_numbering(numbers) and every code, number in known { numbers.get(code) == number }
     invariant every at in 3 * pixel..levels.size { levels[at] == colors[at] }
     invariant every done in 0..pixel {
       gives(numbers, code_of(color_among(colors, done)), code_of(color_among(levels, done)))
@@ -135,7 +133,6 @@ fn plane_of(bands: [List<u8>], side: Side, channel: Int) -> Plane {
     }
   }
 
-  proof canvases.pixels_are_in_bands(side)
   Plane {
     side,
     bands: parallel.filled_by(
@@ -164,7 +161,6 @@ pub fn number_regions(side: Side, grid: Side) -> List<Plane> {
   prove every y in 0..side {
     every x in 0..side { number_in(planes, x, y) == region_of(x, y, side, grid) }
   } by {
-    region_is_on_grid(x, y, side, grid)
     bytes_make_the_number(planes, x, y, region_of(x, y, side, grid))
   }
 

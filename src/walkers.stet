@@ -105,15 +105,7 @@ pub simd fn Walkers.advance(edit self, route: Route, count: LaneCount) {
   }
 
   simd512.enable()
-  spec start = self
   for done, move in route.moves {
-    invariant every lane in 0..count {
-      if route.has(start.place(lane)) {
-        @place(lane).spot()
-          == after_steps(route.recipe[..done], route.side, start.place(lane).spot())
-      }
-    }
-
     @make(move, route.side, count, proof_only(route.recipe[done]))
   }
 }

@@ -69,10 +69,7 @@ spec fn in_rows(plane: Plane, patch: Patch, end: Int, pattern: Pattern) -> Int {
 
 proof fn eight_more_rows(plane: Plane, patch: Patch, top: Int, pattern: Pattern) {
   claim in_rows(plane, patch, top + 8, pattern)
-      == in_rows(plane, patch, top, pattern)
-        + in_eight_rows(plane, patch, top, patch.right, pattern) by {
-    unfold in_rows(plane, patch, top + 8, pattern) 9
-  }
+    == in_rows(plane, patch, top, pattern) + in_eight_rows(plane, patch, top, patch.right, pattern)
 }
 
 // The bytes that match `whole` are those that match just one of the others.
@@ -142,10 +139,7 @@ proof fn one_more_bit_is_exact(
         == in_rows(plane, patch, end, exact) + in_rows(plane, patch, end, more)
   }
 
-  if not is_set(color, bit) {
-    prove is_split(loose, exact, more) by { cases bit }
-    rows_are_split(plane, patch, end, loose, exact, more)
-  }
+  if not is_set(color, bit) { rows_are_split(plane, patch, end, loose, exact, more) }
 }
 
 proof fn row_has_the_color(
@@ -202,16 +196,9 @@ proof fn exact_pattern_counts_its_color(
         }
       }
 
-      prove every x in patch.left..patch.right { stored.at(x, end - 1) == plane.at(x, end - 1) }
       row_has_the_color(plane, end - 1, patch.left, patch.right, pattern, colors.first + color)
     }
   }
-}
-
-proof fn zero_is_not_counted(colors: Batch, color: Int) {
-  require colors.least() <= color < batch
-
-  claim not colors.pattern(color, 0).matches(0)
 }
 
 spec fn byte_of(word: u64, index: Int) -> u8 {
@@ -228,16 +215,10 @@ proof fn word_is_masked(bytes: [u8], mask: [u8], row_mask: u64, at: Int, index: 
   claim byte_of(word & kept & row_mask, index)
     == if row_mask != 0 and mask[at + index] != 0 { bytes[at + index] } else { 0 }
 
-  prove byte_of(word, index) == bytes[at + index] and byte_of(kept, index) == mask[at + index] by {
-    cases index
-  }
+  prove byte_of(word, index) == bytes[at + index] and byte_of(kept, index) == mask[at + index]
 
   prove byte_of(word & kept & row_mask, index)
-      == byte_of(word, index) & byte_of(kept, index) & byte_of(row_mask, index) by {
-    cases index
-  }
-
-  prove byte_of(row_mask, index) == if row_mask == 0 { 0 } else { 0xff } by { cases index }
+    == byte_of(word, index) & byte_of(kept, index) & byte_of(row_mask, index)
 }
 
 spec fn is_row(bytes: [u8], mask: u64, plane: Plane, patch: Patch, y: Int) -> Bool {
@@ -264,24 +245,6 @@ spec fn is_loaded(
     byte_of(vector[x / 8], x % 8)
       == if patch.top <= y < patch.bottom and left + x >= from { plane.at(left + x, y) } else { 0 }
   }
-}
-
-proof fn row_is_loaded(
-  vector: Vector,
-  bytes: [u8],
-  mask: u64,
-  plane: Plane,
-  patch: Patch,
-  y: Int,
-  at: Int,
-  from: Int,
-) {
-  require is_row(bytes, mask, plane, patch, y), 0 <= at, at + block <= bytes.size
-  require every x in 0..block {
-    byte_of(vector[x / 8], x % 8) == if mask != 0 and at + x >= from { bytes[at + x] } else { 0 }
-  }
-
-  claim is_loaded(vector, plane, patch, y, patch.left + at, patch.left + from)
 }
 
 // How many of a word's first bytes match.
@@ -449,10 +412,7 @@ proof fn exchange_swaps_a_bit(
 
   word_swaps_a_bit(was[row][k], was[row ^ distance][k], distance, low_bits, at)
   prove (row & distance == 0) == (row / distance % 2 == 0)
-      and row ^ distance
-        == if row / distance % 2 == 0 { row + distance } else { row - distance } by {
-    cases row
-  }
+    and row ^ distance == if row / distance % 2 == 0 { row + distance } else { row - distance }
 }
 
 proof fn word_swaps_a_bit(own: u64, other: u64, distance: Int, low_bits: u64, at: Int) {
@@ -467,9 +427,9 @@ proof fn word_swaps_a_bit(own: u64, other: u64, distance: Int, low_bits: u64, at
   claim has_bit(exchanged_word(own, other, false, distance, low_bits), at)
     == if is_low { has_bit(other, at + distance) } else { has_bit(own, at) }
 
-  prove has_bit(low_bits, at) == is_low by { cases at }
-  prove has_bit(other >> distance, at) == has_bit(other, at + distance) by { cases distance }
-  prove has_bit(other <<% distance, at) == has_bit(other, at - distance) by { cases distance }
+  prove has_bit(low_bits, at) == is_low
+  prove has_bit(other >> distance, at) == has_bit(other, at + distance)
+  prove has_bit(other <<% distance, at) == has_bit(other, at - distance)
   bit_is_chosen(own, other <<% distance, low_bits, at)
   bit_is_chosen(other >> distance, own, low_bits, at)
 }
@@ -502,7 +462,6 @@ proof fn exchanges_transpose(
   } by {
     (row_1, at_1) = (bit / 2 * 2 + at % 2, at / 2 * 2 + bit % 2)
     (row_2, at_2) = (bit / 4 * 4 + at % 4, at / 4 * 4 + bit % 4)
-    prove with_bit_of(bit, at, 1) == row_1 and with_bit_of(at, bit, 1) == at_1
     prove with_bit_of(row_1, at_1, 2) == row_2 and with_bit_of(at_1, row_1, 2) == at_2
     prove with_bit_of(row_2, at_2, 4) == at % 8 and with_bit_of(at_2, row_2, 4) == at / 8 * 8 + bit
     exchange_swaps_a_bit(bits, quarters, 1, 0x5555_5555_5555_5555, bit, k, at)
@@ -567,7 +526,6 @@ proof fn bits_make_a_match(
   is_in_batch = colors.is_only or byte & 0xf0 == colors.first
   prove has_bit(batch_word(bits, k, colors), at) == is_in_batch
   pattern_is_bits(byte, colors.first, u8(color), if colors.is_only { 0 } else { 0xf0 })
-  prove every bit in 0..4 { is_set(color, bit) == has_bit(u8(color), bit) }
 }
 
 proof fn pattern_is_bits(byte: u8, first: u8, color: u8, high: u8) {
@@ -606,11 +564,6 @@ proof fn low_ones_are_matches(
   if count > 0 {
     at = count - 1
     low_ones_are_matches(pixels, k, having, at, pattern)
-    prove count_ones(having, count) == count_ones(having, at) + Int(has_bit(having, at))
-    prove every row in 0..8 {
-      in_first_bits(pixels, k, row, count, pattern)
-        == in_first_bits(pixels, k, row, at, pattern) + Int(row == at % 8 and has_bit(having, at))
-    }
   }
 }
 
@@ -633,9 +586,6 @@ proof fn ones_are_the_matches(
     has_bit(having, at) == pattern.matches(byte_of(word_at(pixels, at % 8, k), at / 8))
   } by {
     word = word_at(pixels, at % 8, k)
-    prove every bit in 0..8 {
-      has_bit(word, at / 8 * 8 + bit) == has_bit(byte_of(word, at / 8), bit)
-    }
 
     bits_make_a_match(bits, k, at, byte_of(word, at / 8), colors, color)
   }

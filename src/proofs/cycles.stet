@@ -2,33 +2,6 @@
 // multiple of those lengths is the first round with every pixel home.
 part of cycles
 
-proof fn apart_both_ways(route: Route, one: Place, other: Place) {
-  claim are_apart(route, one, other) == are_apart(route, other, one)
-}
-
-// A family stays sound if it gets cycles that are new, at any position among its starts.
-proof fn starts_are_added(route: Route, before: Family, now: Family, added: [Place], at: Int) {
-  had = before.starts()
-
-  require had.is_empty() or before.is_sound(route), now.length == before.length
-  require 0 <= at <= had.size, added.size > 0, now.starts() == had[..at] + added + had[at..]
-  require every posts in now.long { are_posts(route, posts, now.length) }
-  require every j, place in added {
-    has_period(route, place, now.length)
-      and (every i in 0..j { are_apart(route, added[i], place) })
-      and every start in had { are_apart(route, start, place) }
-  }
-
-  claim now.is_sound(route)
-  claim every start in now.starts() { added.has(start) or had.has(start) }
-
-  prove every place in added {
-    every start in had { are_apart(route, place, start) }
-  } by {
-    apart_both_ways(route, place, start)
-  }
-}
-
 proof fn leaders_are_apart(
   route: Route,
   sparseness: Sparseness,
@@ -44,9 +17,7 @@ proof fn leaders_are_apart(
         or (leaders.is_leader(route, sparseness, start, length) and not places.has(start)))
   }
 
-  claim every place in places { has_period(route, place, length) } by {
-    leaders.leader_has_period(route, sparseness, place, length)
-  }
+  claim every place in places { has_period(route, place, length) }
 
   claim every place in places {
     every start in starts { are_apart(route, start, place) }
@@ -56,9 +27,6 @@ proof fn leaders_are_apart(
 
   claim every j, place in places {
     every i in 0..j { are_apart(route, places[i], place) }
-  } by {
-    leaders.leader_has_period(route, sparseness, place, length)
-    leaders.leader_is_alone(route, sparseness, places[i], place, length)
   }
 }
 
@@ -168,26 +136,8 @@ proof fn board_is_filled(route: Route, places: [Place], place: Place) {
 
   claim places.has(place)
 
-  prove every one in places { 0 <= one.y * side + one.x < side * side } by {
-    number_is_unique(one, one, side)
-  }
-
-  prove every one in places {
-    every other in places {
-      if one.y * side + one.x == other.y * side + other.x { one == other }
-    }
-  } by {
-    number_is_unique(one, other, side)
-  }
-
   pigeonhole_in_range(places, each => each.y * side + each.x, 0, side * side)
   number_is_unique(place, place, side)
-  prove any other in places { other.y * side + other.x == place.y * side + place.x }
-  prove every other in places {
-    if place.y * side + place.x == other.y * side + other.x { place == other }
-  } by {
-    number_is_unique(place, other, side)
-  }
 }
 
 proof fn none_is_missing(route: Route, families: [Family]) {
@@ -246,10 +196,7 @@ proof fn all_home_after_whole_laps(found: Cycles, rounds: Int) {
         if family.covers(route, place) { route.after(place, rounds) == place }
       } by {
         covered_has_period(route, family, place)
-        orbits.home_after_whole_laps(route, place, family.length, rounds)
       }
-
-      walkers.after_is_defined(route, place, rounds)
     }
   }
 }
@@ -263,8 +210,6 @@ proof fn least_multiple_is_first_return(found: Cycles, least: Int) {
 
   claim is_first_return(found.route.recipe, found.route.side, least)
 
-  all_home_after_whole_laps(found, least)
-  prove is_multiple(AnyCount { count: least }.count, least)
   prove every k: AnyCount {
     if 0 < k.count < least {
       not are_all_home(found.route.recipe, found.route.side, k.count)

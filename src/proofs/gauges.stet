@@ -61,7 +61,4 @@ proof fn flat_is_over_half(
 
   least = area * (size - total)
   prove least > 0 and pairs * area <= least * (size + total)
-  prove pairs * area * tolerance <= least * (size + total) * 50
-  prove least * (size + total) < least * size * 2
-  prove least * size <= surplus * size
 }

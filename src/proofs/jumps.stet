@@ -1,18 +1,6 @@
 // Why rotating each cycle by a remainder does what all the rounds would.
 part of jumps
 
-proof fn one_return_cancels(recipe: [Step], side: Side, home: Int, rounds: Int, spot: Spot) {
-  require home > 0, rounds >= 0, are_all_home(recipe, side, home), geometry.is_inside(spot, side)
-  decreases rounds
-
-  claim after_rounds(recipe, side, spot, rounds) == after_rounds(recipe, side, spot, rounds % home)
-
-  if rounds >= home {
-    one_return_cancels(recipe, side, home, rounds - home, spot)
-    geometry.rounds_add(recipe, side, spot, home, rounds - home)
-  }
-}
-
 proof fn whole_returns_cancel(recipe: [Step], side: Side, home: Int, rounds: Int) {
   require home > 0, rounds >= 0, are_all_home(recipe, side, home)
 
@@ -20,8 +8,6 @@ proof fn whole_returns_cancel(recipe: [Step], side: Side, home: Int, rounds: Int
     if geometry.is_inside(spot, side) {
       after_rounds(recipe, side, spot, rounds) == after_rounds(recipe, side, spot, rounds % home)
     }
-  } by {
-    one_return_cancels(recipe, side, home, rounds, spot)
   }
 }
 
@@ -40,11 +26,7 @@ proof fn laps_are_whole(families: [Family], family: Family, times: Int) {
 
   earlier = families[..families.size - 1]
   last = families[families.size - 1]
-  if last == family {
-    division_is_unique(whole_laps(families) * times, family.length, whole_laps(earlier) * times, 0)
-  } else {
-    laps_are_whole(earlier, family, last.length * times)
-  }
+  if last == family {} else { laps_are_whole(earlier, family, last.length * times) }
 }
 
 // Going backward is the same as going forward, for enough rounds to make up whole laps.
@@ -54,23 +36,6 @@ spec fn forward_rounds(found: Cycles, rounds: Int, direction: Direction) -> Int 
   claim if rounds >= 0 { result >= 0 }
 
   if direction is :forward { rounds } else { whole_laps(found.families) * rounds - rounds }
-}
-
-proof fn remainders_make_up(total: Int, part: Int, length: Int) {
-  require 0 <= part <= total, length > 0, total % length == 0
-
-  claim (total - part) % length == (length - part % length) % length
-
-  if part % length == 0 {
-    division_is_unique(total - part, length, total / length - part / length, 0)
-  } else {
-    division_is_unique(
-      total - part,
-      length,
-      total / length - part / length - 1,
-      length - part % length,
-    )
-  }
 }
 
 proof fn shift_will_do(
@@ -103,8 +68,6 @@ proof fn shift_will_do(
   }
 
   laps_are_whole(found.families, family, rounds)
-  remainders_make_up(whole_laps(found.families) * rounds, rounds, family.length)
-  prove forward % family.length == shift
 }
 
 proof fn forward_undoes(found: Cycles, rounds: Int, place: Place) {

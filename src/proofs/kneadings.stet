@@ -7,7 +7,6 @@ pub proof fn spots_are_the_board(side: Side) {
   claim every spot: Spot {
     if is_inside(spot, side) { spots(side).has(spot) }
   } by {
-    division_is_unique(spot.y * side + spot.x, side, spot.y, spot.x)
     prove spots(side)[spot.y * side + spot.x] == spot
   }
 }

@@ -1,12 +1,6 @@
 // Why each leader stands for a cycle of its own.
 part of leaders
 
-pub proof fn leader_has_period(route: Route, sparseness: Sparseness, place: Place, length: Int) {
-  require is_leader(route, sparseness, place, length)
-
-  claim has_period(route, place, length)
-}
-
 proof fn leader_comes_first(
   route: Route,
   sparseness: Sparseness,

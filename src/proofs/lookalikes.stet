@@ -43,8 +43,6 @@ proof fn repeats_at_multiples(route: Route, drawing: Canvas, length: Int, shift:
   least = period(route, drawing, length)
   claim repeats(route, drawing, length, shift) == is_multiple(shift, least)
 
-  prove repeats(route, drawing, length, length) and repeats(route, drawing, length, 0)
-  prove repeats(route, drawing, length, least)
   if shift >= least {
     repeats_at_multiples(route, drawing, length, shift - least)
     repeats_add(route, drawing, length, shift - least, least)
@@ -55,8 +53,6 @@ proof fn period_divides_length(route: Route, drawing: Canvas, length: Int) {
   require length > 0
 
   claim is_multiple(length, period(route, drawing, length))
-
-  prove repeats(route, drawing, length, length)
 
   repeats_at_multiples(route, drawing, length, length)
 }
@@ -74,10 +70,7 @@ proof fn more_is_enough(
 
   claim is_enough(higher, prime, length, route, drawing)
 
-  others = without_factor(length, prime)
   multiples.larger_power_is_multiple(higher, power, prime)
-  prove others * higher == others * power * (higher / power)
-  multiples.multiple_grows(others * power, higher / power, period(route, drawing, length))
 }
 
 proof fn power_is_enough_or_needed(
@@ -97,9 +90,7 @@ proof fn power_is_enough_or_needed(
   }
 
   multiples.number_splits(length, prime)
-  multiples.next_power(power, prime)
   top = length / others
-  prove length == others * top
   period_divides_length(route, drawing, length)
   repeats_at_multiples(route, drawing, length, others * power)
   if others * power >= length {
@@ -158,8 +149,6 @@ proof fn looks_the_same_at_multiples(found: Cycles, drawing: Canvas, rounds: Int
     } by {
       walkers.after_is_defined(route, place, rounds)
     }
-
-    prove every family in found.families { repeats(route, drawing, family.length, rounds) }
   }
 
   if every family in found.families { repeats(route, drawing, family.length, rounds) } {
@@ -176,8 +165,6 @@ proof fn looks_the_same_at_multiples(found: Cycles, drawing: Canvas, rounds: Int
         } by {
           cycles.covered_has_period(route, family, place)
         }
-
-        walkers.after_is_defined(route, place, rounds)
       }
     }
   }
@@ -210,14 +197,10 @@ proof fn period_divides_count(
       is_multiple(without_factor(length, share.key) * count, least)
     }
   } by {
-    others = without_factor(length, share.key)
     prove is_enough(powers[i], share.key, length, found.route, drawing)
-    prove others * count == others * powers[i] * (count / powers[i])
-    multiples.multiple_grows(others * powers[i], count / powers[i], least)
   }
 
   period_divides_length(found.route, drawing, length)
-  multiples.multiple_grows(length, count, least)
   primes = shares.filter(share => share.value.has(index)).map(share => share.key)
   multiples.every_prime_is_made_up(least, count, length, primes, length)
 }
@@ -242,14 +225,12 @@ proof fn powers_make_the_count(
 
   claim is_first_lookalike(drawing, found.route.recipe, count)
 
-  prove is_multiple(AnyCount { count }.count, count)
   prove every index, family in found.families {
     is_multiple(count, period(found.route, drawing, family.length))
   } by {
     period_divides_count(found, drawing, shares, powers, count, index)
   }
 
-  looks_the_same_at_multiples(found, drawing, count)
   prove every k: AnyCount {
     if k.count > 0 and looks_the_same(drawing, found.route.recipe, k.count) {
       is_multiple(k.count, count)
@@ -262,21 +243,6 @@ proof fn powers_make_the_count(
           is_multiple(k.count, power)
         }
       }
-    } by {
-      multiples.multiples_chain(k.count, period(found.route, drawing, family.length), power)
     }
-
-    prove every i in 0..shares.size { is_needed(powers[i], found, drawing) }
-  }
-}
-
-proof fn one_color_never_changes(drawing: Canvas, recipe: [Step]) {
-  require drawing.palette is some(colors) and colors.size == 1
-
-  claim is_first_lookalike(drawing, recipe, 1)
-
-  // Every pixel has the first one's color.
-  prove every y in 0..drawing.side {
-    every x in 0..drawing.side { drawing.color(x, y) == drawing.color(0, 0) }
   }
 }

@@ -21,19 +21,9 @@ proof fn next_cell(x: Int, side: Int, sparseness: Sparseness) {
   require 0 <= x < side, x % (1 << sparseness) == 0
 
   next = x + (1 << sparseness)
-  claim next % (1 << sparseness) == 0 and next >> sparseness == (x >> sparseness) + 1 by {
-    cases sparseness
-  }
+  claim next % (1 << sparseness) == 0 and next >> sparseness == (x >> sparseness) + 1
 
-  claim if next >= side { side.ceil_div(1 << sparseness) == (x >> sparseness) + 1 } by {
-    cases sparseness
-  }
-}
-
-proof fn row_is_on_board(place: Place, side: Side, sparseness: Sparseness) {
-  require cell_of(place, side, sparseness) < side * side.ceil_div(1 << sparseness)
-
-  claim place.y < side
+  claim if next >= side { side.ceil_div(1 << sparseness) == (x >> sparseness) + 1 }
 }
 
 proof fn same_cell_same_marker(one: u16, other: u16, y: u16, sparseness: Sparseness) {
@@ -56,8 +46,7 @@ proof fn one_marker_per_cell(one: Place, other: Place, side: Side, sparseness: S
   claim one == other
 
   cells = side.ceil_div(1 << sparseness)
-  prove one.x >> sparseness < cells and other.x >> sparseness < cells by { cases sparseness }
-  prove one.y == other.y and one.x >> sparseness == other.x >> sparseness
+  prove one.x >> sparseness < cells and other.x >> sparseness < cells
   same_cell_same_marker(one.x, other.x, one.y, sparseness)
 }
 
@@ -106,15 +95,9 @@ proof fn cycle_is_taken(before: Hops, now: Hops, home: Place, length: Int, lead:
     orbits.laps_cancel(route, home, length, lead + max(k.count, 0))
   }
 
-  orbits.period_is_shared(route, home, length, lead)
   prove every other: Place {
     if before.has_taken(other) { are_apart(route, other, start) }
   } by {
     orbits.never_reached(route, other, home, length)
-    prove every k: AnyCount { route.after(other, k.count) != start } by {
-      prove route.after(other, k.count) != route.after(home, AnyCount { count: lead }.count)
-    }
-
-    orbits.never_reached(route, other, start, length)
   }
 }

@@ -1,18 +1,6 @@
 // Why clearing each color's count once adds up a region's surplus.
 part of meters
 
-proof fn edges_are_apart(side: Side, grid: Side, index: Int) {
-  require grid <= side, 0 <= index < grid
-
-  claim 0 <= side * index / grid < side * (index + 1) / grid <= side
-}
-
-proof fn cuts_are_in_order(count: Int, part: Int, parts: Int) {
-  require 0 <= count <= 1 << 30, 0 <= part < parts <= most_parts
-
-  claim cut_at(count, part, parts) <= cut_at(count, part + 1, parts)
-}
-
 // How many pixels of a color are in the first few of a part's patches.
 spec fn in_patches(stored: Tracing, patches: [Patch; 4], done: Int, color: Int) -> Int {
   (if done > 0 { stored.count(patches[0], color) } else { 0 })
@@ -24,10 +12,6 @@ spec fn in_patches(stored: Tracing, patches: [Patch; 4], done: Int, color: Int) 
 proof fn empty_patch_has_nothing(stored: Tracing, patch: Patch) {
   claim every color: Int {
     if patch.is_empty() { stored.count(patch, color) == 0 }
-  } by {
-    if patch.right <= patch.left {
-      tracings.no_columns_no_pixels(stored, patch.top, patch.bottom, patch.left, patch.right, color)
-    }
   }
 }
 

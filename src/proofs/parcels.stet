@@ -1,25 +1,12 @@
 // Why a parcel's bits say which pixel it is, and where it goes.
 part of parcels
 
-proof fn address_has_two_parts(place: Place, side: Int) {
-  require place.x < side <= geometry.max_side
-
-  claim address_of(place, side) / (1 << offset_bits) == place.y / band_height
-  claim address_of(place, side) % (1 << offset_bits) == place.y % band_height * side + place.x
-
-  prove place.y % band_height * side + place.x < 1 << offset_bits
-}
-
 proof fn address_is_unique(one: Place, other: Place, side: Int) {
   require one.x < side <= geometry.max_side,
     other.x < side,
     address_of(one, side) == address_of(other, side)
 
   claim one == other
-
-  address_has_two_parts(one, side)
-  address_has_two_parts(other, side)
-  prove one.y % band_height == other.y % band_height
 }
 
 // No other pixel lands in the same place, so the parcel is for this one alone.
@@ -35,7 +22,6 @@ proof fn parcel_is_addressed(delivery: Delivery, parcel: Parcel, from: Place) {
   } by {
     address_is_unique(delivery.landing(from), delivery.landing(other), route.side)
     walkers.after_is_defined(route, from, shift.count)
-    walkers.after_is_defined(route, other, shift.count)
     if other != from {
       geometry.rounds_never_collide(
         route.recipe,
@@ -54,9 +40,6 @@ proof fn unpainted_is_background(delivery: Delivery, parcel: Parcel, from: Place
 
   claim delivery.before.is_painted.get(u32.wrap(parcel) / strip) != false
     or delivery.is_background(from)
-
-  side = delivery.route.side
-  prove u32.wrap(parcel) == from.y * side + from.x and from.y * side + from.x < side * side
 }
 
 proof fn address_is_unpacked(delivery: Delivery, parcel: Parcel) {
@@ -68,8 +51,6 @@ proof fn address_is_unpacked(delivery: Delivery, parcel: Parcel) {
         == (parcel >> (32 + offset_bits) == to.y / band_height
           and (parcel >> 32) % (1 << offset_bits) == to.y % band_height * side + to.x)
     }
-  } by {
-    if delivery.route.has(from) { address_has_two_parts(delivery.landing(from), side) }
   }
 }
 
@@ -86,28 +67,14 @@ proof fn parcel_is_filled(delivery: Delivery, named: Parcel, filled: Parcel) {
       delivery.is_for(filled, from)
         and delivery.bin_of(from) == (named >> 32) >> (offset_bits + delivery.bin_shift)
     }
-  } by {
-    address_is_unpacked(delivery, named)
-    prove (named >> 32) >> (offset_bits + delivery.bin_shift)
-        == (named >> (32 + offset_bits)) >> delivery.bin_shift by {
-      cases delivery.bin_shift
-    }
   }
 
-  prove every channel in 0..3 { byte_of(filled, channel) == before.bytes[at + channel] } by {
-    cases channel
-  }
-
-  prove every from: Place {
-    delivery.is_for(filled, from) == delivery.is_for(named, from)
-  }
+  prove every channel in 0..3 { byte_of(filled, channel) == before.bytes[at + channel] }
 }
 
 proof fn every_pixel_has_a_bin(delivery: Delivery) {
   bins = canvases.band_count(delivery.route.side).ceil_div(1 << delivery.bin_shift)
   claim every from: Place {
     if delivery.route.has(from) { delivery.bin_of(from) < bins }
-  } by {
-    cases delivery.bin_shift
   }
 }

@@ -5,20 +5,12 @@ pub proof fn multiples_chain(large: Int, middle: Int, small: Int) {
   require is_multiple(large, middle), is_multiple(middle, small)
 
   claim is_multiple(large, small)
-
-  prove large == large / middle * (middle / small) * small
-
-  product_is_multiple(large / middle * (middle / small), small)
 }
 
 pub proof fn multiple_grows(number: Int, factor: Int, of: Int) {
   require is_multiple(number, of), factor >= 0
 
   claim is_multiple(number * factor, of)
-
-  prove number * factor == number / of * factor * of
-
-  product_is_multiple(number / of * factor, of)
 }
 
 // Euclid's lemma.
@@ -28,8 +20,6 @@ proof fn prime_cancels(prime: Int, number: Int, of: Int) {
   claim is_multiple(number, of)
 
   euclid_divides(prime, of)
-  prove euclid(prime, of) == 1
-  product_is_multiple(number, of)
   euclid_keeps_multiples(prime, of, number, of)
 }
 
@@ -51,8 +41,6 @@ proof fn has_no_large_factor(number: Int, trial: Int) {
   claim every smaller in 2..number { not is_multiple(number, smaller) } by {
     if smaller >= trial and number % smaller == 0 {
       other = number / smaller
-      prove number == other * smaller and 2 <= other < trial
-      product_is_multiple(smaller, other)
       prove is_multiple(number, other)
     }
   }
@@ -64,10 +52,6 @@ proof fn least_factor_is_prime(number: Int, factor: Int) {
     every smaller in 2..factor { not is_multiple(number, smaller) }
 
   claim is_prime(factor)
-
-  prove every smaller in 2..factor { factor % smaller != 0 } by {
-    if factor % smaller == 0 { multiples_chain(number, factor, smaller) }
-  }
 }
 
 proof fn factor_is_taken_out(number: Int, primes: [Int], rest: Int, prime: Int) {
@@ -79,9 +63,7 @@ proof fn factor_is_taken_out(number: Int, primes: [Int], rest: Int, prime: Int) 
   require every smaller in 2..prime { not is_multiple(rest, smaller) }
 
   claim rest / prime > 0 and is_left_of(number, primes, rest / prime)
-  claim every smaller in 2..prime { not is_multiple(rest / prime, smaller) } by {
-    if is_multiple(rest / prime, smaller) { multiple_grows(rest / prime, prime, smaller) }
-  }
+  claim every smaller in 2..prime { not is_multiple(rest / prime, smaller) }
 
   prove every divisor in 2..=number {
     if is_multiple(rest, divisor) and not is_multiple(divisor, prime) {
@@ -114,19 +96,8 @@ pub proof fn number_splits(number: Int, prime: Int) {
   if number % prime == 0 {
     number_splits(number / prime, prime)
     power = number / prime / others
-    prove number == power * prime * others
     division_is_unique(number, others, power * prime, 0)
-    next_power(power, prime)
   }
-}
-
-pub proof fn next_power(power: Int, prime: Int) {
-  require is_power_of(power, prime), prime > 1
-
-  claim is_power_of(power * prime, prime), is_multiple(power * prime, power)
-
-  division_is_unique(power * prime, prime, power, 0)
-  product_is_multiple(prime, power)
 }
 
 pub proof fn larger_power_is_multiple(large: Int, small: Int, prime: Int) {
@@ -138,9 +109,7 @@ pub proof fn larger_power_is_multiple(large: Int, small: Int, prime: Int) {
   if small > 1 {
     larger_power_is_multiple(large / prime, small / prime, prime)
     times = large / prime / (small / prime)
-    prove large / prime == times * (small / prime)
     prove large == times * small
-    product_is_multiple(times, small)
   }
 }
 
@@ -152,7 +121,6 @@ proof fn power_cancels(prime: Int, power: Int, number: Int, of: Int) {
   claim is_multiple(number, of)
 
   if power > 1 {
-    prove number * power == prime * (number * (power / prime))
     prime_cancels(prime, number * (power / prime), of)
     power_cancels(prime, power / prime, number, of)
   }
@@ -173,17 +141,10 @@ pub proof fn power_is_needed(period: Int, others: Int, prime: Int, power: Int, t
   } else if power > 1 {
     (less, lower) = (period / prime, power / prime)
     prove period == less * prime and power == lower * prime and less > 0
-    product_is_multiple(prime, less)
-    multiples_chain(others * top, period, less)
     if is_multiple(others * lower, less) {
-      prove others * lower == others * lower / less * less
       prove others * power == others * lower / less * period
-      product_is_multiple(others * lower / less, period)
     } else {
       power_is_needed(less, others, prime, lower, top)
-      prove less == less / power * power
-      prove period == less / power * (power * prime)
-      product_is_multiple(less / power, power * prime)
     }
   }
 }
@@ -214,7 +175,6 @@ pub proof fn every_prime_is_made_up(
     common = euclid(spare, others)
     if common == spare { multiples_chain(others, spare, prime) }
     euclid_keeps_multiples(spare, others, count, period)
-    multiples_chain(length, spare, common)
     every_prime_is_made_up(period, count, length, primes, common)
   }
 }

@@ -31,21 +31,10 @@ pub proof fn order_is_ignored(route: Route, one: [Run], other: [Run]) {
   require is_permutation(one, other)
 
   claim every place: Place { cover(one, route, place) == cover(other, route, place) }
-
-  permutation_has_same_items(one, other)
-  permutation_has_same_items(other, one)
 }
 
 proof fn next_commutes(route: Route, place: Place, rounds: Int) {
   require rounds >= 0
 
   claim route.after(route.next(place), rounds) == route.next(route.after(place, rounds))
-
-  orbits.rounds_add(route, place, 1, rounds)
-}
-
-proof fn round_is_within(route: Route, start: Place, length: Int, rounds: Int) {
-  require 0 <= rounds < length
-
-  claim is_within(route, start, length, route.after(start, rounds))
 }

@@ -7,24 +7,20 @@ pub proof fn palette_traces_colors(drawing: Canvas) {
   tracing = of_planes(drawing.planes, drawing.side)
   claim drawing.palette is some(palette) and tracing.is_below(palette.size, drawing.side)
   claim traces_colors(tracing, drawing)
-
-  prove every y in 0..drawing.side {
-    every x in 0..drawing.side { tracing.at(x, y) == drawing.planes[0].at(x, y) }
-  }
 }
 
 proof fn levels_make_the_number(planes: [Plane], x: Int, y: Int, levels: canvases.Rgb) {
   require 1 <= planes.size <= 3, code_of(levels) < 1 << (8 * planes.size)
   require every i, plane in planes { plane.at(x, y) == levels[3 - planes.size + i] }
 
-  claim number_in(planes, x, y) == code_of(levels) by { cases planes.size }
+  claim number_in(planes, x, y) == code_of(levels)
 }
 
 proof fn bytes_make_the_number(planes: [Plane], x: Int, y: Int, number: Int) {
   require 1 <= planes.size <= 4, 0 <= number < 1 << (8 * planes.size)
   require every i, plane in planes { plane.at(x, y) == byte_of(number, planes.size - 1 - i) }
 
-  claim number_in(planes, x, y) == number by { cases planes.size }
+  claim number_in(planes, x, y) == number
 }
 
 // Which row or column of regions a row or column of pixels is in.
@@ -44,9 +40,6 @@ proof fn strip_is_between_edges(side: Side, grid: Side, strip: Int) {
   claim 0 <= side * strip / grid <= side * (strip + 1) / grid <= side
   claim every index in side * strip / grid..side * (strip + 1) / grid {
     strip_of(index, side, grid) == strip
-  } by {
-    prove side * strip < (index + 1) * grid <= side * (strip + 1)
-    division_is_unique((index + 1) * grid - 1, side, strip, (index + 1) * grid - 1 - side * strip)
   }
 }
 

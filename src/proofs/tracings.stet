@@ -200,8 +200,6 @@ proof fn transposing_keeps_counts(
   if left < right {
     transposing_keeps_counts(one, other, top, bottom, left, right - 1, color)
     column_is_a_row(one, other, top, bottom, left, right, color)
-  } else {
-    no_columns_no_pixels(one, top, bottom, left, right, color)
   }
 }
 
@@ -271,21 +269,6 @@ pub proof fn patches_hold_the_part(board: Board, part: Patch, patches: [Patch; 4
   }
 }
 
-proof fn same_numbers(one: Tracing, other: Tracing, side: Side) {
-  require one.is_square(side), other.is_square(side)
-  require every y in 0..side {
-    every x in 0..side { one.at(x, y) == other.at(x, y) }
-  }
-
-  claim one == other
-
-  prove every y in 0..side { one.rows[y] == other.rows[y] } by {
-    prove every x in 0..side {
-      one.rows[y][x] == one.at(x, y) and other.rows[y][x] == other.at(x, y)
-    }
-  }
-}
-
 proof fn same_bytes_same_number(one: Board, from: Spot, other: Board, to: Spot) {
   require other.has_shape_of(one),
     geometry.is_inside(from, one.side),
@@ -293,10 +276,6 @@ proof fn same_bytes_same_number(one: Board, from: Spot, other: Board, to: Spot) 
   require every channel in 0..one.planes.size { other.at(channel, to) == one.at(channel, from) }
 
   claim of_board(other).at(to.x, to.y) == of_board(one).at(from.x, from.y)
-
-  channels = range_list(0, one.planes.size)
-  prove channels.map(channel => other.at(channel, to))
-    == channels.map(channel => one.at(channel, from))
 }
 
 pub proof fn board_is_kneaded(before: Board, now: Board, recipe: [Step]) {
@@ -312,8 +291,6 @@ pub proof fn board_is_kneaded(before: Board, now: Board, recipe: [Step]) {
   } by {
     same_bytes_same_number(before, source_of(recipe, side, 1, Spot { x, y }), now, Spot { x, y })
   }
-
-  same_numbers(of_board(now), of_board(before).kneaded_once(recipe, side), side)
 }
 
 pub proof fn board_is_unmoved(before: Board, now: Board) {
@@ -326,8 +303,6 @@ pub proof fn board_is_unmoved(before: Board, now: Board) {
   } by {
     same_bytes_same_number(before, Spot { x, y }, now, Spot { x, y })
   }
-
-  same_numbers(of_board(now), of_board(before), now.side)
 }
 
 pub proof fn settled_board_is_its_planes(board: Board) {
@@ -336,7 +311,6 @@ pub proof fn settled_board_is_its_planes(board: Board) {
   claim of_board(board) == of_planes(board.planes, board.side)
 
   board_shows_its_planes(board)
-  same_numbers(of_board(board), of_planes(board.planes, board.side), board.side)
 }
 
 pub proof fn planes_have_its_colors(board: Board, colors: Int) {
@@ -377,18 +351,5 @@ pub proof fn laps_repeat(start: Tracing, recipe: [Step], side: Side, lap: Int, r
 
   claim start.kneaded(recipe, side, rounds) == start.kneaded(recipe, side, rounds % lap)
 
-  if rounds >= lap {
-    laps_repeat(start, recipe, side, lap, rounds - lap)
-    kneadings_add(start, recipe, side, lap, rounds - lap)
-  }
-}
-
-proof fn kneadings_add(start: Tracing, recipe: [Step], side: Side, first: Int, more: Int) {
-  require first >= 0, more >= 0
-  decreases more
-
-  claim start.kneaded(recipe, side, first).kneaded(recipe, side, more)
-    == start.kneaded(recipe, side, first + more)
-
-  if more > 0 { kneadings_add(start, recipe, side, first, more - 1) }
+  if rounds >= lap { laps_repeat(start, recipe, side, lap, rounds - lap) }
 }
