@@ -290,7 +290,7 @@ fn Board.rewrite(edit self, pass: Pass) {
 inline fn Board.take_spare(edit self) -> Plane {
   claim result.side == @side
 
-  @spare.take() else Plane.filled_by(@side, (_, edit _) => {})
+  @spare.take() else Plane.blank(@side)
 }
 
 inline fn write_plane(lines: Lines, pass: Pass, is_transposed: Bool, edit to: Plane) {

@@ -36,20 +36,12 @@ pub spec fn Plane.at(self, x: Int, y: Int) -> u8 {
   }
 }
 
-// Calls `write` with the number and the bytes of each band, on all cores.
-pub inline fn Plane.write_bands(edit self, write: pure fn(Int, edit [u8])) {
-  @bands.parallel_each((number, edit band) => write(number, edit band))
-}
-
-// Returns a plane whose bands are written by `fill`, which is given each one's number.
-pub inline fn Plane.filled_by(side: Side, fill: pure fn(Int, edit [u8])) -> Plane {
-  bands = parallel.filled_by(band_count(side), band => {
-    var bytes = List.filled(band_size(side, band), u8(0))
-    fill(band, edit bytes)
-    bytes
-  })
-
-  Plane { side, bands }
+// Returns a plane of zeros, which is made on all cores.
+pub fn Plane.blank(side: Side) -> Plane {
+  Plane {
+    side,
+    bands: parallel.filled_by(band_count(side), band => List.filled(band_size(side, band), u8(0))),
+  }
 }
 
 pub inline fn Plane.row(self, y: Size) -> [u8] {
