@@ -51,6 +51,7 @@ pub proof fn still_announces(before: [u8], text: [u8], after: [u8], recipe: [Ste
 
 pub fn report(drawing: Canvas, recipe: [Step]) -> Text {
   claim announces_return(result, recipe, drawing.side)
+  claim result.ends_with(return_text(drawing, Cycles.of(recipe, drawing.side)))
 
   found = Cycles.of(recipe, drawing.side)
   heading = "Recipe {recipes.text(recipe)} on {drawing.side} x {drawing.side} pixels"
