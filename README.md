@@ -50,28 +50,44 @@ judges the recipe itself. Use it for a photograph too, whose colors may each be 
 
 ## How sure it is
 
+The proofs are about the tuned code that the commands run. They cover the calls that return, so that
+a command ends, and doesn't panic, is only tested. They all start from the steps as
+src/geometry.stet defines them. That those are the steps in the table above is only tested.
+
 Proved:
-- The announced count is the first round at which every cycle that was found has gone whole laps,
-  however large the count. Finding the cycles, and printing the count, are only tested.
-- Each step, as src/geometry.stet defines it, keeps every pixel on the board and never puts two in
-  one place.
-- The vector loops that interleave two rows, take every other pixel of one, or reverse one, put each
-  pixel where they should. Choosing their rows, and transposing, are only tested.
-- A recipe is called unmixed exactly when the start and every charted round have an unmixed region.
-  If it's called mixed, the round named is the first with none. Measuring the regions is only tested.
+- **Kneading.** The picture that `run` passes on to be written has every pixel where the recipe puts
+  it, for any number of rounds, forward or backward, step by step or by a jump. So each color's count
+  never changes, and as many rounds the other way restore the drawing (src/kneadings.stet).
+- **The return.** The text that `predict` and `compare` print has the first round with every pixel
+  home, however large. The search is proved to find only true cycles, and none twice. That it missed
+  none is checked on every call, by adding up their lengths, and it panics if they fall short. Which
+  of `compare`'s two counts is under which heading is only tested.
+- **The lookalike.** The round at which `predict` says that the drawing reappears is the first that
+  looks the same. `compare` uses the same sentence, and that it prints it is only tested.
+- **The measure.** Each reading's evenness and mixed regions are those of the measure above
+  (src/gauges.stet), for the picture after that many rounds. With a tolerance up to 50%, a region
+  that's all one color is never called mixed, unless the whole drawing is one color. One with just
+  its fair shares always is. A round is only marked as back if it is. That none is missed is only
+  tested.
+- **The verdict.** `chart` says UNMIXED exactly when the start and every charted round have an
+  unmixed region. If it says MIXED, the round that it finds is the first with none. The map's regions
+  are classed rightly as mixed, mixed only in other rounds, or never mixed. Printing the rounds, the
+  bars and the map's symbols is only tested, and so is `compare`'s choice of a winner.
+- **Reading and writing.** A text drawing or a binary PPM is read to just the pixels that it has,
+  with any number of colors. So is a large PPM that's read in bands, if nothing changes the file
+  meanwhile. A PPM is written with just the picture's pixels, and a row of pixels becomes just its
+  characters. PPM headers, P3's numbers and writing those rows out as lines are only tested.
 
 Only tested:
-- That whole steps in vector code match that definition, and so that each color's count never
-  changes and that running backward restores the drawing.
-- That the cycles are the right ones, and so that every pixel is first home after the announced
-  count. They're compared with those of src/plain_cycles.stet, which the commands don't use. Its count
-  is proved to be exactly the first with every pixel home, given the shuffle that one round makes.
-- The earlier round at which a drawing may merely look the same, and jumping to a far round. Both are
-  compared with plain versions, and those with kneading round by round.
-- The measure and `show`'s averages, against plain counts. The file formats, the reports, and that the
-  drawing isn't overwritten.
+- That the drawing's file is never changed, that a sound one is accepted, and that a damaged one is
+  refused with the right reason.
+- Reading the recipe and the options, the limits on `--rounds` as the commands apply them, and
+  getting the bytes to and from the disk or the terminal.
+- `predict`'s table of cycles and its waiting time, and all that `show` draws.
+- That the search does find every cycle. Its census, the lookalike count and the jumps are also
+  compared with those of src/plain_cycles.stet, which the commands don't use.
 
-Checked at run time: whenever cycles are followed, that their lengths add up to the picture's size.
+The lemmas are in src/proofs/. slow/largest.sh tries the largest picture, and isn't run by the gate.
 
 ## Speed
 
