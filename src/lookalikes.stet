@@ -8,6 +8,7 @@
 part proofs/lookalikes
 
 import big { Nat }
+import parallel
 import ./canvases { Canvas }
 import ./cycles { Cycles, Family }
 import ./geometry { Spot, after_rounds, is_inside }
@@ -46,21 +47,12 @@ pub fn first_round(found: Cycles, drawing: Canvas) -> Nat {
   if drawing.palette?.size == 1 { return Nat.from_u64(1) }
 
   shares = shares_of(found.families)
-  var powers = List.filled(shares.size, 1)
   is_small = drawing.side * drawing.side < canvases.pixels_per_part
-  powers.parallel_chunks(if is_small { max(shares.size, 1) } else { 1 }, (first, edit part) => {
-    invariant every done in 0..min(first, powers.size) {
-      is_highest_power(powers[done], shares[done], found, drawing)
-    }
-
-    for number in 0..part.size {
-      invariant every done in 0..number {
-        is_highest_power(part[done], shares[first + done], found, drawing)
-      }
-
-      part[number] = highest_power(shares[first + number], found, drawing)
-    }
-  })
+  powers = if is_small {
+    shares.map(share => highest_power(share, found, drawing))
+  } else {
+    parallel.map(shares, share => highest_power(share, found, drawing))
+  }
 
   count = least_common_multiple(powers)
   proof powers_make_the_count(found, drawing, shares, powers, count.value())
