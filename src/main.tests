@@ -1,4 +1,5 @@
 // These tests run the real main on a simulated machine.
+import sim
 import server/scenarios {
   CommandResult, check_all_or_nothing, read_file, read_file_bytes, run_command, write_file,
 }
@@ -38,6 +39,30 @@ test "a large picture is read in bands, and written as it was" with scenarios {
     write_file("large", file)
     expect run_command("run large flip,flip -o same") == CommandResult {}
     expect read_file_bytes("same") == file
+  })
+}
+
+fn flat_ppm(side: Int, level: Str) -> Text {
+  "P6\n{side} {side}\n255\n" + level.repeat(3 * side * side)
+}
+
+test "a drawing that's saved again while it's read isn't half old and half new" with scenarios {
+  side = each(200, 210)  // The first is read whole, and the second in bands.
+  (before, after) = (flat_ppm(side, "a"), flat_ppm(side, "b"))
+  operation = each(1..=20)
+  with_tool(() => {
+    write_file("drawing", before)
+    (outcome, save) = sim.pause_at_file_operation(
+      operation,
+      1m,
+      () => run_command("run drawing fold"),
+      _ => write_file("drawing", after),
+    )
+
+    if operation == 20 { expect save is none }  // So no operation was left out.
+    expect (outcome.exit_code, outcome.stderr) == (0, "")
+    expect (outcome.stdout.count("a"), outcome.stdout.count("b")) is (0, _) | (_, 0)
+    expect outcome.stdout.size == before.size
   })
 }
 
