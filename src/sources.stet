@@ -11,34 +11,17 @@ pub type Contents = decoded(Picture) | bytes(List<u8>)
 // Reads standard input if there's no path. Also returns which file was read, if any, since standard
 // input may be redirected from one.
 pub fn read(path: Path?) -> (Contents, io.Stat?) {
-  if path is some(name) {
-    if read_in_bands(name) is some((picture, stat)) { return (:decoded(picture), stat) }
-    return (:bytes(io.reader(name).read_all()), io.stat(name))
-  }
-
-  file = io.open_stdin() else return (:bytes(io.read_stdin()), none)
+  opened = if path is some(name) { io.open(name) } else { io.open_stdin() }
+  file = opened else return (:bytes(io.read_stdin()), none)
   stat = file.stat()
   if decode_in_bands(file, stat) is some(picture) { return (:decoded(picture), stat) }
-  (:bytes(file.read_all()), file.stat())
+
+  // Unlike a Reader, this starts again if the file changes meanwhile.
+  (:bytes(file.read_all()), stat)
 }
 
 // A smaller file is read before another core could start.
 const least_banded_size = 1 << 17
-
-fn is_large_file(stat: io.Stat) -> Bool { stat.kind is :file and stat.size >= least_banded_size }
-
-// Any failure is left for the whole read to meet and report.
-fn read_in_bands(path: Path) -> (Picture, io.Stat)? {
-  {
-    // A named pipe mustn't be opened twice.
-    if not is_large_file(try io.stat(path)) { return none }
-    file = io.open(path)
-    stat = file.stat()
-    (try decode_in_bands(file, stat), stat)
-  } catch _ {
-    none
-  }
-}
 
 const head_size = 4096
 
@@ -58,7 +41,7 @@ fn decode_in_bands(file: io.File, stat: io.Stat) -> Picture? {
     }
   }
 
-  if not is_large_file(stat) { return none }
+  if stat.kind is not :file or stat.size < least_banded_size { return none }
   raster = try Raster.find(try file.read_exact(0, head_size), stat.size)
   count = canvases.band_count(raster.side)
   per_part = count.ceil_div(most_parts)
