@@ -14,9 +14,15 @@ MOST_TIMES_SLOWER = 10
 # Each gives the column, the row and the color of the pixels that aren't black.
 PAINT = {
     "a dot in the middle": [(2048, 2048, 1)],
+    "a dot in the last corner": [(4095, 4095, 1)],
+    "a small square": [(1365 + i % 100, 2048 + i // 100, 1) for i in range(10_000)],
+    "a short upright line": [(3000, 3000 + i, 1) for i in range(40)],
+    "a speck with too many colors for a palette": [
+        (3500 + i % 17, 3500 + i // 17, 1 + i) for i in range(17 * 17)
+    ],
 }
 
-RECIPES = ["cut:1/3,turn,flip"]
+RECIPES = ["cut:1/3,turn,flip", "fold,cut:1/3,flip", "stack,cut:1/7", "fold,turn", "turn"]
 
 
 def draw(paint):
