@@ -106,7 +106,8 @@ These times are for `fold,cut:1/3,flip` on a painting, on four cores of a Xeon w
 | 32,768, the largest | 0.7 s | 3 s | 1.4 s | 3.3 GB |
 
 They leave out the time that a disk takes to store `run`'s picture. Text, and a picture that comes
-through a pipe, are read whole on one core.
+through a pipe, are read whole on one core. `predict` can take several times as long on a page that's
+nearly blank, since it has to search the cycles for the paint.
 
 `python3 bench/load.py OLD NEW` times builds on a queue of visitors' pictures, and checks that they
 print the same. It takes 2.9 s and 77 MB, or 3.6 s without AVX-512, or 6.6 s on one core.

@@ -4,7 +4,8 @@
 // The shifts that leave a cycle's colors as they are, are the multiples of one period, which
 // divides its length. The count is the least common multiple of those periods, so it's found one
 // prime factor at a time. A single pair of pixels that differ usually settles a prime, and so most
-// of the drawing is never looked at.
+// of the drawing is never looked at. On a nearly blank page that pair can be anywhere, so the
+// search for it is shared among the cores, and reads the drawing by its tiles.
 part proofs/lookalikes
 
 import big { Nat }
@@ -19,7 +20,8 @@ import ./multiples {
 import ./orbits { has_period }
 import ./recipes { Step }
 import ./runs { Run, Walk, cover }
-import ./walkers { Place, Route }
+import ./tiles { Tiles }
+import ./walkers { Place, Route, lanes }
 
 // Every pixel is where there was one of its own color.
 pub spec fn looks_the_same(drawing: Canvas, recipe: [Step], rounds: Int) -> Bool {
@@ -47,11 +49,12 @@ pub fn first_round(found: Cycles, drawing: Canvas) -> Nat {
   if drawing.palette?.size == 1 { return Nat.from_u64(1) }
 
   shares = shares_of(found.families)
+  tiled = Tiles.of(drawing)
   is_small = drawing.side * drawing.side < canvases.pixels_per_part
   powers = if is_small {
-    shares.map(share => highest_power(share, found, drawing))
+    shares.map(share => highest_power(share, found, tiled))
   } else {
-    parallel.map(shares, share => highest_power(share, found, drawing))
+    parallel.map(shares, share => highest_power(share, found, tiled))
   }
 
   count = least_common_multiple(powers)
@@ -130,13 +133,14 @@ spec fn is_highest_power(power: Int, share: Share, found: Cycles, drawing: Canva
   }
 }
 
-fn highest_power(share: Share, found: Cycles, drawing: Canvas) -> Int {
+fn highest_power(share: Share, found: Cycles, tiled: Tiles) -> Int {
+  spec drawing = tiled.drawing
   proved require is_prime(share.key), drawing.side == found.route.side
   claim is_highest_power(result, share, found, drawing)
 
   var power = 1
   for index in share.value {
-    raised = raised_power(power, share.key, found.families[index], found, drawing)
+    raised = raised_power(power, share.key, found.families[index], found, tiled)
     prove every other in found.families {
       if is_enough(power, share.key, other.length, found.route, drawing) {
         is_enough(raised, share.key, other.length, found.route, drawing)
@@ -152,7 +156,8 @@ fn highest_power(share: Share, found: Cycles, drawing: Canvas) -> Int {
 }
 
 // Returns the highest power of `prime` that divides a period in the family, or else `known`.
-fn raised_power(known: Int, prime: Int, family: Family, found: Cycles, drawing: Canvas) -> Int {
+fn raised_power(known: Int, prime: Int, family: Family, found: Cycles, tiled: Tiles) -> Int {
+  spec drawing = tiled.drawing
   proved require is_prime(prime), is_power_of(known, prime)
   proved require found.families.has(family), drawing.side == found.route.side
   claim result >= known
@@ -167,13 +172,20 @@ fn raised_power(known: Int, prime: Int, family: Family, found: Cycles, drawing: 
     others /= prime
   }
 
+  // A lone mark needs the highest power, and would have to be found again for each lower one.
+  highest = family.length / others
+  if highest > known * prime and not repeats_after(family.length / prime, family, found, tiled) {
+    proof highest_is_needed(found.route, drawing, family.length, prime)
+    return highest
+  }
+
   var power = known
   loop {
     // The power is only raised once the period is known to need it.
     invariant power == known or is_multiple(period(found.route, drawing, family.length), power)
 
     proof power_is_enough_or_needed(found.route, drawing, family.length, prime, power)
-    if others * power >= family.length or repeats_after(others * power, family, found, drawing) {
+    if others * power >= family.length or repeats_after(others * power, family, found, tiled) {
       return power
     }
 
@@ -195,7 +207,8 @@ spec fn repeats(route: Route, drawing: Canvas, length: Int, shift: Int) -> Bool 
   }
 }
 
-fn repeats_after(shift: Size, family: Family, found: Cycles, drawing: Canvas) -> Bool {
+fn repeats_after(shift: Size, family: Family, found: Cycles, tiled: Tiles) -> Bool {
+  spec drawing = tiled.drawing
   proved require found.families.has(family), drawing.side == found.route.side
   claim result == repeats(found.route, drawing, family.length, shift)
 
@@ -204,14 +217,30 @@ fn repeats_after(shift: Size, family: Family, found: Cycles, drawing: Canvas) ->
   loop {
     first_runs = runs.of(found.route, family, shift, limit)
     proof runs_have_period(found.route, first_runs, family.length, shift)
-    if not are_alike(first_runs, shift, found.route, drawing) { return false }
+    if not are_all_alike(first_runs, shift, found.route, tiled) { return false }
     proof family_has_every_cycle(found, family)
     if first_runs.size < limit { return true }
     limit *= 16
   }
 }
 
-fn are_alike(some_runs: [Run], shift: Size, route: Route, drawing: Canvas) -> Bool {
+// Shares the runs among the cores, a full set of lanes at a time.
+fn are_all_alike(some_runs: [Run], shift: Size, route: Route, tiled: Tiles) -> Bool {
+  spec drawing = tiled.drawing
+  proved require drawing.side == route.side,
+    every run in some_runs { run.looks_ahead(route, shift) }
+  claim result == every place: Place {
+    if cover(some_runs, route, place) { is_alike_after(route, drawing, place, shift) }
+  }
+
+  batches =
+    List.filled_by(some_runs.size.ceil_div(lanes), number => some_runs.chunk_up_to(number, lanes))
+  proof batches_cover_the_runs(route, some_runs, batches)
+  parallel.map(batches, batch => are_alike(batch, shift, route, tiled)).all(is_alike => is_alike)
+}
+
+fn are_alike(some_runs: [Run], shift: Size, route: Route, tiled: Tiles) -> Bool {
+  spec drawing = tiled.drawing
   proved require drawing.side == route.side,
     every run in some_runs { run.looks_ahead(route, shift) }
   claim result == every place: Place {
@@ -231,21 +260,11 @@ fn are_alike(some_runs: [Run], shift: Size, route: Route, drawing: Canvas) -> Bo
         is_alike_after(route, drawing, walk.behind.place(done), shift)
       }
 
-      if not have_one_color(walk.behind.place(lane), walk.ahead.place(lane), drawing) {
-        return false
-      }
+      if not tiled.have_one_color(walk.behind.place(lane), walk.ahead.place(lane)) { return false }
     }
 
     walk.advance()
   }
 
   true
-}
-
-inline fn have_one_color(one: Place, other: Place, drawing: Canvas) -> Bool {
-  proved require max(one.x, one.y) < drawing.side, max(other.x, other.y) < drawing.side
-  claim result == (drawing.color(one.x, one.y) == drawing.color(other.x, other.y))
-
-  canvases.number_at(drawing.planes, one.x, one.y)
-    == canvases.number_at(drawing.planes, other.x, other.y)
 }

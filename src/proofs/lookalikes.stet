@@ -100,6 +100,37 @@ proof fn power_is_enough_or_needed(
   }
 }
 
+proof fn highest_is_needed(route: Route, drawing: Canvas, length: Int, prime: Int) {
+  require length > 0, is_prime(prime)
+
+  others = without_factor(length, prime)
+  highest = length / others
+
+  require highest > 1, not repeats(route, drawing, length, length / prime)
+
+  claim is_power_of(highest, prime) and is_enough(highest, prime, length, route, drawing)
+  claim is_multiple(period(route, drawing, length), highest)
+
+  multiples.number_splits(length, prime)
+  lower = highest / prime
+  prove highest == lower * prime and is_power_of(lower, prime)
+  prove length == others * lower * prime
+  prove length / prime == others * lower
+  power_is_enough_or_needed(route, drawing, length, prime, lower)
+  power_is_enough_or_needed(route, drawing, length, prime, highest)
+}
+
+proof fn batches_cover_the_runs(route: Route, some_runs: [Run], batches: [[Run]]) {
+  require batches.size == some_runs.size.ceil_div(lanes)
+  require every number, batch in batches { batch == some_runs[number * lanes..].first_items(lanes) }
+
+  claim every place: Place {
+    cover(some_runs, route, place) == any batch in batches { cover(batch, route, place) }
+  }
+
+  prove every index, run in some_runs { batches[index / lanes][index % lanes] == run }
+}
+
 proof fn runs_have_period(route: Route, some_runs: [Run], length: Int, shift: Int) {
   require runs.are_sound(some_runs, route, length, shift)
 
