@@ -130,6 +130,17 @@ test "each exit code" with scenarios {
   })
 }
 
+test "an accent isn't kneaded off its letter, and a square of hearts isn't called uneven"
+    with scenarios {
+  drawing = each("e\u{301}a\nabc\nabc\n", "❤\u{fe0f}⬛\n⬛❤\u{fe0f}\n")
+  with_tool(() => {
+    expect run_command("run - turn", input: drawing) == refusal(
+      1,
+      "-: line 1 has a character that's invisible or joins another, as a loose accent or a part of an emoji does",
+    )
+  })
+}
+
 fn printed(lines: Str) -> CommandResult { CommandResult { stdout: "{lines}\n" } }
 
 test "predict tells every pixel's return from the drawing's" with scenarios {
