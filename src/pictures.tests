@@ -1,4 +1,5 @@
 import sim
+import unicode
 import ./plain_kneading { Dough }
 
 type SmallSide = Int where 1 <= it <= 6
@@ -57,6 +58,28 @@ test "what's written reads back the same" (side: SmallSide, is_text: Bool) {
   }
 
   expect decode(encode(picture)) == picture
+}
+
+// Accents, vowel signs, jamo, joiners, selectors, flags and skin tones, with their neighbors.
+const tricky_blocks = [0x300, 0x900, 0xe00, 0x1100, 0x2000, 0xfe00, 0x1f1c0, 0x1f3c0]
+
+test "wherever they're kneaded to, the characters that are accepted can be seen apart" (
+  other: Char,
+) {
+  first = each(tricky_blocks)
+  block = List.filled_by(128, at => Char.of(u32(first + at)) else panic("it's no surrogate"))
+  for letter in block + [other] {
+    _ = decode("{letter}a\naa\n") catch _ { continue }
+    for neighbor in ['a', '👍', '❤', '한', letter] {
+      expect unicode.grapheme_count("{neighbor}{letter}{neighbor}") == 3
+      expect unicode.display_width("{neighbor}{letter}") > unicode.display_width("{neighbor}")
+    }
+  }
+}
+
+test "letters, blocks and emoji are accepted" {
+  letter = each("é", "ß", "й", "中", "한", "█", "░", "⣿", "❤", "⬛", "🟥", "👍", "\u{3000}")
+  expect decode("{letter}.\n.{letter}\n").format == :text
 }
 
 test "a damaged file is refused, or read as a drawing that can be saved" (
