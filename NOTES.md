@@ -26,6 +26,8 @@
   and text always ends its lines with LF. `--out` replaces any file but the drawing itself.
 - Text with short lines, tabs or other control characters is refused, and not padded. A file that's a
   square of text is read as text, even if it starts like a PPM.
+- A pixel of text is one code point. One that's invisible or joins its neighbor is refused: a loose
+  accent, a skin tone, half of a flag, or the selector that makes a heart red.
 - A drawing that's saved again while it's being read is read afresh, and refused if that keeps
   happening. The change is seen by the file's size and time, so a write already under way is missed.
 - If every region is even before kneading, as in a drawing of one color, there's no verdict.

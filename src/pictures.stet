@@ -1,4 +1,5 @@
 // Reads and writes drawings: squares of text, where each character is a color, and PPM pictures.
+import unicode
 import ./canvases { Band, Canvas, band_height, code_of, color_among }
 import ./geometry { Side }
 
@@ -14,6 +15,7 @@ pub type Problem =
   | unknown_format
   | uneven_line(line: Int, width: Int, height: Int)
   | control_character(line: Int)
+  | joining_character(line: Int)
   | not_square(width: Int, height: Int)
   | too_large
   | bad_header
@@ -30,6 +32,7 @@ pub Problem is Shown {
       :uneven_line(line, width, height) =>
         "the drawing isn't square: it's {height} high, but line {line} is {width} wide"
       :control_character(line) => "line {line} has a tab or another control character"
+      :joining_character(line) => "line {line} has a character that's invisible or joins another, as a loose accent or a part of an emoji does"
       :not_square(width, height) => "the drawing isn't square: it's {width} x {height}"
       :too_large => "the drawing is more than {geometry.max_side} pixels on a side"
       :bad_header => "the PPM header is damaged"
@@ -96,7 +99,7 @@ fn decode_text(file: [u8]) -> Picture {
   if file.count(byte => byte == '\n') > geometry.max_side { fail Problem.too_large }
   lines = text.lines()
   side = checked_side(lines.size)
-  var levels = List<u8>()
+  var levels = List<u8>(), checked = Set<Char>()
   for y, line in lines {
     invariant every done in 0..y {
       letters = utf8_chars(lines[done])
@@ -105,33 +108,46 @@ fn decode_text(file: [u8]) -> Picture {
       }
     }
 
+    check_letters(line, y + 1, edit checked)
     width = line.char_count()
     if width != side { fail Problem.uneven_line(y + 1, width, side) }
-    add_letters(edit levels, line, y + 1, proof_only(y * side))
+    add_letters(edit levels, line, proof_only(y * side))
   }
 
   Picture { format: :text, canvas: Canvas.of_levels(side, levels) }
 }
 
-fn add_letters(edit levels: List<u8>, line: Str, line_number: Int, first: ProofOnly<Int>) {
-  proved require levels.size == 3 * first
-  claim if succeeds {
-    letters = utf8_chars(line)
-    levels.size == 3 * (first + letters.size)
-      and (every pixel in 0..first { color_among(levels, pixel) == color_among(old levels, pixel) })
-      and every x, letter in letters { code_of(color_among(levels, first + x)) == Int(letter) }
-  }
+// `checked` has the letters beyond ASCII that have been seen already, as they're slow to look up.
+fn check_letters(line: Str, line_number: Int, edit checked: Set<Char>) {
+  for letter in line.chars {
+    if letter.is_unsafe_to_print() or letter == byte_order_mark {
+      fail Problem.control_character(line_number)
+    }
 
-  spec (before, letters) = (levels, utf8_chars(line))
+    if letter > '~' and checked.add(letter) and not stands_alone(letter) {
+      fail Problem.joining_character(line_number)
+    }
+  }
+}
+
+// Kneading can put any two pixels side by side. Whatever joins its neighbor joins itself too.
+fn stands_alone(letter: Char) -> Bool {
+  unicode.char_width(letter) > 0 and unicode.grapheme_count("{letter}{letter}") == 2
+}
+
+fn add_letters(edit levels: List<u8>, line: Str, first: ProofOnly<Int>) {
+  proved require levels.size == 3 * first
+  spec letters = utf8_chars(line)
+  claim levels.size == 3 * (first + letters.size)
+    and (every pixel in 0..first { color_among(levels, pixel) == color_among(old levels, pixel) })
+    and every x, letter in letters { code_of(color_among(levels, first + x)) == Int(letter) }
+
+  spec before = levels
   spec var done = 0
   for letter in line.chars {
     invariant 0 <= done <= letters.size and utf8_chars(_rest) == letters[done..]
     invariant levels.size == 3 * (first + done) and before.is_prefix_of(levels)
     invariant every x in 0..done { code_of(color_among(levels, first + x)) == Int(letters[x]) }
-
-    if letter.is_unsafe_to_print() or letter == byte_order_mark {
-      fail Problem.control_character(line_number)
-    }
 
     levels.extend(u32(Int(letter)).be_bytes()[1..])
     spec done += 1
