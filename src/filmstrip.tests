@@ -32,3 +32,21 @@ test "without color, a pixel is a shade" {
   black_and_white = "P3 2 2 1  0 0 0  1 1 1  0 0 0  0 0 0"
   expect first_line(black_and_white, Display { columns: 80, palette: :plain }) == "@+"
 }
+
+test "a drawing with emoji keeps its shape" {
+  drawing = pictures.decode("🟥🟥..\n🟥🟥..\n....\n....\n")
+  expect draw(drawing, [:turn], 2, Display { columns: 25, palette: :plain }) == """
+    round 0   round 1
+    🟥🟥. .   . . 🟥🟥
+    🟥🟥. .   . . 🟥🟥
+    . . . .   . . . .
+    . . . .   . . . .
+
+    round 2
+    . . . .
+    . . . .
+    . . 🟥🟥
+    . . 🟥🟥
+
+    """
+}
