@@ -1,3 +1,6 @@
+import sim
+import unicode
+
 test "frames wrap at the terminal's edge" {
   expect draw(pictures.decode("ab\ncd"), [:turn], 2, Display { columns: 16, palette: :plain })
     == """
@@ -49,4 +52,38 @@ test "a drawing with emoji keeps its shape" {
     . . 🟥🟥
 
     """
+}
+
+type SmallSide = Int where 1 <= it <= 10
+type FewRounds = Int where 0 <= it <= 11
+type Columns = Int where 20 <= it <= 80
+
+// Returns the terminal's column for each character that isn't a space.
+fn starts(line: Str) -> List<Int> {
+  var found = List<Int>(), column = 0
+  for letter in line.chars {
+    if letter != ' ' { found.push(column) }
+    column += unicode.char_width(letter)
+  }
+
+  found
+}
+
+test "whatever the characters, frames fit the terminal, and line up under their headings" (
+  side: SmallSide,
+  rounds: FewRounds,
+  columns: Columns,
+) {
+  letters = each(["#", "é"], ["🟥", "中"], [".", "🟥"])
+  rows = List.filled_by(side, _ => List.filled_by(side, _ => sim.one_of(letters)).join(""))
+  strip =
+    draw(pictures.decode(rows.join("\n")), [:fold], rounds, Display { columns, palette: :plain })
+  for frames in strip.split_text("\n\n") {
+    lines = frames.lines()
+    expect lines.all(line => unicode.display_width(line) <= columns)
+    expect lines[1..].all(line => starts(line) == starts(lines[1]))
+
+    headings = starts(lines[0]).filter(column => lines[0][column] == 'r')
+    expect starts(lines[1]).chunks(side).map(frame => frame[0]) == headings
+  }
 }
