@@ -37,4 +37,5 @@
 - If the grid doesn't divide the side, regions differ by a pixel. On a side under 4, the default grid
   is the side.
 - `show` averages a PPM down to 64 pixels or the terminal's width, and uses shades of text where
-  there's no color. It never shrinks a text drawing.
+  there's no color. It never shrinks a text drawing. If one has a wide character, such as an emoji,
+  its narrow ones are each shown with a space after them.

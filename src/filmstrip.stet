@@ -1,5 +1,6 @@
 // Draws a picture after each round, with as many frames in a row as the terminal has room for.
 import colors { ColorSupport }
+import unicode
 import extra/tui
 import ./boards { Board }
 import ./canvases { Canvas, Rgb }
@@ -11,7 +12,7 @@ pub data Display { columns: Int, palette: ColorSupport } where columns >= 1
 
 const gap = 2
 
-// A larger PPM is shrunk. Text is always shown as it was typed.
+// A larger PPM is shrunk. Text never is.
 const widest_frame = 64
 
 fn shown_width(picture: Picture, display: Display) -> Int {
@@ -25,8 +26,29 @@ pub fn frame_bytes(picture: Picture, display: Display) -> Int {
   width * width * if picture.format is :text { 4 } else { 64 }
 }
 
+// Returns how many columns each pixel gets. They all get two if any is a wide character, so that
+// the picture keeps its shape wherever that one goes.
+fn pixel_width(picture: Picture) -> Int {
+  if picture.format is not :text { return 1 }
+  var widest = 1
+  for y in 0..picture.canvas.side {
+    for letter in pictures.letters_of(picture.canvas.row(y)).chars {
+      widest = max(widest, unicode.char_width(letter))
+    }
+  }
+
+  widest
+}
+
+fn text_line(row: [u32], columns_per_pixel: Int) -> Text {
+  letters = pictures.letters_of(row)
+  if columns_per_pixel == 1 { return letters }
+  letters.char_list().map(letter => unicode.pad_end("{letter}", columns_per_pixel)).join("")
+}
+
 pub fn draw(take picture: Picture, recipe: [Step], rounds: Size, display: Display) -> Text {
-  width = shown_width(picture, display)
+  columns_per_pixel = pixel_width(picture)
+  width = shown_width(picture, display) * columns_per_pixel
   Picture { format, canvas } = take picture
   side = canvas.side
   (planes, palette) = canvas.into_parts()
@@ -39,7 +61,7 @@ pub fn draw(take picture: Picture, recipe: [Step], rounds: Size, display: Displa
         board.settle()
         List.filled_by(
           side,
-          y => pictures.letters_of(canvases.colors_in_row(board.planes, palette, y)),
+          y => text_line(canvases.colors_in_row(board.planes, palette, y), columns_per_pixel),
         )
       }
       :ppm(brightest) =>
