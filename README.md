@@ -72,7 +72,8 @@ Proved:
 - **The verdict.** `chart` says UNMIXED exactly when the start and every charted round have an
   unmixed region. If it says MIXED, the round that it finds is the first with none. The map's regions
   are classed rightly as mixed, mixed only in other rounds, or never mixed. Printing the rounds, the
-  bars and the map's symbols is only tested, and so is `compare`'s choice of a winner.
+  bars and the map's symbols is only tested. `compare` measures and judges by the same code. That
+  each of its bars and verdicts is for the right recipe is only tested, as is its choice of a winner.
 - **Reading and writing.** A text drawing or a binary PPM is read to just the pixels that it has,
   with any number of colors. So is a large PPM that's read in bands, if nothing changes the file
   meanwhile. A PPM is written with just the picture's pixels, and a row of pixels becomes just its

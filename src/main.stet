@@ -61,6 +61,12 @@ ChartOptions is cli.Cli { rounds as "-n --rounds", measure as "--measure" }
 const default_grid = 4
 
 fn ChartOptions.measure_for(self, side: Side) -> Measure {
+  claim if succeeds {
+    result.tracer == @measure
+      and result.tolerance == @tolerance
+      and (@grid is none or @grid == result.grid)
+  }
+
   grid = @grid else min(default_grid, side)
   if grid > side {
     fail Failure.bad_request("--grid can be at most the drawing's side, {side}")
@@ -95,6 +101,15 @@ fn read_recipe(text: Str) -> List<Step> {
 
 // `out` is the file that the command will save, which mustn't be the drawing's own.
 fn read_drawing(source: cli.FileOrDash, out: cli.File? = none) -> Picture {
+  claim if succeeds {
+    any sources.read(_) returned (contents, _) {
+      match contents {
+        :decoded(picture) => result == picture
+        :bytes(bytes) => pictures.is_decoding_of(result, bytes)
+      }
+    }
+  }
+
   (contents, stat) = sources.read(source.path()) catch e { fail Failure.bad_drawing("{e}") }
   if stat is some(drawing) and out is some(file) { refuse_to_overwrite(drawing, file) }
   match take contents {
@@ -147,13 +162,31 @@ fn run(drawing: cli.FileOrDash, recipe: [Step], options: RunOptions) {
 
 fn predict(drawing: cli.FileOrDash, recipe: [Step]) {
   claim before write(text) {
-    any read_drawing(_, _) returned picture { announces_return(text, recipe, picture.canvas.side) }
+    any read_drawing(_, _) returned picture {
+      announces_return(text, recipe, picture.canvas.side)
+        and any predictions.report(dough, steps) returned report {
+          (dough, steps) == (picture.canvas, recipe) and text == report.bytes
+        }
+    }
   }
 
   write(predictions.report(read_drawing(drawing).canvas, recipe))
 }
 
 fn chart(drawing: cli.FileOrDash, recipe: [Step], options: ChartOptions) {
+  // What's printed is the chart of the drawing that was read, as the options ask for it.
+  claim before write(text) {
+    any read_drawing(_, _) returned picture {
+      any ChartOptions.measure_for(asked, _) returned measure {
+        any charts.chart(dough, steps, rounds, used) returned report {
+          (dough, steps, rounds) == (picture.canvas, recipe, options.rounds)
+            and (asked, used) == (options, measure)
+            and text == report.bytes
+        }
+      }
+    }
+  }
+
   canvas = read_drawing(drawing).canvas
   write(charts.chart(canvas, recipe, options.rounds, options.measure_for(canvas.side)))
 }

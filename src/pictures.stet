@@ -68,15 +68,17 @@ pub spec fn has_lines(canvas: Canvas, lines: [Str]) -> Bool {
   }
 }
 
+// The picture has the file's pixels. This says nothing of a P3's, which are in decimal.
+pub spec fn is_decoding_of(picture: Picture, file: [u8]) -> Bool {
+  match picture.format {
+    :text => file.utf8() is some(text) and has_lines(picture.canvas, text.lines())
+    :ppm(_) => file.starts_with("P3") or ends_with_levels(file, picture.canvas)
+  }
+}
+
 // A square of text is always read as text, since kneading could bring a P and a 3 to its start.
 pub fn decode(file: [u8]) -> Picture {
-  claim if succeeds and result.format is :ppm(_) and file.starts_with("P6") {
-    ends_with_levels(file, result.canvas)
-  }
-
-  claim if succeeds and result.format is :text {
-    file.utf8() is some(text) and has_lines(result.canvas, text.lines())
-  }
+  claim if succeeds { is_decoding_of(result, file) }
 
   if file.starts_with("P3") or file.starts_with("P6") {
     return decode_text(file) catch _ { decode_ppm(file[2..], file[1] == '6') }

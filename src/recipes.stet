@@ -77,5 +77,9 @@ pub fn text(recipe: [Step]) -> Text { recipe.map(step_text).join(",") }
 
 // Returns the recipe with `layering` in place of each fold and each stack.
 pub fn layered_by(recipe: [Step], layering: Step) -> List<Step> {
+  claim result.size == recipe.size and every at, step in recipe {
+    result[at] == if step is :cut(_) | :turn | :flip { step } else { layering }
+  }
+
   recipe.map(step => if step is :fold | :stack { layering } else { step })
 }

@@ -11,6 +11,14 @@ pub type Contents = decoded(Picture) | bytes(List<u8>)
 // Reads standard input if there's no path. Also returns which file was read, if any, since standard
 // input may be redirected from one.
 pub fn read(path: Path?) -> (Contents, io.Stat?) {
+  claim if succeeds {
+    match result.0 {
+      :decoded(picture) => any decode_in_bands(_, _) returned found { found == picture }
+      :bytes(bytes) => (any io.File.read_all(_, _) returned all { all == bytes })
+        or any io.read_stdin(_) returned all { all == bytes }
+    }
+  }
+
   opened = if path is some(name) { io.open(name) } else { io.open_stdin() }
   file = opened else return (:bytes(io.read_stdin()), none)
   stat = file.stat()
