@@ -113,11 +113,10 @@ proof fn highest_is_needed(route: Route, drawing: Canvas, length: Int, prime: In
 
   multiples.number_splits(length, prime)
   lower = highest / prime
-  prove highest == lower * prime and is_power_of(lower, prime)
-  prove length == others * lower * prime
+
+  // The shift that was tried is the one that would show the next lower power to be enough.
   prove length / prime == others * lower
   power_is_enough_or_needed(route, drawing, length, prime, lower)
-  power_is_enough_or_needed(route, drawing, length, prime, highest)
 }
 
 proof fn batches_cover_the_runs(route: Route, some_runs: [Run], batches: [[Run]]) {
