@@ -9,6 +9,14 @@
   and the measure's arithmetic stays exact.
 - SPEC.md gives no limit on rounds. `show`, `chart` and `compare` hold every round until they print,
   so they refuse more than a million, or than fit in about a gigabyte. One round is always allowed.
+- A P3 file that's cut short inside its very last number is accepted, with a wrong level: `255` is
+  read as `25`. Requiring a blank after it would catch that, but would refuse a sound file that has
+  no final line end.
+- Rule 5 can't be kept against the shell. `> drawing` empties the file before `knead` starts, and
+  `cat drawing | knead run - fold -o drawing` hides where the drawing came from. `>> drawing` adds to
+  it, which could be refused if `knead` were allowed to look at its standard output's file.
+- SPEC.md doesn't say what a pixel of text is. Here it's one code point, so a red heart or a flag is
+  refused. Each could be a color instead, if a text drawing kept a table of its characters.
 
 ## Rules that must always hold
 1. Kneading never changes how many pixels of each color my drawing has.
@@ -26,8 +34,8 @@
   and text always ends its lines with LF. `--out` replaces any file but the drawing itself.
 - Text with short lines, tabs or other control characters is refused, and not padded. A file that's a
   square of text is read as text, even if it starts like a PPM.
-- A pixel of text is one code point. One that's invisible or joins its neighbor is refused: a loose
-  accent, a skin tone, half of a flag, or the selector that makes a heart red.
+- A character that's invisible or joins its neighbor is refused: a loose accent, a skin tone, half of
+  a flag, or the selector that makes a heart red.
 - A drawing that's saved again while it's being read is read afresh, and refused if that keeps
   happening. The change is seen by the file's size and time, so a write already under way is missed.
 - If every region is even before kneading, as in a drawing of one color, there's no verdict.
