@@ -1,31 +1,32 @@
 # Notes
 
 ## Open questions
-- SPEC.md doesn't say who chooses the measure of mixing. Here the visitor does, and there's a default.
-- Every recipe unmixes the drawing again when it comes home, so "leaves regions unmixed" can't be
-  about the last round. Here it means that no round that was looked at has all regions mixed at once.
-- SPEC.md names no file format. Drawings are squares of text or PPM pictures, and PNG isn't read.
-- SPEC.md gives no size. A side is at most 32,768, so that a coordinate fits in a 16-bit lane
-  and the measure's arithmetic stays exact.
-- SPEC.md gives no limit on rounds. `show`, `chart` and `compare` hold every round until they print,
-  so they refuse more than a million, or than fit in about a gigabyte. One round is always allowed.
-- A P3 file that's cut short inside its very last number is accepted, with a wrong level: `255` is
-  read as `25`. Requiring a blank after it would catch that, but would refuse a sound file that has
-  no final line end.
-- Rule 5 can't be kept against the shell. `> drawing` empties the file before `knead` starts, and
-  `cat drawing | knead run - fold -o drawing` hides where the drawing came from. `>> drawing` adds to
-  it, which could be refused if `knead` were allowed to look at its standard output's file.
-- SPEC.md doesn't say what a pixel of text is. Here it's one code point, so a red heart or a flag is
-  refused. Each could be a color instead, if a text drawing kept a table of its characters.
+- The ticket says that the limit on rounds counts both parts of `show --return`, but not what happens
+  if they overlap. Here a round that's in both counts once. So the limit on `--rounds` is halved, unless
+  the whole way home is within it.
+- `film` prints its count after it has saved the film. If only that line is lost, it exits with 3, but
+  the new film has already replaced any older file.
 
 ## Rules that must always hold
 1. Kneading never changes how many pixels of each color my drawing has.
 2. Running my recipe backward gives me my drawing back.
 3. After the announced number of rounds every pixel is home, and that's true of no earlier round.
 4. If my recipe leaves regions unmixed, I'm told so, and which. It's never said to mix when it doesn't.
-5. My drawing's file is never changed, and a damaged one is refused with a reason.
+5. My drawing's file is never changed, and a damaged one is refused with a reason. The shell and
+   a cut P3 file can get past this, as README.md says.
+6. Every frame of my film is exactly what `run` gives for its round, enlarged, and no two of my colors
+   become one.
+7. The frames end on my drawing, at the round that `predict` announces. The frames shown and the rounds
+   skipped add up to H+1, where H is that round.
 
 ## Other rules
+- The visitor chooses the measure of mixing, and there's a default.
+- A recipe "leaves regions unmixed" if no round that was looked at has all regions mixed at once.
+- Drawings are squares of text or PPM pictures, and PNG isn't read. A side is at most 32,768.
+- A pixel of text is one code point.
+- `show`, `chart` and `compare` hold every round until they print, so they refuse more than a million,
+  or than fit in about a gigabyte. One round is always allowed.
+- A P3 file needs no blank after its last number.
 - If the side is odd, the bottom row has no partner to be stretched with. `fold` and `stack` put it
   between the two layers as it is.
 - A cut's position is rounded down to a whole pixel, so on a tiny drawing it may do nothing. Its
@@ -47,3 +48,15 @@
 - `show` averages a PPM down to 64 pixels or the terminal's width, and uses shades of text where
   there's no color. It never shrinks a text drawing. If one has a wide character, such as an emoji,
   its narrow ones are each shown with a space after them.
+- `show --return` and `film` show rounds 0 to N and H-N to H, or 0 to H if those meet or overlap. A
+  round of more than 12 digits is labeled `home-K` or `home`.
+- `show --return` lays out each part by its own widest label, and says between them how many rounds
+  were skipped, in full.
+- A film is 128 to 4,096 wide, and by default the least that's 512 or more. Its `--rounds` is 0 to 100.
+- A film stretches a PPM's levels to 255, rounding to the nearest, halves up. A text drawing's
+  characters get their colors in order of how common they are, and on a tie in reading order. The first
+  is white, and the first ten are easy to tell apart.
+- A film's labels are in a strip below the picture, at the largest size at which the longest fits beside
+  the fast-forward mark. That mark is only on the first frame after a skip.
+- A film's frames last 0.4 seconds. The first, the last and those on either side of a skip last 2.
+- `film -o /dev/stdout` prints its count on standard error, so that it doesn't end up in the film.

@@ -22,6 +22,12 @@ the machine's memory.
 `run` takes any number of rounds. `show`, `chart` and `compare` take up to 1,000,000, or fewer if
 the frames are large or the grid is fine. They refuse more, and say what the limit is.
 
+Three limits to know of:
+- A P3 file that's cut short inside its last number isn't noticed, so `255` may be read as `25`.
+- The shell can still overwrite a drawing, as `> drawing`, `>> drawing` and
+  `cat drawing | knead run - fold -o drawing` do.
+- A pixel of text is one code point, so a flag or a red heart is refused.
+
 ## Recipes
 
 A recipe is steps with commas between them, and following it once is a *round*.
