@@ -6,6 +6,7 @@ predicts when it will come back. It always does, because every step only rearran
     stet build -o tmp/knead
 
     tmp/knead show drawings/cat.ppm fold -n 11          # watch the cat dissolve and return
+    tmp/knead show drawings/cat.txt stack,cut:1/7 --return    # skip ahead to a return that's far off
     tmp/knead chart drawings/cat.ppm stack,turn         # a recipe that never mixes, and where
     tmp/knead compare drawings/cat.ppm fold,cut:1/3     # folding beside stacking
     tmp/knead predict drawings/cat.txt stack,cut:1/7    # 65715300 rounds
@@ -42,6 +43,13 @@ A recipe is steps with commas between them, and following it once is a *round*.
 | `flip` | Turn over, left to right | `dcba hgfe lkji ponm` |
 
 `compare` follows the recipe twice: with every `fold` and `stack` as a fold, and then as a stack.
+
+## Watching the return
+
+Most returns are too far off to sit through. If every pixel is first home in round H, and N is
+`--rounds`, `show --return` draws rounds 0 to N, says how many it skips, and draws H-N to H. If the
+two parts meet, it draws 0 to H. A round of more than 12 digits is labeled from the end, as `home-2`,
+`home-1` and `home`. The limit on rounds counts both parts.
 
 ## The measure of mixing
 

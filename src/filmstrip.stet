@@ -6,6 +6,7 @@ import ./boards { Board }
 import ./canvases { Canvas, Rgb }
 import ./pictures { Picture }
 import ./recipes { Step }
+import ./schedules { Part, Schedule }
 import ./thumbnails
 
 pub data Display { columns: Int, palette: ColorSupport } where columns >= 1
@@ -47,15 +48,26 @@ fn text_line(row: [u32], columns_per_pixel: Int) -> Text {
 }
 
 pub fn draw(take picture: Picture, recipe: [Step], rounds: Size, display: Display) -> Text {
+  draw_part(picture, recipe, Part { rounds }, display)
+}
+
+pub fn draw_return(picture: Picture, recipe: [Step], schedule: Schedule, display: Display) -> Text {
+  schedule.parts
+    .map(part => draw_part(picture, recipe, part, display))
+    .join("\n{schedule.skip_text()}\n\n")
+}
+
+fn draw_part(take picture: Picture, recipe: [Step], part: Part, display: Display) -> Text {
   columns_per_pixel = pixel_width(picture)
   width = shown_width(picture, display) * columns_per_pixel
   Picture { format, canvas } = take picture
   side = canvas.side
-  (planes, palette) = canvas.into_parts()
+  (planes, palette) = part.start(canvas, recipe).into_parts()
   var board = Board(planes), frames = List<List<Text>>()
-  frame_width = max(width, "round {rounds}".size)
-  for round in 0..=rounds {
-    if round > 0 { board.knead(recipe) }
+  labels = part.labels()
+  frame_width = max(width, schedules.longest(labels))
+  for step, label in take labels {
+    if step > 0 { board.knead(recipe) }
     lines = match format {
       :text => {
         board.settle()
@@ -69,7 +81,7 @@ pub fn draw(take picture: Picture, recipe: [Step], rounds: Size, display: Displa
     }
 
     margin = " ".repeat(frame_width - width)
-    frames.push(["round {round}".pad_end(frame_width)] + lines.map(line => line + margin))
+    frames.push([label.pad_end(frame_width)] + lines.map(line => line + margin))
   }
 
   frames_across = max((display.columns + gap) / (frame_width + gap), 1)

@@ -1,5 +1,6 @@
 import sim
 import unicode
+import ./cycles
 
 test "frames wrap at the terminal's edge" {
   expect draw(pictures.decode("ab\ncd"), [:turn], 2, Display { columns: 16, palette: :plain })
@@ -86,4 +87,16 @@ test "whatever the characters, frames fit the terminal, and line up under their 
     headings = starts(lines[0]).filter(column => lines[0][column] == 'r')
     expect starts(lines[1]).chunks(side).map(frame => frame[0]) == headings
   }
+}
+
+test "the frames before home are those that kneading all the way gives" (a: Step, b: Step) {
+  levels = List.filled_by(3 * 5 * 5, at => "{at * 37 % 100}").join(" ")
+  picture = pictures.decode(each("P3 5 5 99 {levels}", "abcde\nfghij\nklmno\npqrst\nuvwxy"))
+  recipe: List<Step> = [a, :fold, b]
+  home = cycles.Cycles.of(recipe, 5).return_count()
+  display = Display { columns: each(3, 5), palette: :true_color }
+  all = draw(picture, recipe, Int(home.to_u64() else panic("home is near")), display)
+  shown = draw_return(picture, recipe, Schedule(home, 2), display)
+  (opening, closing) = shown.cut_text(" skipped\n\n")
+  expect all.ends_with(closing else opening)
 }

@@ -6,6 +6,7 @@ import io
 import system
 import terminal
 import ./charts
+import ./cycles { Cycles }
 import ./filmstrip
 import ./geometry { Side }
 import ./jumps
@@ -14,6 +15,7 @@ import ./mixing { Measure }
 import ./pictures { Picture }
 import ./predictions { announces_return }
 import ./recipes { Direction, Step }
+import ./schedules { Schedule }
 import ./sources
 
 // Kneads a square drawing like dough, and predicts when it will come back.
@@ -36,10 +38,11 @@ type Command =
 Command is cli.Cli
 
 data ShowOptions {
-  rounds: Size = 5,  // how many rounds to draw
+  rounds: Size = 5,   // how many rounds to draw
+  with_return: Bool,  // also draw as many rounds before every pixel is home
 }
 
-ShowOptions is cli.Cli { rounds as "-n --rounds" }
+ShowOptions is cli.Cli { rounds as "-n --rounds", with_return as "--return" }
 
 data RunOptions {
   rounds: Nat = Nat.from_u64(1),  // how many times to follow the recipe
@@ -86,7 +89,25 @@ fn check_rounds(rounds: Size, bytes_per_round: Int) {
   claim fails
     == (rounds > most_rounds or (rounds > 1 and rounds * bytes_per_round > most_bytes_held))
 
-  limit = (most_bytes_held / bytes_per_round).clamp(1, most_rounds)
+  refuse_above(rounds_that_fit(bytes_per_round), rounds)
+}
+
+// The two parts of `show --return` share the limit, unless the whole way home is within it.
+fn check_rounds_to(home: Nat, rounds: Size, bytes_per_round: Int) {
+  require bytes_per_round > 0
+
+  limit = rounds_that_fit(bytes_per_round)
+  is_near = home.compare(Nat.from_u64(u64(limit))) <= 0
+  refuse_above(if is_near { limit } else { max(limit / 2, 1) }, rounds)
+}
+
+fn rounds_that_fit(bytes_per_round: Int) -> Int {
+  require bytes_per_round > 0
+
+  (most_bytes_held / bytes_per_round).clamp(1, most_rounds)
+}
+
+fn refuse_above(limit: Int, rounds: Size) {
   if rounds > limit {
     fail Failure.bad_request("--rounds can be at most {limit} here")
   }
@@ -133,8 +154,15 @@ fn show(drawing: cli.FileOrDash, recipe: [Step], options: ShowOptions) {
   columns = if Terminal.size(:output) is :ok(width, _) and width > 0 { width } else { 80 }
   display = filmstrip.Display { columns, palette: terminal.palette(:output) }
   picture = read_drawing(drawing)
-  check_rounds(options.rounds, filmstrip.frame_bytes(picture, display))
-  write(filmstrip.draw(picture, recipe, options.rounds, display))
+  frame_bytes = filmstrip.frame_bytes(picture, display)
+  if options.with_return {
+    home = Cycles.of(recipe, picture.canvas.side).return_count()
+    check_rounds_to(home, options.rounds, frame_bytes)
+    write(filmstrip.draw_return(picture, recipe, Schedule(home, options.rounds), display))
+  } else {
+    check_rounds(options.rounds, frame_bytes)
+    write(filmstrip.draw(picture, recipe, options.rounds, display))
+  }
 }
 
 fn run(drawing: cli.FileOrDash, recipe: [Step], options: RunOptions) {

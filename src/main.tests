@@ -257,3 +257,129 @@ test "show draws each round" with scenarios {
       """)
   })
 }
+
+const face = ".####.\n#o..o#\n#....#\n#+..+#\n#.++.#\n.####.\n"
+
+// Folding this takes a count of 13 digits to bring it home.
+const letter_f = "################....\n".repeat(3)
+  + "###.................\n".repeat(5)
+  + "############........\n".repeat(3)
+  + "###.................\n".repeat(9)
+
+test "show --return skips to the last rounds, and lays out each part by itself" with scenarios {
+  with_tool(() => {
+    expect run_command("show - fold --return -n 1", input: face) == printed("""
+      round 0  round 1
+      .####.   .##.#+
+      #o..o#   ##+...
+      #....#   #.o#.#
+      #+..+#   .##o#.
+      #.++.#   ##.+..
+      .####.   #..#+#
+
+      9237 rounds skipped
+
+      round 9239  round 9240
+      #.+#..      .####.
+      +.#..#      #o..o#
+      #+.#.o      #....#
+      .+#o.#      #+..+#
+      .##.##      #.++.#
+      ##.##.      .####.
+      """)
+
+    expect run_command("show letters fold,turn --return -n 1") == printed("""
+      round 0  round 1
+      abcd     iahp
+      efgh     medl
+      ijkl     jbgo
+      mnop     nfck
+
+      1 round skipped
+
+      round 3  round 4
+      bjog     abcd
+      fnkc     efgh
+      aiph     ijkl
+      emld     mnop
+      """)
+  })
+}
+
+test "show --return draws each round once if the parts meet, and none past home" with scenarios {
+  rounds = each(2, 3, 5, 1_000_000)
+  with_tool(() => {
+    expect run_command("show letters fold --return -n {rounds}") == printed("""
+      round 0  round 1  round 2  round 3  round 4  round 5
+      abcd     plok     nfjb     mdel     ikhf     abcd
+      efgh     hdgc     ckgo     obgj     jlge     efgh
+      ijkl     aebf     phld     ncfk     modb     ijkl
+      mnop     imjn     aiem     pahi     npca     mnop
+      """)
+  })
+}
+
+test "show --return counts down to a home that's far off" with scenarios {
+  with_tool(() => {
+    expect run_command("show - fold --return -n 1", input: letter_f) == printed("""
+      round 0               round 1
+      ################....  ....................
+      ################....  ....................
+      ################....  ....................
+      ###.................  ....................
+      ###.................  .................#.#
+      ###.................  ................####
+      ###.................  ....................
+      ###.................  ....................
+      ############........  .........#.#.#.#.#.#
+      ############........  ........############
+      ############........  ####################
+      ###.................  #######.#.#.#.#.#.#.
+      ###.................  ######..............
+      ###.................  ######..............
+      ###.................  ####################
+      ###.................  #######.#.#.#.#.#.#.
+      ###.................  ######..............
+      ###.................  ######..............
+      ###.................  ######..............
+      ###.................  ######..............
+
+      1308697097397 rounds skipped
+
+      home-1                home
+      ######........######  ################....
+      ######........######  ################....
+      ##............######  ################....
+      #.............######  ###.................
+      ##.................#  ###.................
+      #.................##  ###.................
+      ##.................#  ###.................
+      #.................##  ###.................
+      ##.................#  ############........
+      #.................##  ############........
+      ##.................#  ############........
+      #.................##  ###.................
+      ##.................#  ###.................
+      #.................##  ###.................
+      ##..........########  ###.................
+      #...........########  ###.................
+      ##..........########  ###.................
+      #...........########  ###.................
+      ##..........########  ###.................
+      #...........########  ###.................
+      """)
+  })
+}
+
+test "the limit on rounds counts both parts" with scenarios {
+  (input, limit) = each(
+    (letter_f, 335_544),
+    ("P6 20 20 255\n" + "a".repeat(3 * 20 * 20), 20_971),
+    (letters, 1_000_000),
+  )
+
+  with_tool(() => {
+    expect run_command("show - fold --return -n {limit + 1}", input: input)
+      == refusal(2, "--rounds can be at most {limit} here")
+  })
+}

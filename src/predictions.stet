@@ -100,7 +100,7 @@ fn census_table(census: Map<Int, Int>) -> Text {
   table
 }
 
-fn rounds_text(count: Nat) -> Text { quantity(count, "round") }
+pub fn rounds_text(count: Nat) -> Text { quantity(count, "round") }
 
 fn quantity(count: Nat, unit: Str) -> Text {
   claim result.bytes
