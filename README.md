@@ -7,6 +7,7 @@ predicts when it will come back. It always does, because every step only rearran
 
     tmp/knead show drawings/cat.ppm fold -n 11          # watch the cat dissolve and return
     tmp/knead show drawings/cat.txt stack,cut:1/7 --return    # skip ahead to a return that's far off
+    tmp/knead film drawings/cat.txt stack,cut:1/7 -o tmp/cat.png    # the same, to take home
     tmp/knead chart drawings/cat.ppm stack,turn         # a recipe that never mixes, and where
     tmp/knead compare drawings/cat.ppm fold,cut:1/3     # folding beside stacking
     tmp/knead predict drawings/cat.txt stack,cut:1/7    # 65715300 rounds
@@ -50,6 +51,17 @@ Most returns are too far off to sit through. If every pixel is first home in rou
 `--rounds`, `show --return` draws rounds 0 to N, says how many it skips, and draws H-N to H. If the
 two parts meet, it draws 0 to H. A round of more than 12 digits is labeled from the end, as `home-2`,
 `home-1` and `home`. The limit on rounds counts both parts.
+
+`film` saves the same rounds to `--out` as an animated PNG, which loops forever in a browser, and
+prints a line such as `8 frames, 9233 rounds skipped`.
+
+- `--rounds` is 0 to 100, and 12 by default.
+- Each pixel becomes a block that's `--scale` on a side. A film is 128 to 4,096 wide, and by default
+  the least that's 512 or more. So a drawing over 4,096 on a side can't be filmed.
+- A PPM keeps its colors, with its levels stretched to 255. Each character of text gets a color of its
+  own: white for the commonest, then black, red, blue and six more that are easy to tell apart.
+- The label is in a strip below the picture, with a fast-forward mark on the first frame after a skip.
+- Frames last 0.4 seconds. The first, the last and those on either side of a skip last 2.
 
 ## The measure of mixing
 

@@ -48,7 +48,7 @@ pub fn Writer.add_frame<E: Copy>(
   @frames_left -= 1
 }
 
-pub fn Writer.finish<E>(take self, add: fn([u8]) fails E) {
+pub fn Writer.finish<E>(self, add: fn([u8]) fails E) {
   require @frames_left == 0
 
   add_chunk("IEND", [], add)

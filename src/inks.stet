@@ -1,6 +1,6 @@
 // Gives a drawing the colors that it has in a film.
 import arrays
-import ./canvases { Canvas, Rgb }
+import ./canvases { Canvas, Rgb, rgb }
 import ./pictures { Level, Picture }
 
 // How a pixel becomes a color: by stretching a PPM's levels, or by looking up a character.
@@ -27,8 +27,6 @@ fn Inks.color_of(self, pixel: u32) -> Rgb {
     :by_letter(colors) => colors.get(pixel) else panic("every character has a color")
   }
 }
-
-fn rgb(code: u32) -> Rgb { [u8(code / 65_536), u8(code / 256 % 256), u8(code % 256)] }
 
 // Rounds to the nearest, with halves going up.
 fn stretch(level: u8, brightest: Level) -> u8 {

@@ -34,7 +34,7 @@ pub fn knead_far(take canvas: Canvas, recipe: [Step], rounds: Nat, direction: Di
   jump(canvas, found, laps.remainder, direction)
 }
 
-fn knead(take canvas: Canvas, recipe: [Step], rounds: Size, direction: Direction) -> Canvas {
+pub fn knead(take canvas: Canvas, recipe: [Step], rounds: Size, direction: Direction) -> Canvas {
   claim is_kneading_of(result, old canvas, recipe, rounds, direction)
 
   spec before = canvas

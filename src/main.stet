@@ -7,6 +7,7 @@ import system
 import terminal
 import ./charts
 import ./cycles { Cycles }
+import ./films
 import ./filmstrip
 import ./geometry { Side }
 import ./jumps
@@ -30,6 +31,7 @@ import ./sources
 //   flip     turn over, left to right
 type Command =
   | show(drawing: cli.FileOrDash, recipe: Text, ShowOptions)  // draw each round
+  | film(drawing: cli.FileOrDash, recipe: Text, FilmOptions)  // save the return as an animated PNG
   | run(drawing: cli.FileOrDash, recipe: Text, RunOptions)  // write the kneaded drawing
   | predict(drawing: cli.FileOrDash, recipe: Text)  // say when the drawing comes back
   | chart(drawing: cli.FileOrDash, recipe: Text, ChartOptions)  // chart how the colors spread
@@ -43,6 +45,14 @@ data ShowOptions {
 }
 
 ShowOptions is cli.Cli { rounds as "-n --rounds", with_return as "--return" }
+
+data FilmOptions {
+  rounds: films.Rounds = 12,  // how many rounds to show at the start, and before home
+  scale: Int?,  // how many times to enlarge the drawing (to 512 pixels or more by default)
+  out: cli.File,  // save to this file
+}
+
+FilmOptions is cli.Cli { rounds as "-n --rounds", out as "-o --out" }
 
 data RunOptions {
   rounds: Nat = Nat.from_u64(1),  // how many times to follow the recipe
@@ -165,6 +175,25 @@ fn show(drawing: cli.FileOrDash, recipe: [Step], options: ShowOptions) {
   }
 }
 
+fn film(drawing: cli.FileOrDash, recipe: [Step], options: FilmOptions) {
+  picture = read_drawing(drawing, options.out)
+  side = picture.canvas.side
+  scale = films.choose_scale(side, options.scale) catch e { fail Failure.bad_request("{e}") }
+  schedule = Schedule(Cycles.of(recipe, side).return_count(), options.rounds)
+  io.save_or_print(
+    options.out.path(),
+    add => films.write(picture, recipe, schedule, scale, add),
+  ) catch e {
+    fail Failure.output_lost("{e}")
+  }
+
+  count = "{schedule.frame_count()} frames, {schedule.skip_text()}"
+  if is_standard_output(options.out) { io.print_error(count) } else { write("{count}\n") }
+}
+
+// `io.save_or_print` prints for these names, so anything else that's printed would join the film.
+fn is_standard_output(out: cli.File) -> Bool { out.text() is "/dev/stdout" | "/dev/fd/1" }
+
 fn run(drawing: cli.FileOrDash, recipe: [Step], options: RunOptions) {
   // What's written is the drawing that was read, kneaded as the options ask.
   claim before pictures.write(written, _) {
@@ -238,6 +267,7 @@ fn compare(drawing: cli.FileOrDash, recipe: [Step], options: ChartOptions) {
 fn perform(command: Command) {
   match command {
     :show(drawing, recipe, options) => show(drawing, read_recipe(recipe), options)
+    :film(drawing, recipe, options) => film(drawing, read_recipe(recipe), options)
     :run(drawing, recipe, options) => run(drawing, read_recipe(recipe), options)
     :predict(drawing, recipe) => predict(drawing, read_recipe(recipe))
     :chart(drawing, recipe, options) => chart(drawing, read_recipe(recipe), options)

@@ -4,6 +4,8 @@ import server/scenarios {
   CommandResult, check_all_or_nothing, read_file, read_file_bytes, run_command, write_file,
 }
 import ./multiples
+import ./playback { Frame }
+import ./strips
 
 const letters = "abcd\nefgh\nijkl\nmnop\n"
 
@@ -381,5 +383,87 @@ test "the limit on rounds counts both parts" with scenarios {
   with_tool(() => {
     expect run_command("show - fold --return -n {limit + 1}", input: input)
       == refusal(2, "--rounds can be at most {limit} here")
+  })
+}
+
+fn saved_frames(path: Str) -> List<Frame> {
+  playback.frames_of(read_file_bytes(path) else panic("the film was saved"))
+}
+
+test "film counts its frames, and the rounds that it skips" with scenarios {
+  (arguments, input, count) = each(
+    ("fold -n 3", face, "8 frames, 9233 rounds skipped"),
+    ("flip", "P3\n2 2\n15\n15 0 0  15 0 0\n0 7 15  0 7 15\n", "3 frames, 0 rounds skipped"),
+    ("fold,turn -n 1 --scale 32", letters, "4 frames, 1 round skipped"),
+    ("fold --scale 22", face, "26 frames, 9215 rounds skipped"),
+    ("fold -n 0 --scale 7", letter_f, "2 frames, 1308697097399 rounds skipped"),
+    ("fold -n 100 --scale 128", "x", "2 frames, 0 rounds skipped"),
+  )
+
+  with_tool(() => {
+    expect run_command("film - {arguments} -o film.png", input: input) == printed(count)
+    expect count.starts_with("{saved_frames("film.png").size} frames")
+  })
+}
+
+test "each frame is what run gives, enlarged, above its label" with scenarios {
+  // Each frame's round, its duration, and whether it has the mark.
+  with_skip: List<(Int, Duration, Bool)> = [
+    (0, 2s, false),
+    (1, 400ms, false),
+    (2, 2s, false),
+    (9238, 2s, true),
+    (9239, 400ms, false),
+    (9240, 2s, false),
+  ]
+
+  without_skip = List.filled_by(5, round => (round, if round % 4 == 0 { 2s } else { 400ms }, false))
+  (recipe, expected) = each(("fold", with_skip), ("turn", without_skip))
+  strip = strips.Strip { width: 132, longest_label: "round {expected[expected.size - 1].0}".size }
+  with_tool(() => {
+    write_file("drawing", "P3 6 6 255 {List.filled_by(3 * 36, at => "{2 * at}").join(" ")}")
+    expect run_command("film drawing {recipe} -n 2 --scale 22 -o film.png").exit_code == 0
+    expect saved_frames("film.png") == expected.map(((round, duration, is_marked)) => {
+      expect run_command("run drawing {recipe} -n {round} -o still").exit_code == 0
+      still = read_file_bytes("still") else panic("the picture was saved")
+      rows = still.last_items(3 * 36).chunks(3 * 6).list().flat_map(row => {
+        List.filled(
+          22,
+          row.chunks(3).list().flat_map(pixel => List.filled(22, copy pixel).flatten()),
+        )
+      })
+
+      Frame { rows: rows + strip.draw("round {round}", is_marked), duration }
+    })
+  })
+}
+
+test "a film that's refused prints no count, and changes no file" with scenarios {
+  (arguments, exit_code, reason) = each(
+    ("face fold --scale 683 -o older", 2, "--scale has to be from 22 to 682"),
+    ("face fold --scale 0 -o older", 2, "--scale"),
+    ("face fold --scale 99999999999999999999 -o older", 2, "--scale"),
+    ("face fold -n 101 -o older", 2, "--rounds"),
+    ("face fold", 2, "--out"),
+    ("face fold -o face", 2, "overwrite"),
+    ("face knit -o older", 2, "isn't a step"),
+    ("older fold -o face", 1, "isn't square"),
+    ("face fold -o nowhere/film.png", 3, "no such file or folder"),
+  )
+
+  with_tool(() => {
+    write_file("face", face)
+    write_file("older", "an older film")
+    outcome = run_command("film {arguments}")
+    expect (outcome.exit_code, outcome.stdout) == (exit_code, "")
+    expect outcome.stderr.contains(reason)
+    expect read_file("face") == face and read_file("older") == "an older film"
+  })
+}
+
+test "whatever fails, a film is saved whole or not at all" with scenarios {
+  with_tool(() => {
+    write_file("film.png", "an older film")
+    check_all_or_nothing("film letters fold -n 0 --scale 32 -o film.png")
   })
 }

@@ -23,6 +23,8 @@ pub fn Schedule.new(home: Nat, rounds: Size) -> Schedule {
   Schedule { parts: [Part { rounds }, Part { first, rounds }], skipped }
 }
 
+pub fn Schedule.frame_count(self) -> Int { @parts.sum(part => part.rounds + 1) }
+
 pub fn Schedule.skip_text(self) -> Text { "{predictions.rounds_text(@skipped)} skipped" }
 
 pub fn Part.follows_skip(self) -> Bool { not @first.is_zero() }
