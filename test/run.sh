@@ -60,3 +60,21 @@ cat large > pipe &
 if [ -w /dev/full ]; then
   expect_exit 3 sh -c '"$PROGRAM" run large fold > /dev/full'
 fi
+
+expect_exit 2 "$PROGRAM" film letters fold -o alias
+expect_text err 'would overwrite'
+expect_exit 2 "$PROGRAM" film - fold -o letters < letters
+expect_text err 'would overwrite'
+if [ -w /dev/full ]; then
+  expect_exit 3 "$PROGRAM" film letters fold -o /dev/full
+  cmp out /dev/null
+  expect_exit 3 sh -c '"$PROGRAM" film letters fold -o film.png > /dev/full'
+fi
+
+blank_picture() { printf 'P6\n%d %d\n255\n' "$1" "$1"; head -c $((3 * $1 * $1)) /dev/zero; }
+blank_picture 4096 > widest
+expect_exit 0 "$PROGRAM" film widest fold -n 1 -o film.png
+expect_text out '4 frames, 22 rounds skipped'
+blank_picture 4097 > too_wide
+expect_exit 2 "$PROGRAM" film too_wide fold -o film.png
+expect_text err 'at most 4096 pixels on a side'

@@ -1,0 +1,148 @@
+#!/usr/bin/env python3
+"""Plays the built program's films with Python's zlib, and compares each frame with `run`'s picture."""
+import collections
+import os
+import pathlib
+import random
+import re
+import struct
+import subprocess
+import zlib
+
+PROGRAM = os.environ["PROGRAM"]
+DRAWINGS = pathlib.Path(__file__).resolve().parent.parent / "drawings"
+WHITE = b"\xff\xff\xff"
+
+
+def knead(*arguments):
+    return subprocess.run([PROGRAM, *map(str, arguments)], check=True, stdout=subprocess.PIPE).stdout
+
+
+def chunks(film):
+    assert film[:8] == b"\x89PNG\r\n\x1a\n"
+    at = 8
+    while at < len(film):
+        end = at + 8 + int.from_bytes(film[at : at + 4], "big")
+        assert zlib.crc32(film[at + 4 : end]) == int.from_bytes(film[end : end + 4], "big")
+        yield film[at + 4 : at + 8], film[at + 8 : end]
+        at = end + 4
+
+
+def play(film):
+    """Yields each frame's rows, and its seconds."""
+    (_, header), (_, animation), *middle, last = chunks(film)
+    width, height, pixel_format = struct.unpack(">II5s", header)
+    assert pixel_format == b"\x08\x02\0\0\0" and last == (b"IEND", b"")
+    numbers = [int.from_bytes(body[:4], "big") for kind, body in middle if kind != b"IDAT"]
+    assert numbers == list(range(len(numbers)))
+
+    frames = []
+    for kind, body in middle:
+        if kind == b"fcTL":
+            *area, part, whole, disposal, blending = struct.unpack(">4xIIIIHHBB", body)
+            assert (area, disposal, blending) == ([width, height, 0, 0], 0, 0)
+            frames.append(([], part / whole))
+        else:
+            assert kind == (b"IDAT" if len(frames) == 1 else b"fdAT")
+            frames[-1][0].append(body if kind == b"IDAT" else body[4:])
+
+    assert animation == struct.pack(">II", len(frames), 0)
+    for pieces, seconds in frames:
+        lines, rows = zlib.decompress(b"".join(pieces)), []
+        assert len(lines) == height * (1 + 3 * width)
+        for line in split(lines, 1 + 3 * width):
+            assert line[0] == 0 or line == b"\2" + bytes(3 * width)
+            rows.append(rows[-1] if line[0] else line[1:])
+        yield rows, seconds
+
+
+def split(items, size):
+    return [items[at : at + size] for at in range(0, len(items), size)]
+
+
+def pixels_of(still):
+    """Returns the characters of a text drawing, or the colors that a PPM's film should have."""
+    header = re.match(rb"P6\n\d+ \d+\n(\d+)\n", still)
+    if not header:
+        return list(still.decode().replace("\n", ""))
+    stretched = bytes(min(int(level * 255 / int(header[1]) + 0.5), 255) for level in range(256))
+    return split(still[header.end() :].translate(stretched), 3)
+
+
+def check(drawing, recipe, rounds=None, scale=None):
+    options = ["-n", rounds] * (rounds is not None) + ["--scale", scale] * (scale is not None)
+    printed = knead("film", drawing, recipe, "-o", "film.png", *options).decode()
+
+    start = pixels_of(knead("run", drawing, recipe, "-n", 0))
+    side = round(len(start) ** 0.5)
+    scale = scale or -(-512 // side)
+    rounds = 12 if rounds is None else rounds
+    home = int(re.search(rb"first home after (\d+)", knead("predict", drawing, recipe))[1])
+    shown = sorted({r for k in range(rounds + 1) for r in (k, home - k) if 0 <= r <= home})
+    skipped = home + 1 - len(shown)
+    assert printed == f"{len(shown)} frames, {skipped} round{'s' * (skipped != 1)} skipped\n"
+
+    colors, strips = {}, set()
+    for (rows, seconds), number in zip(play(pathlib.Path("film.png").read_bytes()), shown, strict=True):
+        assert seconds == (0.4 if number - 1 in shown and number + 1 in shown else 2)
+        still = pixels_of(knead("run", drawing, recipe, "-n", number))
+        for y, pixels in enumerate(split(still, side)):
+            if number == 0:
+                colors.update(zip(pixels, split(rows[y * scale], 3)[::scale]))
+            row = b"".join(colors[pixel] * scale for pixel in pixels)
+            assert rows[y * scale : (y + 1) * scale] == [row] * scale, (drawing, number, y)
+        strips.add(b"".join(rows[side * scale :]))
+
+    assert still == start and len(strips) == len(shown)
+    assert len(set(colors.values())) == len(colors)
+    if isinstance(start[0], str):
+        assert colors[collections.Counter(start).most_common(1)[0][0]] == WHITE
+    else:
+        assert all(pixel == color for pixel, color in colors.items())
+
+
+def save_ppm(name, side, brightest, kinds):
+    palette = [bytes(random.choices(range(brightest + 1), k=3)) for _ in range(kinds)]
+    levels = b"".join(random.choices(palette, k=side * side))
+    pathlib.Path(name).write_bytes(b"P6\n%d %d\n%d\n" % (side, side, brightest) + levels)
+    return name
+
+
+def peak_memory(*arguments):
+    child = subprocess.Popen([PROGRAM, *map(str, arguments)], stdout=subprocess.DEVNULL)
+    _, status, usage = os.wait4(child.pid, 0)
+    assert status == 0
+    return usage.ru_maxrss
+
+
+def main():
+    random.seed(1)
+
+    # This comes first, since a child's peak includes what this script held when it started it.
+    photo = save_ppm("photo", 300, 255, 50_000)
+    few, many = (
+        peak_memory("film", photo, "fold,cut:1/7", "--scale", 6, "-n", n, "-o", "film.png")
+        for n in (3, 100)
+    )
+    assert many < 1.5 * few, (few, many)
+
+    for cat in DRAWINGS / "cat.ppm", DRAWINGS / "cat.txt":
+        for recipe in "fold", "stack,cut:1/7":
+            check(cat, recipe)
+            assert os.path.getsize("film.png") < 1_000_000
+
+    check(DRAWINGS / "cat.txt", "stack,cut:1/7", 100, 4)
+    check(DRAWINGS / "cat.ppm", "fold,cut:1/3", 1, 128)
+    check(photo, "fold,turn,cut:1/3,flip", 2)
+    check(save_ppm("dim", 129, 6, 200), "turn,stack,cut:2/5", 3, 1)
+    check(save_ppm("painting", 1080, 99, 8), "fold,cut:1/3,flip", 1)
+    check(save_ppm("dot", 1, 1, 1), "fold")
+
+    letters = [chr(0x4E00 + random.randrange(1000)) for _ in range(45 * 45)]
+    pathlib.Path("letters").write_bytes("\n".join(map("".join, split(letters, 45))).encode())
+    check("letters", "stack,turn,fold", 0)
+    piped = knead("film", "letters", "stack,turn,fold", "-n", 0, "-o", "/dev/stdout")
+    assert piped == pathlib.Path("film.png").read_bytes()
+
+
+main()
