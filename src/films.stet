@@ -2,7 +2,7 @@
 import parallel
 import ./apng
 import ./canvases { Canvas }
-import ./geometry { Side }
+import ./geometry { Side, are_all_home }
 import ./inks
 import ./jumps
 import ./pictures { Picture }
@@ -51,6 +51,8 @@ pub fn write<E: Copy>(
   scale: Scale,
   add: fn([u8]) fails E,
 ) {
+  proved require are_all_home(recipe, picture.canvas.side, schedule.home())
+
   drawing = inks.recolor(picture)
   width = drawing.side * scale
   labels = schedule.parts.flat_map(part => part.labels())

@@ -4,6 +4,7 @@ import unicode
 import extra/tui
 import ./boards { Board }
 import ./canvases { Canvas, Rgb }
+import ./geometry { are_all_home }
 import ./pictures { Picture }
 import ./recipes { Step }
 import ./schedules { Part, Schedule }
@@ -52,12 +53,16 @@ pub fn draw(take picture: Picture, recipe: [Step], rounds: Size, display: Displa
 }
 
 pub fn draw_return(picture: Picture, recipe: [Step], schedule: Schedule, display: Display) -> Text {
+  proved require are_all_home(recipe, picture.canvas.side, schedule.home())
+
   schedule.parts
     .map(part => draw_part(picture, recipe, part, display))
     .join("\n{schedule.skip_text()}\n\n")
 }
 
 fn draw_part(take picture: Picture, recipe: [Step], part: Part, display: Display) -> Text {
+  proved require part.fits(recipe, picture.canvas.side)
+
   columns_per_pixel = pixel_width(picture)
   width = shown_width(picture, display) * columns_per_pixel
   Picture { format, canvas } = take picture

@@ -9,7 +9,7 @@ import ./charts
 import ./cycles { Cycles }
 import ./films
 import ./filmstrip
-import ./geometry { Side }
+import ./geometry { Side, is_first_return }
 import ./jumps
 import ./kneadings { is_kneading_of }
 import ./mixing { Measure }
@@ -106,6 +106,16 @@ fn check_rounds(rounds: Size, bytes_per_round: Int) {
 fn check_rounds_to(home: Nat, rounds: Size, bytes_per_round: Int) {
   require bytes_per_round > 0
 
+  // Unless it's the one round that's always allowed, what's held is within both limits.
+  spec held = min(home.value(), 2 * rounds)
+  claim if succeeds and rounds > 1 and held > 1 {
+    held <= most_rounds and held * bytes_per_round <= most_bytes_held
+  }
+
+  claim if 2 * rounds <= most_rounds and 2 * rounds * bytes_per_round <= most_bytes_held {
+    succeeds
+  }
+
   limit = rounds_that_fit(bytes_per_round)
   is_near = home.compare(Nat.from_u64(u64(limit))) <= 0
   refuse_above(if is_near { limit } else { max(limit / 2, 1) }, rounds)
@@ -160,7 +170,19 @@ fn write(output: [u8]) {
   io.save_or_print(none, add => add(output)) catch e { fail Failure.output_lost("{e}") }
 }
 
+// The schedule has the rounds that were asked for, and ends when every pixel is first home.
+spec fn is_way_home(schedule: Schedule, recipe: [Step], side: Side, rounds: Int) -> Bool {
+  is_first_return(recipe, side, schedule.home()) and schedule.is_for(schedule.home(), rounds)
+}
+
 fn show(drawing: cli.FileOrDash, recipe: [Step], options: ShowOptions) {
+  claim before filmstrip.draw_return(shown, steps, schedule, _) {
+    any read_drawing(_, _) returned picture {
+      (shown, steps) == (picture, recipe)
+        and is_way_home(schedule, recipe, picture.canvas.side, options.rounds)
+    }
+  }
+
   columns = if Terminal.size(:output) is :ok(width, _) and width > 0 { width } else { 80 }
   display = filmstrip.Display { columns, palette: terminal.palette(:output) }
   picture = read_drawing(drawing)
