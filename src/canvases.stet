@@ -486,7 +486,11 @@ pub fn Canvas.of(dough: Dough) -> Canvas {
 
 pub spec fn code_of(color: Rgb) -> Int { color[0] * 65_536 + color[1] * 256 + color[2] }
 
-pub fn rgb(code: u32) -> Rgb { [u8(code / 65_536), u8(code / 256 % 256), u8(code % 256)] }
+pub fn rgb(code: u32) -> Rgb {
+  claim code_of(result) == code
+
+  [u8(code / 65_536), u8(code / 256 % 256), u8(code % 256)]
+}
 
 // Returns a row's pixels as 0xRRGGBB.
 pub fn Canvas.row(self, y: Size) -> List<u32> {

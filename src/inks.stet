@@ -1,27 +1,95 @@
 // Gives a drawing the colors that it has in a film.
 import arrays
-import ./canvases { Canvas, Rgb, rgb }
+import ./canvases { Canvas, Rgb, code_of, color_among, rgb }
+import ./geometry { Spot, is_inside }
 import ./pictures { Level, Picture }
 
 // How a pixel becomes a color: by stretching a PPM's levels, or by looking up a character.
 type Inks = stretched(brightest: Level) | by_letter(Map<u32, Rgb>)
 
+// Each channel of `color` is the nearest to its level's share of 255, with halves going up.
+spec fn is_stretched(color: Rgb, levels: Rgb, brightest: Int) -> Bool {
+  every channel in 0..3 {
+    -brightest <= 2 * (255 * levels[channel] - brightest * color[channel]) < brightest
+  }
+}
+
+spec fn Inks.gives(self, pixel: Rgb, color: Rgb) -> Bool {
+  match self {
+    :stretched(brightest) => is_stretched(color, pixel, brightest)
+    :by_letter(colors) => any letter, own in colors { letter == code_of(pixel) and own == color }
+  }
+}
+
+spec fn are_different(colors: Map<u32, Rgb>) -> Bool {
+  every one, first in colors {
+    every other, second in colors { one == other or first != second }
+  }
+}
+
 pub fn recolor(picture: Picture) -> Canvas {
-  canvas = picture.canvas
+  spec canvas = picture.canvas
+  claim result.side == canvas.side
+
+  // No two colors become one, and none becomes two.
+  claim every one: Spot {
+    every other: Spot {
+      if is_inside(one, canvas.side) and is_inside(other, canvas.side) {
+        (result.color(one.x, one.y) == result.color(other.x, other.y))
+          == (canvas.color(one.x, one.y) == canvas.color(other.x, other.y))
+      }
+    }
+  }
+
+  claim if picture.format is :ppm(brightest) {
+    every y in 0..canvas.side {
+      every x in 0..canvas.side {
+        is_stretched(result.color(x, y), canvas.color(x, y), brightest)
+      }
+    }
+  }
+
   inks: Inks = match picture.format {
     :ppm(brightest) => :stretched(brightest)
-    :text => :by_letter(letter_colors(canvas))
+    :text => :by_letter(letter_colors(picture.canvas))
   }
 
+  inks.paint(picture.canvas)
+}
+
+fn Inks.paint(self, canvas: Canvas) -> Canvas {
+  claim result.side == canvas.side and every y in 0..canvas.side {
+    every x in 0..canvas.side { @gives(canvas.color(x, y), result.color(x, y)) }
+  }
+
+  side = canvas.side
   var levels = List<u8>()
-  for y in 0..canvas.side {
-    for pixel in canvas.row(y) { levels.extend(inks.color_of(pixel)) }
+  for y in 0..side {
+    invariant levels.size == 3 * y * side and every done in 0..y {
+      every x in 0..side {
+        @gives(canvas.color(x, done), color_among(levels, done * side + x))
+      }
+    }
+
+    spec above = levels
+    for next, pixel in canvas.row(y) {
+      invariant levels.size == 3 * (y * side + next) and above.is_prefix_of(levels)
+      invariant every x in 0..next {
+        @gives(canvas.color(x, y), color_among(levels, y * side + x))
+      }
+
+      levels.extend(@color_of(pixel))
+    }
   }
 
-  Canvas.of_levels(canvas.side, levels)
+  Canvas.of_levels(side, levels)
 }
 
 fn Inks.color_of(self, pixel: u32) -> Rgb {
+  claim every levels: Rgb {
+    if code_of(levels) == pixel { @gives(levels, result) }
+  }
+
   match self {
     :stretched(brightest) => arrays.map(rgb(pixel), level => stretch(level, brightest))
     :by_letter(colors) => colors.get(pixel) else panic("every character has a color")
@@ -34,6 +102,8 @@ fn stretch(level: u8, brightest: Level) -> u8 {
 }
 
 fn letter_colors(canvas: Canvas) -> Map<u32, Rgb> {
+  claim are_different(result)
+
   var counts = Map<u32, Int>()
   for y in 0..canvas.side {
     for letter in canvas.row(y) { counts.increment(letter) }
@@ -43,7 +113,11 @@ fn letter_colors(canvas: Canvas) -> Map<u32, Rgb> {
   commonest_first = counts.entry_list().sorted_by(entry => -entry.value)
   colors = different_colors(commonest_first.size)
   var found = Map<u32, Rgb>()
-  for rank, entry in commonest_first { found[entry.key] = colors[rank] }
+  for rank, entry in commonest_first {
+    invariant are_different(found) and every _, color in found { colors[..rank].has(color) }
+
+    found[entry.key] = colors[rank]
+  }
 
   found
 }
@@ -67,6 +141,8 @@ const color_stride: u32 = 0xd1_ab_8d
 
 // Returns at least `count` colors, starting with the plain ones.
 fn different_colors(count: Size) -> List<Rgb> {
+  claim result.size >= count and result.all_distinct(color => color)
+
   var colors = Set.of(plain_colors), code: u32 = 0
   while colors.size < count {
     code = (code + color_stride) % (1 << 24)
