@@ -1,10 +1,11 @@
 // Makes an animated PNG of a drawing as it leaves and comes back. It holds one frame at a time.
 import parallel
 import ./apng
-import ./canvases { Canvas }
-import ./geometry { Side, are_all_home }
+import ./canvases { Canvas, color_among }
+import ./geometry { Side, Spot, after_rounds, are_all_home }
 import ./inks
 import ./jumps
+import ./kneadings { is_kneading_of }
 import ./pictures { Picture }
 import ./recipes { Step }
 import ./schedules { Schedule }
@@ -31,6 +32,12 @@ pub Problem is Shown {
 }
 
 pub fn choose_scale(side: Side, asked: Int?) -> Scale {
+  claim if asked is some(given) {
+    succeeds == (128 <= side * given <= 4096) and (fails or result == given)
+  } else {
+    succeeds == (side <= 4096) and (fails or side * (result - 1) < 512 <= side * result <= 4096)
+  }
+
   if side > widest { fail Problem.too_large }
   scale = asked else usual_width.ceil_div(side)
   (least, most) = (narrowest.ceil_div(side), widest / side)
@@ -43,6 +50,28 @@ const usual_duration = 400ms
 // For the frames at each end of a part: the first, the last, and those on either side of a skip.
 const long_duration = 2s
 
+// The frame starts with the drawing after these rounds, where each pixel is a block.
+spec fn shows(
+  rows: [List<u8>],
+  drawing: Canvas,
+  recipe: [Step],
+  rounds: Int,
+  scale: Scale,
+) -> Bool {
+  opaque
+
+  width = drawing.side * scale
+  rows.size >= width and every y in 0..width {
+    every x in 0..width {
+      every from: Spot {
+        if after_rounds(recipe, drawing.side, from, rounds) == Spot { x: x / scale, y: y / scale } {
+          color_among(rows[y], x) == drawing.color(from.x, from.y)
+        }
+      }
+    }
+  }
+}
+
 // Passes the film to `add` a piece at a time.
 pub fn write<E: Copy>(
   picture: Picture,
@@ -53,18 +82,46 @@ pub fn write<E: Copy>(
 ) {
   proved require are_all_home(recipe, picture.canvas.side, schedule.home())
 
+  // The frames are the schedule's rounds, in order, and none is left out.
+  claim before apng.Writer.add_frame(writer, rows, _, _) {
+    any inks.recolor(given) returned drawing {
+      number = schedule.frame_count() - writer.frames_left
+      given == picture and shows(rows, drawing, recipe, schedule.round_of(number), scale)
+    }
+  }
+
+  claim if succeeds { apng.Writer.add_frame.calls.size == schedule.frame_count() }
+
   drawing = inks.recolor(picture)
   width = drawing.side * scale
   labels = schedule.parts.flat_map(part => part.labels())
   strip = Strip { width, longest_label: schedules.longest(labels) }
   height = width + strip.height()
   var writer = apng.Writer.start(u32(width), u32(height), schedule.frame_count(), add)
-  for part in schedule.parts {
+  for number, part in schedule.parts {
+    invariant schedule.frame_count() - writer.frames_left == schedule.frames_before(number)
+    invariant apng.Writer.add_frame.calls.size == schedule.frames_before(number)
+
     var canvas = part.start(drawing, recipe)
     for step, label in part.labels() {
-      if step > 0 { canvas = jumps.knead(canvas, recipe, 1, :forward) }
-      var rows = enlarge(canvas, scale)
-      rows.append(strip.draw(label, step == 0 and part.follows_skip()))
+      invariant schedule.frame_count() - writer.frames_left == schedule.frames_before(number) + step
+      invariant apng.Writer.add_frame.calls.size == schedule.frames_before(number) + step
+      invariant is_kneading_of(
+        canvas,
+        drawing,
+        recipe,
+        part.first.value() + max(step - 1, 0),
+        :forward,
+      )
+
+      if step > 0 {
+        spec before = canvas
+        canvas = jumps.knead(canvas, recipe, 1, :forward)
+        proof one_more_round(drawing, before, canvas, recipe, part.first.value() + step - 1)
+      }
+
+      rows = frame(canvas, scale, strip.draw(label, step == 0 and part.follows_skip()))
+      proof frame_shows_round(rows, drawing, canvas, recipe, part.first.value() + step, scale)
       duration = if step == 0 or step == part.rounds { long_duration } else { usual_duration }
 
       // allow(slow-guard): It only looks at the size of each row.
@@ -75,14 +132,71 @@ pub fn write<E: Copy>(
   writer.finish(add)
 }
 
-// Returns rows of red, green and blue.
-fn enlarge(canvas: Canvas, scale: Scale) -> List<List<u8>> {
-  parallel.filled_by(canvas.side * scale, y => stretch_row(canvas.row(y / scale), scale))
+spec fn starts_with_enlarged(rows: [List<u8>], canvas: Canvas, scale: Scale) -> Bool {
+  opaque
+
+  width = canvas.side * scale
+  rows.size >= width and every y in 0..width {
+    every x in 0..width {
+      color_among(rows[y], x) == canvas.color(x / scale, y / scale)
+    }
+  }
 }
 
-fn stretch_row(pixels: [u32], scale: Scale) -> List<u8> {
+// Returns the enlarged canvas above the strip, as rows of red, green and blue.
+fn frame(canvas: Canvas, scale: Scale, take strip: List<List<u8>>) -> List<List<u8>> {
+  claim starts_with_enlarged(result, canvas, scale)
+
+  var rows = parallel.filled_by(canvas.side * scale, y => enlarged_row(canvas, y / scale, scale))
+  rows.append(strip)
+  rows
+}
+
+fn enlarged_row(canvas: Canvas, y: Size, scale: Scale) -> List<u8> {
+  claim every x in 0..canvas.side * scale { color_among(result, x) == canvas.color(x / scale, y) }
+
+  pixels = canvas.row(y)
   var levels = List<u8>()
-  for x in 0..pixels.size * scale { levels.extend(canvases.rgb(pixels[x / scale])) }
+  for x in 0..canvas.side * scale {
+    invariant levels.size == 3 * x
+    invariant every done in 0..x { color_among(levels, done) == canvas.color(done / scale, y) }
+
+    levels.extend(canvases.rgb(pixels[x / scale]))
+  }
 
   levels
+}
+
+proof fn one_more_round(
+  drawing: Canvas,
+  before: Canvas,
+  after: Canvas,
+  recipe: [Step],
+  rounds: Int,
+) {
+  require rounds >= 0, is_kneading_of(before, drawing, recipe, rounds, :forward)
+  require is_kneading_of(after, before, recipe, 1, :forward)
+
+  claim is_kneading_of(after, drawing, recipe, rounds + 1, :forward)
+
+  prove every spot: Spot {
+    after_rounds(recipe, drawing.side, after_rounds(recipe, drawing.side, spot, rounds), 1)
+      == after_rounds(recipe, drawing.side, spot, rounds + 1)
+  } by {
+    geometry.rounds_add(recipe, drawing.side, spot, rounds, 1)
+  }
+}
+
+proof fn frame_shows_round(
+  rows: [List<u8>],
+  drawing: Canvas,
+  canvas: Canvas,
+  recipe: [Step],
+  rounds: Int,
+  scale: Scale,
+) {
+  require is_kneading_of(canvas, drawing, recipe, rounds, :forward)
+  require starts_with_enlarged(rows, canvas, scale)
+
+  claim shows(rows, drawing, recipe, rounds, scale)
 }

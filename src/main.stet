@@ -198,6 +198,15 @@ fn show(drawing: cli.FileOrDash, recipe: [Step], options: ShowOptions) {
 }
 
 fn film(drawing: cli.FileOrDash, recipe: [Step], options: FilmOptions) {
+  // What's filmed is the drawing that was read, as the options ask for it.
+  claim before films.write(filmed, steps, schedule, scale, _) {
+    any read_drawing(_, _) returned picture {
+      (filmed, steps) == (picture, recipe)
+        and is_way_home(schedule, recipe, picture.canvas.side, options.rounds)
+        and scale == (options.scale else 512.ceil_div(picture.canvas.side))
+    }
+  }
+
   picture = read_drawing(drawing, options.out)
   side = picture.canvas.side
   scale = films.choose_scale(side, options.scale) catch e { fail Failure.bad_request("{e}") }

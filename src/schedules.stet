@@ -32,6 +32,11 @@ pub spec fn Schedule.round_of(self, frame: Int) -> Int {
   if frame <= @parts[0].rounds { frame } else { frame + @skipped.value() }
 }
 
+pub spec fn Schedule.frames_before(self, part: Int) -> Int {
+  (if part > 0 { @parts[0].rounds + 1 } else { 0 })
+    + if part > 1 and @parts.size > 1 { @parts[1].rounds + 1 } else { 0 }
+}
+
 // It ends at `home`, and has just the rounds that are within `rounds` of either end.
 pub spec fn Schedule.is_for(self, home: Int, rounds: Int) -> Bool {
   @home() == home and every k: AnyCount {
