@@ -1,4 +1,6 @@
 // Makes an animated PNG of a drawing as it leaves and comes back. It holds one frame at a time.
+part proofs/films
+
 import parallel
 import ./apng
 import ./canvases { Canvas, color_among }
@@ -157,46 +159,7 @@ fn enlarged_row(canvas: Canvas, y: Size, scale: Scale) -> List<u8> {
 
   pixels = canvas.row(y)
   var levels = List<u8>()
-  for x in 0..canvas.side * scale {
-    invariant levels.size == 3 * x
-    invariant every done in 0..x { color_among(levels, done) == canvas.color(done / scale, y) }
-
-    levels.extend(canvases.rgb(pixels[x / scale]))
-  }
+  for x in 0..canvas.side * scale { levels.extend(canvases.rgb(pixels[x / scale])) }
 
   levels
-}
-
-proof fn one_more_round(
-  drawing: Canvas,
-  before: Canvas,
-  after: Canvas,
-  recipe: [Step],
-  rounds: Int,
-) {
-  require rounds >= 0, is_kneading_of(before, drawing, recipe, rounds, :forward)
-  require is_kneading_of(after, before, recipe, 1, :forward)
-
-  claim is_kneading_of(after, drawing, recipe, rounds + 1, :forward)
-
-  prove every spot: Spot {
-    after_rounds(recipe, drawing.side, after_rounds(recipe, drawing.side, spot, rounds), 1)
-      == after_rounds(recipe, drawing.side, spot, rounds + 1)
-  } by {
-    geometry.rounds_add(recipe, drawing.side, spot, rounds, 1)
-  }
-}
-
-proof fn frame_shows_round(
-  rows: [List<u8>],
-  drawing: Canvas,
-  canvas: Canvas,
-  recipe: [Step],
-  rounds: Int,
-  scale: Scale,
-) {
-  require is_kneading_of(canvas, drawing, recipe, rounds, :forward)
-  require starts_with_enlarged(rows, canvas, scale)
-
-  claim shows(rows, drawing, recipe, rounds, scale)
 }

@@ -1,4 +1,6 @@
 // Chooses the rounds in which a visitor watches a drawing leave and come back, and names them.
+part proofs/schedules
+
 import big { Nat }
 import ./canvases { Canvas }
 import ./geometry { Side, Spot, after_rounds, are_all_home, is_inside }
@@ -78,18 +80,6 @@ pub fn Part.start(self, take drawing: Canvas, recipe: [Step]) -> Canvas {
   if not @follows_skip() { return drawing }
   proof rest_leads_home(recipe, drawing.side, @first.value(), @rounds)
   jumps.knead_far(drawing, recipe, Nat.from_u64(u64(@rounds)), :backward)
-}
-
-proof fn rest_leads_home(recipe: [Step], side: Side, first: Int, rest: Int) {
-  require first >= 0, rest >= 0, are_all_home(recipe, side, first + rest)
-
-  claim every spot: Spot {
-    if is_inside(spot, side) {
-      after_rounds(recipe, side, after_rounds(recipe, side, spot, first), rest) == spot
-    }
-  } by {
-    geometry.rounds_add(recipe, side, spot, first, rest)
-  }
 }
 
 const last_numbered_round = 999_999_999_999
