@@ -104,8 +104,18 @@ Proved:
   with any number of colors. So is a large PPM that's read in bands, if nothing changes the file
   meanwhile. A PPM is written with just the picture's pixels, and a row of pixels becomes just its
   characters. PPM headers, P3's numbers and writing those rows out as lines are only tested.
+- **The rounds shown.** `show --return` and `film` choose just the rounds described above, and end at
+  the first with every pixel home. The frames and the rounds skipped add up to H+1 (src/schedules.stet).
+  The labels, and printing those counts, are only tested.
+- **The film's frames.** `film` passes the PNG writer one frame for each of those rounds, in order. It
+  has every pixel where the recipe puts it, as a block of the chosen scale, with nothing over it. Two
+  pixels have the same color in the film exactly when they do in the drawing, and a PPM's levels are
+  rounded to the nearest, halves up. A scale is refused exactly when the width would be out of range.
 
 Only tested:
+- Turning a film's frames into a PNG's bytes, their durations, the strip, which color each character
+  gets, and a film's size and memory. test/film.py plays films with a decoder of its own, but none is
+  tried in a browser.
 - That the drawing's file is never changed, that a sound one is accepted, and that a damaged one is
   refused with the right reason.
 - Reading the recipe and the options, the limits on `--rounds` as the commands apply them, and
@@ -135,6 +145,10 @@ These times are for `fold,cut:1/3,flip` on a painting, on four cores of a Xeon w
 They leave out the time that a disk takes to store `run`'s picture. Text, and a picture that comes
 through a pipe, are read whole on one core. `predict` can take several times as long on a page that's
 nearly blank, since it has to search the cycles for the paint.
+
+`film` compresses on one core. The sample cat takes 20 ms and under 100 KB. A painting of 4,096 on a
+side takes 5 s, or 35 s with `--rounds 100`, and 150 MB of memory either way. `show --return` keeps a
+second copy of the picture, and finds the return as `predict` does.
 
 `python3 bench/load.py OLD NEW` times builds on a queue of visitors' pictures, and checks that they
 print the same. It takes 2.9 s and 77 MB, or 3.6 s without AVX-512, or 6.6 s on one core.

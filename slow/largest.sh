@@ -24,4 +24,5 @@ cmp -s "$folder/start" "$folder/far" && { echo "nothing moved"; exit 1; }
 
 # Stacking a side of 2^k comes home after 4k rounds.
 "$PROGRAM" predict "$folder/start" stack | grep -q 'first home after 60 rounds'
+"$PROGRAM" show "$folder/start" stack --return -n 1 | grep -q '^57 rounds skipped$'
 "$PROGRAM" chart "$folder/start" cut,turn -n 4 | grep -q '^UNMIXED'
