@@ -1,5 +1,4 @@
 // Gives a drawing the colors that it has in a film.
-import arrays
 import ./canvases { Canvas, Rgb, code_of, color_among, rgb }
 import ./geometry { Spot, is_inside }
 import ./pictures { Level, Picture }
@@ -91,7 +90,10 @@ fn Inks.color_of(self, pixel: u32) -> Rgb {
   }
 
   match self {
-    :stretched(brightest) => arrays.map(rgb(pixel), level => stretch(level, brightest))
+    :stretched(brightest) => {
+      [red, green, blue] = rgb(pixel)
+      [stretch(red, brightest), stretch(green, brightest), stretch(blue, brightest)]
+    }
     :by_letter(colors) => colors.get(pixel) else panic("every character has a color")
   }
 }
