@@ -1,11 +1,10 @@
 # Notes
 
 ## Open questions
-- The ticket says that the limit on rounds counts both parts of `show --return`, but not what happens
-  if they overlap. Here a round that's in both counts once. So the limit on `--rounds` is halved, unless
-  the whole way home is within it.
-- `film` prints its count after it has saved the film. If only that line is lost, it exits with 3, but
-  the new film has already replaced any older file.
+- The ticket doesn't say what happens if `--colors` gives one color to two characters of the drawing,
+  as in `#=black,o=000000`. They can't both have it without becoming one, which rule 6 forbids, and
+  changing either would break rule 8. So that film is refused with exit 2. Should a visitor be allowed
+  to merge colors on purpose?
 
 ## Rules that must always hold
 1. Kneading never changes how many pixels of each color my drawing has.
@@ -18,6 +17,8 @@
    become one.
 7. The frames end on my drawing, at the round that `predict` announces. The frames shown and the rounds
    skipped add up to H+1, where H is that round.
+8. In every frame of my film, a character that I listed has exactly the color that I chose.
+9. Without `--colors`, my film is byte for byte what it was before that option existed.
 
 ## Other rules
 - The visitor chooses the measure of mixing, and there's a default.
@@ -52,11 +53,22 @@
   round of more than 12 digits is labeled `home-K` or `home`.
 - `show --return` lays out each part by its own widest label, and says between them how many rounds
   were skipped, in full.
+- The limit on rounds counts both parts of `show --return`, and a round that's in both counts once. So
+  the limit on `--rounds` is halved, unless the whole way home is within it.
 - A film is 128 to 4,096 wide, and by default the least that's 512 or more. Its `--rounds` is 0 to 100.
 - A film stretches a PPM's levels to 255, rounding to the nearest, halves up. A text drawing's
-  characters get their colors in order of how common they are, and on a tie in reading order. The first
-  is white, and the first ten are easy to tell apart.
+  characters get their usual colors in order of how common they are, and on a tie in reading order. The
+  first is white, and the first ten are easy to tell apart.
+- A character that `--colors` doesn't list keeps its usual color, unless that's taken. Then it gets the
+  first that's free, commonest character first. A chosen color takes itself, and any of the ten named
+  ones that's less than 50 from it in every channel. Two chosen colors may be as close as you like.
+- An entry whose character isn't in the drawing takes no color and clashes with none, but it still has
+  to be sound. One whose character no drawing can have, such as a tab, is malformed.
+- Nothing in a list of colors is trimmed, and it can't end with a comma. If `--colors` is given twice,
+  the last list is used, as with any option.
 - A film's labels are in a strip below the picture, at the largest size at which the longest fits beside
   the fast-forward mark. That mark is only on the first frame after a skip.
 - A film's frames last 0.4 seconds. The first, the last and those on either side of a skip last 2.
 - `film -o /dev/stdout` prints its count on standard error, so that it doesn't end up in the film.
+- `film` prints its count after it has saved the film. If only that line is lost, it exits with 3, but
+  the new film has already replaced any older file.
