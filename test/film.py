@@ -1,6 +1,7 @@
 #!/usr/bin/env python3
 """Plays the built program's films with Python's zlib, and compares each frame with `run`'s picture."""
 import collections
+import hashlib
 import os
 import pathlib
 import random
@@ -108,6 +109,19 @@ def save_ppm(name, side, brightest, kinds):
     return name
 
 
+def check_usual_films():
+    """The checksums are of the films that the program saved before it had --colors."""
+    rows = ("".join(chr(0x4E00 + (x * x + 7 * y) % 300) for x in range(20)) for y in range(20))
+    pathlib.Path("many").write_bytes("\n".join(rows).encode())
+    for drawing, checksum in (
+        (DRAWINGS / "cat.txt", "b112339470a70433"),
+        (DRAWINGS / "cat.ppm", "c02d6c769b26aed9"),
+        ("many", "b93e244d487ecbde"),
+    ):
+        knead("film", drawing, "stack,cut:1/7", "-o", "film.png")
+        assert hashlib.sha256(pathlib.Path("film.png").read_bytes()).hexdigest()[:16] == checksum
+
+
 def peak_memory(*arguments):
     child = subprocess.Popen([PROGRAM, *map(str, arguments)], stdout=subprocess.DEVNULL)
     _, status, usage = os.wait4(child.pid, 0)
@@ -126,6 +140,7 @@ def main():
     )
     assert many < 1.5 * few, (few, many)
 
+    check_usual_films()
     for cat in DRAWINGS / "cat.ppm", DRAWINGS / "cat.txt":
         for recipe in "fold", "stack,cut:1/7":
             check(cat, recipe)
