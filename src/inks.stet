@@ -3,6 +3,9 @@ import ./canvases { Canvas, Rgb, code_of, color_among, rgb }
 import ./geometry { Spot, is_inside }
 import ./pictures { Level, Picture }
 
+// The colors that a visitor chose, by each character's code point.
+pub type Choices = Map<u32, Rgb>
+
 // How a pixel becomes a color: by stretching a PPM's levels, or by looking up a character.
 type Inks = stretched(brightest: Level) | by_letter(Map<u32, Rgb>)
 
@@ -124,18 +127,21 @@ fn letter_colors(canvas: Canvas) -> Map<u32, Rgb> {
   found
 }
 
-const plain_colors: [Rgb; 10] = [
-  [255, 255, 255],  // white
-  [0, 0, 0],        // black
-  [210, 0, 0],      // red
-  [0, 80, 240],     // blue
-  [255, 240, 0],    // yellow
-  [0, 150, 40],     // green
-  [240, 50, 230],   // magenta
-  [50, 230, 240],   // cyan
-  [255, 128, 0],    // orange
-  [140, 140, 140],  // gray
-]
+// These are given out first, in this order.
+pub table PlainColor | color: Rgb {
+  white              | [255, 255, 255]
+  black              | [0, 0, 0]
+  red                | [210, 0, 0]
+  blue               | [0, 80, 240]
+  yellow             | [255, 240, 0]
+  green              | [0, 150, 40]
+  magenta            | [240, 50, 230]
+  cyan               | [50, 230, 240]
+  orange             | [255, 128, 0]
+  gray               | [140, 140, 140]
+}
+
+const plain_colors: List<Rgb> = PlainColor.all.map(plain => plain.color)
 
 // Each step of this size changes all three channels a lot. As it's odd, the steps reach every
 // color.

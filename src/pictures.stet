@@ -132,6 +132,12 @@ fn check_letters(line: Str, line_number: Int, edit checked: Set<Char>) {
   }
 }
 
+pub fn can_be_pixel(letter: Char) -> Bool {
+  var checked = Set<Char>()
+  check_letters("{letter}", 1, edit checked) catch _ { return false }
+  true
+}
+
 // Kneading can put any two pixels side by side. Whatever joins its neighbor joins itself too.
 fn stands_alone(letter: Char) -> Bool {
   unicode.char_width(letter) > 0 and unicode.grapheme_count("{letter}{letter}") == 2
