@@ -20,13 +20,13 @@ pub Problem is Shown {
 }
 
 // An entry's character may be a comma or =, so it's taken off before either is looked for.
-pub fn parse(list: [u8]) -> Choices {
+pub fn parse(list: Str) -> Choices {
   var choices = Choices(), rest = list
   loop {
-    (letter, size) = rest.decode_char(0) else fail Problem.malformed
+    (letter, size) = rest.bytes.decode_char(0) else fail Problem.malformed
     if not pictures.can_be_pixel(letter) { fail Problem.malformed }
     (word, after_comma) = (rest[size..].strip_prefix("=") else fail Problem.malformed).cut(',')
-    color = parse_color(word) else fail Problem.unknown_color(word.utf8_lossy())
+    color = parse_color(word) else fail Problem.unknown_color(word)
     pixel = u32(Int(letter))
     if choices.has(pixel) { fail Problem.listed_twice("{letter}") }
     choices[pixel] = color
@@ -34,8 +34,8 @@ pub fn parse(list: [u8]) -> Choices {
   }
 }
 
-fn parse_color(word: [u8]) -> Rgb? {
-  if PlainColor.from_name(try word.utf8()) is some(plain) { return plain.color }
+fn parse_color(word: Str) -> Rgb? {
+  if PlainColor.from_name(word) is some(plain) { return plain.color }
   if word.size != 6 { return none }
   rgb(u32(try word.parse_digits(16)))
 }

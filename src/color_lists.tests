@@ -60,7 +60,7 @@ test "a malformed list is refused" {
   expect parse(each("", ",", "o", "=red", "oo=red", "o =red", "o:red")) fails :malformed
   expect parse(each("o=red,", ",o=red", "o=red,,x=blue", "o=red, x=blue")) fails :malformed
   expect parse(each("\t=red", "\u{301}=red", "e\u{301}=red")) fails :malformed
-  expect parse(concat([[u8(0xe9)], "=red"])) fails :malformed
+  expect parse(system.decode_file_name([0xe9]) + "=red") fails :malformed
 }
 
 test "an unknown color is refused, with the ten names" {

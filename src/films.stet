@@ -5,10 +5,8 @@ import parallel
 import ./apng
 import ./canvases { Canvas, color_among }
 import ./geometry { Side, Spot, after_rounds, are_all_home }
-import ./inks
 import ./jumps
 import ./kneadings { is_kneading_of }
-import ./pictures { Picture }
 import ./recipes { Step }
 import ./schedules { Schedule }
 import ./strips { Strip }
@@ -74,27 +72,24 @@ spec fn shows(
   }
 }
 
-// Passes the film to `add` a piece at a time.
+// Passes the film to `add` a piece at a time. The drawing has the colors that it's filmed in.
 pub fn write<E: Copy>(
-  picture: Picture,
+  drawing: Canvas,
   recipe: [Step],
   schedule: Schedule,
   scale: Scale,
   add: fn([u8]) fails E,
 ) {
-  proved require are_all_home(recipe, picture.canvas.side, schedule.home())
+  proved require are_all_home(recipe, drawing.side, schedule.home())
 
   // The frames are the schedule's rounds, in order, and none is left out.
   claim before apng.Writer.add_frame(writer, rows, _, _) {
-    any inks.recolor(given) returned drawing {
-      number = schedule.frame_count() - writer.frames_left
-      given == picture and shows(rows, drawing, recipe, schedule.round_of(number), scale)
-    }
+    number = schedule.frame_count() - writer.frames_left
+    shows(rows, drawing, recipe, schedule.round_of(number), scale)
   }
 
   claim if succeeds { apng.Writer.add_frame.calls.size == schedule.frame_count() }
 
-  drawing = inks.recolor(picture)
   width = drawing.side * scale
   labels = schedule.parts.flat_map(part => part.labels())
   strip = Strip { width, longest_label: schedules.longest(labels) }

@@ -6,6 +6,17 @@ import ./pictures { Level, Picture }
 // The colors that a visitor chose, by each character's code point.
 pub type Choices = Map<u32, Rgb>
 
+pub type Problem = has_own_colors | shared_color(one: Text, other: Text)
+
+pub Problem is Shown {
+  fn text(self) -> LogLine {
+    match self {
+      :has_own_colors => "--colors is for a text drawing, and a PPM has colors of its own"
+      :shared_color(one, other) => "--colors gives {one} and {other} the same color, but each character in the drawing needs its own"
+    }
+  }
+}
+
 // How a pixel becomes a color: by stretching a PPM's levels, or by looking up a character.
 type Inks = stretched(brightest: Level) | by_letter(Map<u32, Rgb>)
 
@@ -29,21 +40,21 @@ spec fn are_different(colors: Map<u32, Rgb>) -> Bool {
   }
 }
 
-pub fn recolor(picture: Picture) -> Canvas {
+pub fn recolor(picture: Picture, choices: Choices) -> Canvas {
   spec canvas = picture.canvas
-  claim result.side == canvas.side
+  claim if succeeds { result.side == canvas.side }
 
   // No two colors become one, and none becomes two.
   claim every one: Spot {
     every other: Spot {
-      if is_inside(one, canvas.side) and is_inside(other, canvas.side) {
+      if succeeds and is_inside(one, canvas.side) and is_inside(other, canvas.side) {
         (result.color(one.x, one.y) == result.color(other.x, other.y))
           == (canvas.color(one.x, one.y) == canvas.color(other.x, other.y))
       }
     }
   }
 
-  claim if picture.format is :ppm(brightest) {
+  claim if succeeds and picture.format is :ppm(brightest) {
     every y in 0..canvas.side {
       every x in 0..canvas.side {
         is_stretched(result.color(x, y), canvas.color(x, y), brightest)
@@ -52,8 +63,9 @@ pub fn recolor(picture: Picture) -> Canvas {
   }
 
   inks: Inks = match picture.format {
-    :ppm(brightest) => :stretched(brightest)
-    :text => :by_letter(letter_colors(picture.canvas))
+    :ppm(brightest) if choices.is_empty() => :stretched(brightest)
+    :ppm(_) => fail Problem.has_own_colors
+    :text => :by_letter(letter_colors(commonest_first(picture.canvas), choices))
   }
 
   inks.paint(picture.canvas)
@@ -106,22 +118,49 @@ fn stretch(level: u8, brightest: Level) -> u8 {
   u8((2 * 255 * Int(level) + brightest) / (2 * brightest))
 }
 
-fn letter_colors(canvas: Canvas) -> Map<u32, Rgb> {
-  claim are_different(result)
-
+fn commonest_first(canvas: Canvas) -> List<u32> {
   var counts = Map<u32, Int>()
   for y in 0..canvas.side {
     for letter in canvas.row(y) { counts.increment(letter) }
   }
 
   // The map is in reading order, and the sort keeps that on a tie.
-  commonest_first = counts.entry_list().sorted_by(entry => -entry.value)
-  colors = different_colors(commonest_first.size)
-  var found = Map<u32, Rgb>()
-  for rank, entry in commonest_first {
-    invariant are_different(found) and every _, color in found { colors[..rank].has(color) }
+  counts.entry_list().sorted_by(entry => -entry.value).map(entry => entry.key)
+}
 
-    found[entry.key] = colors[rank]
+// A letter's usual color goes by its place among `letters`. It keeps that unless it's listed, or a
+// choice has taken the color, so that choosing one color doesn't change all the others.
+fn letter_colors(letters: [u32], choices: Choices) -> Map<u32, Rgb> {
+  claim if succeeds { are_different(result) }
+
+  var found = chosen_colors(letters, choices)
+  var taken = Set.of(found.values())
+  usual = different_colors(letters.size + taken.size)
+  for rank, letter in letters {
+    if not found.has(letter) and taken.add(usual[rank]) { found[letter] = usual[rank] }
+  }
+
+  var spare = 0
+  for letter in letters {
+    if found.has(letter) { continue }
+    while not taken.add(usual[spare]) { spare += 1 }
+    found[letter] = usual[spare]
+  }
+
+  found
+}
+
+// Returns the choices for just these letters. Any others may share a color.
+fn chosen_colors(letters: [u32], choices: Choices) -> Map<u32, Rgb> {
+  var found = Map<u32, Rgb>(), owners = Map<Rgb, u32>()
+  for letter in letters {
+    color = choices.get(letter) else continue
+    if owners.get(color) is some(owner) and owner != letter {
+      fail Problem.shared_color(pictures.letters_of([owner]), pictures.letters_of([letter]))
+    }
+
+    owners[color] = letter
+    found[letter] = color
   }
 
   found

@@ -1,6 +1,14 @@
-fn colors_for(file: [u8]) -> List<u32> { recolor(pictures.decode(file)).dough().pixels }
+import ./color_lists
+
+fn colors_for(file: [u8], list: Str? = none) -> List<u32> {
+  choices = if list is some(text) { color_lists.parse(text) } else { Choices() }
+  recolor(pictures.decode(file), choices).dough().pixels
+}
 
 const white: u32 = 0xffffff
+const black: u32 = 0x000000
+const red: u32 = 0xd20000
+const blue: u32 = 0x0050f0
 
 test "a PPM's levels are stretched to 255" {
   expect colors_for("P3 2 2 15  15 0 0  15 0 0  0 7 15  1 7 14")
@@ -46,6 +54,49 @@ test "any two of the first ten colors are far apart" {
   for index, one in colors {
     for other in colors[..index] {
       expect [0, 1, 2].any(channel => (Int(one[channel]) - other[channel]).abs() >= 100)
+    }
+  }
+}
+
+test "a character that isn't listed keeps its usual color, or else gets the first that's free" {
+  expect colors_for("ab\ncd") == [white, black, red, blue]
+  expect colors_for("ab\ncd", "a=123456") == [0x123456, black, red, blue]
+  expect colors_for("ab\ncd", "c=red") == [white, black, red, blue]
+  expect colors_for("ab\ncd", "d=white") == [blue, black, red, white]
+  expect colors_for("ab\ncd", "c=000000,d=ffffff") == [red, blue, black, white]
+}
+
+test "a listed character that isn't in the drawing takes no color, and clashes with none" {
+  expect colors_for("ab\ncd", "x=white,y=white,z=123456,d=123456") == [white, black, red, 0x123456]
+}
+
+test "two characters of the drawing can't be given one color" {
+  expect colors_for("ab\ncd", "d=red,b=D20000") fails :shared_color("b", "d")
+  expect colors_for("ab\ncd", "a=000001,b=black") == [1, black, red, blue]
+}
+
+// There are few of each, so that they often meet. Some are beyond the ten plain colors.
+type Few = u8 where it < 14
+
+test "whatever is chosen, listed characters have their colors, and no two become one" (
+  pixels: [Few; 16],
+  chosen: Map<Few, Few>,
+) {
+  letters = pixels.map(pixel => u32('a' + pixel))
+  colors = different_colors(14)
+  choices = Map.of_pairs(chosen.map((letter, color) => (u32('a' + letter), colors[color])))
+  picture = pictures.decode(letters.chunks(4).map(row => pictures.letters_of(row)).join("\n"))
+  wanted = Set.of(letters).keys().filter_map(letter => choices.get(letter))
+  if Set.of(wanted).size < wanted.size {
+    expect recolor(picture, choices) fails :shared_color(_, _)
+    return
+  }
+
+  filmed = recolor(picture, choices).dough().pixels
+  for at, letter in letters {
+    if choices.get(letter) is some(color) { expect rgb(filmed[at]) == color }
+    for before in 0..at {
+      expect (filmed[before] == filmed[at]) == (letters[before] == letter)
     }
   }
 }

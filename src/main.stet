@@ -6,10 +6,12 @@ import io
 import system
 import terminal
 import ./charts
+import ./color_lists
 import ./cycles { Cycles }
 import ./films
 import ./filmstrip
 import ./geometry { Side, is_first_return }
+import ./inks { Choices }
 import ./jumps
 import ./kneadings { is_kneading_of }
 import ./mixing { Measure }
@@ -49,10 +51,13 @@ ShowOptions is cli.Cli { rounds as "-n --rounds", with_return as "--return" }
 data FilmOptions {
   rounds: films.Rounds = 12,  // how many rounds to show at the start, and before home
   scale: Int?,  // how many times to enlarge the drawing (to 512 pixels or more by default)
+  colors: cli.AnyText?,  // choose characters' colors, by name or in hex, as in 'o=orange,+=FF8FB0'
   out: cli.File,  // save to this file
 }
 
-FilmOptions is cli.Cli { rounds as "-n --rounds", out as "-o --out" }
+FilmOptions is cli.Cli {
+  rounds as "-n --rounds", colors as "--colors LIST", out as "-o --out"
+}
 
 data RunOptions {
   rounds: Nat = Nat.from_u64(1),  // how many times to follow the recipe
@@ -140,6 +145,12 @@ fn read_recipe(text: Str) -> List<Step> {
   recipes.parse(text) catch e { fail Failure.bad_request("{e}") }
 }
 
+// The list is an AnyText since it may start with a dash, as `-=red` does.
+fn read_colors(option: cli.AnyText?) -> Choices {
+  list = option else return Choices()
+  color_lists.parse(list.text()) catch e { fail Failure.bad_request("{e}") }
+}
+
 // `out` is the file that the command will save, which mustn't be the drawing's own.
 fn read_drawing(source: cli.FileOrDash, out: cli.File? = none) -> Picture {
   claim if succeeds {
@@ -201,19 +212,26 @@ fn film(drawing: cli.FileOrDash, recipe: [Step], options: FilmOptions) {
   // What's filmed is the drawing that was read, as the options ask for it.
   claim before films.write(filmed, steps, schedule, scale, _) {
     any read_drawing(_, _) returned picture {
-      (filmed, steps) == (picture, recipe)
+      steps == recipe
         and is_way_home(schedule, recipe, picture.canvas.side, options.rounds)
         and scale == (options.scale else 512.ceil_div(picture.canvas.side))
+        and any read_colors(list) returned choices {
+          any inks.recolor(given, used) returned colored {
+            (list, given, used, filmed) == (options.colors, picture, choices, colored)
+          }
+        }
     }
   }
 
+  choices = read_colors(options.colors)
   picture = read_drawing(drawing, options.out)
   side = picture.canvas.side
   scale = films.choose_scale(side, options.scale) catch e { fail Failure.bad_request("{e}") }
+  colored = inks.recolor(picture, choices) catch e { fail Failure.bad_request("{e}") }
   schedule = Schedule(Cycles.of(recipe, side).return_count(), options.rounds)
   io.save_or_print(
     options.out.path(),
-    add => films.write(picture, recipe, schedule, scale, add),
+    add => films.write(colored, recipe, schedule, scale, add),
   ) catch e {
     fail Failure.output_lost("{e}")
   }

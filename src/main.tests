@@ -1,4 +1,5 @@
 // These tests run the real main on a simulated machine.
+import codec
 import sim
 import server/scenarios {
   CommandResult, check_all_or_nothing, read_file, read_file_bytes, run_command, write_file,
@@ -435,6 +436,92 @@ test "each frame is what run gives, enlarged, above its label" with scenarios {
 
       Frame { rows: rows + strip.draw("round {round}", is_marked), duration }
     })
+  })
+}
+
+const smile = "......\n.#..#.\n......\n.o..o.\n.oooo.\n......\n"
+
+test "in every frame, a listed character has the color that was chosen" with scenarios {
+  // The colors are those of the drawing's characters, in the order that they first appear.
+  (drawing, arguments, count, colors) = each(
+    (
+      smile,
+      "fold -n 2 --colors '#=black,o=orange,.=cdeaff'",
+      "6 frames, 9235 rounds skipped",
+      "cdeaff 000000 ff8000",
+    ),
+    (smile, "turn --colors o=8B4513", "5 frames, 0 rounds skipped", "ffffff d20000 8b4513"),
+    (
+      "== ,\n= ,,\n é,=\né  =\n",
+      "stack -n 1 --colors ',=green,==magenta, =f0e0d0,é=gray'",
+      "4 frames, 5 rounds skipped",
+      "f032e6 f0e0d0 009628 8c8c8c",
+    ),
+    (
+      smile,
+      "flip --colors z=123456,#=7a1fa2",
+      "3 frames, 0 rounds skipped",
+      "ffffff 7a1fa2 000000",
+    ),
+    ("-|\n|-\n", "flip --colors -=red", "3 frames, 0 rounds skipped", "d20000 000000"),
+  )
+
+  with_tool(() => {
+    write_file("drawing", drawing)
+    expect run_command("film drawing {arguments} -o chosen.png") == printed(count)
+    expect run_command("film drawing {arguments.cut_text(" --colors").0} -o usual.png")
+      == printed(count)
+
+    // It's the usual film, with the same strip and timing, and one color in place of another.
+    (side, usual) = (drawing.lines().size, saved_frames("usual.png"))
+    height = side * 512.ceil_div(side)
+    var swaps = Map<List<u8>, List<u8>>()
+    for pixel in usual[0].rows[..height].flatten().chunks(3) {
+      if not swaps.has(pixel) {
+        swaps[copy pixel] = codec.from_hex(colors[7 * swaps.size..][..6]) else panic("it's hex")
+      }
+    }
+
+    expect saved_frames("chosen.png") == usual.map(frame => {
+      rows = frame.rows[..height].map(row => row.chunks(3).map(pixel => swaps[pixel]).flatten())
+      Frame { ..frame, rows: rows + frame.rows[height..] }
+    })
+  })
+}
+
+test "colors that are refused save nothing" with scenarios {
+  (arguments, reason) = each(
+    (
+      "smile --colors o=teal",
+      "white, black, red, blue, yellow, green, magenta, cyan, orange, gray",
+    ),
+    ("smile --colors z=teal", "unknown color, teal"),
+    ("smile --colors o=orange,#=cyan,o=green", "lists o twice"),
+    ("smile --colors z=red,z=red", "lists z twice"),
+    ("smile --colors o=orange,#", "takes entries"),
+    ("smile --colors ''", "takes entries"),
+    ("smile --colors {system.decode_file_name([0xe9])}=red", "takes entries"),
+    ("smile --colors o=black,#=000000", "the same color"),
+    ("dots --colors o=orange", "a PPM has colors of its own"),
+  )
+
+  with_tool(() => {
+    write_file("smile", smile)
+    write_file("dots", "P3\n2 2\n255\n255 0 0  0 255 0\n0 0 255  9 9 9\n")
+    write_file("older", "an older film")
+    for out in ["older", "new", "/dev/stdout"] {
+      outcome = run_command("film {arguments} fold -o {out}")
+      expect (outcome.exit_code, outcome.stdout) == (2, "")
+      expect outcome.stderr.contains("--colors") and outcome.stderr.contains(reason)
+    }
+
+    expect read_file("older") == "an older film" and read_file("new") is none
+  })
+}
+
+test "film's help shows --colors" with scenarios {
+  with_tool(() => {
+    expect run_command("film --help").stdout.contains("--colors LIST")
   })
 }
 
