@@ -134,7 +134,10 @@ fn letter_colors(letters: [u32], choices: Choices) -> Map<u32, Rgb> {
   claim if succeeds { are_different(result) }
 
   var found = chosen_colors(letters, choices)
-  var taken = Set.of(found.values())
+  chosen = found.values()
+  var taken = Set.of(chosen)
+  taken.extend(plain_colors.filter(plain => chosen.any(color => look_alike(color, plain))))
+
   usual = different_colors(letters.size + taken.size)
   for rank, letter in letters {
     if not found.has(letter) and taken.add(usual[rank]) { found[letter] = usual[rank] }
@@ -148,6 +151,12 @@ fn letter_colors(letters: [u32], choices: Choices) -> Map<u32, Rgb> {
   }
 
   found
+}
+
+// Any two plain colors are 100 apart in some channel, so a chosen color looks like one at most.
+// That leaves enough of them for a drawing of up to ten characters.
+fn look_alike(one: Rgb, other: Rgb) -> Bool {
+  [0, 1, 2].all(channel => (Int(one[channel]) - other[channel]).abs() < 50)
 }
 
 // Returns the choices for just these letters. Any others may share a color.

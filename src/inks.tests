@@ -66,6 +66,30 @@ test "a character that isn't listed keeps its usual color, or else gets the firs
   expect colors_for("ab\ncd", "c=000000,d=ffffff") == [red, blue, black, white]
 }
 
+test "a color that looks like a chosen one isn't given to another character" {
+  expect colors_for("ab\ncd", "d=fefefe") == [blue, black, red, 0xfefefe]
+  expect colors_for("ab\ncd", "a=ff0000") == [0xff0000, black, white, blue]
+  expect colors_for("ab\ncd", "d=313131") == [white, blue, red, 0x313131]
+  expect colors_for("ab\ncd", "d=313132") == [white, black, red, 0x313132]
+}
+
+test "with ten characters, the rest get plain colors that are unlike the chosen ones" (
+  chosen: Map<Few, Rgb>,
+) {
+  letters = List.filled_by(10, at => u32('a' + at))
+  choices = Map.of_pairs(chosen.map((letter, color) => (u32('a' + letter), color)))
+  wanted = letters.filter_map(letter => choices.get(letter))
+  if Set.of(wanted).size < wanted.size { return }
+
+  for letter, color in letter_colors(letters, choices) {
+    if choices.has(letter) { continue }
+    expect plain_colors.has(color)
+    for other in wanted {
+      expect [0, 1, 2].any(channel => (Int(color[channel]) - other[channel]).abs() >= 50)
+    }
+  }
+}
+
 test "a listed character that isn't in the drawing takes no color, and clashes with none" {
   expect colors_for("ab\ncd", "x=white,y=white,z=123456,d=123456") == [white, black, red, 0x123456]
 }
