@@ -70,8 +70,11 @@ def pixels_of(still):
     return split(still[header.end() :].translate(stretched), 3)
 
 
-def check(drawing, recipe, rounds=None, scale=None):
+def check(drawing, recipe, rounds=None, scale=None, chosen={}):
+    """Returns each pixel's color in the film. `chosen` has the colors to ask for."""
     options = ["-n", rounds] * (rounds is not None) + ["--scale", scale] * (scale is not None)
+    if chosen:
+        options += ["--colors", ",".join(f"{letter}={color.hex()}" for letter, color in chosen.items())]
     printed = knead("film", drawing, recipe, "-o", "film.png", *options).decode()
 
     start = pixels_of(knead("run", drawing, recipe, "-n", 0))
@@ -96,10 +99,13 @@ def check(drawing, recipe, rounds=None, scale=None):
 
     assert still == start and len(strips) == len(shown)
     assert len(set(colors.values())) == len(colors)
-    if isinstance(start[0], str):
+    if chosen:
+        assert all(colors[letter] == chosen[letter] for letter in colors.keys() & chosen.keys())
+    elif isinstance(start[0], str):
         assert colors[collections.Counter(start).most_common(1)[0][0]] == WHITE
     else:
         assert all(pixel == color for pixel, color in colors.items())
+    return colors
 
 
 def save_ppm(name, side, brightest, kinds):
@@ -155,9 +161,14 @@ def main():
 
     letters = [chr(0x4E00 + random.randrange(1000)) for _ in range(45 * 45)]
     pathlib.Path("letters").write_bytes("\n".join(map("".join, split(letters, 45))).encode())
-    check("letters", "stack,turn,fold", 0)
+    usual = check("letters", "stack,turn,fold", 0)
     piped = knead("film", "letters", "stack,turn,fold", "-n", 0, "-o", "/dev/stdout")
     assert piped == pathlib.Path("film.png").read_bytes()
+
+    # Half of the characters take the usual colors of the other half, and those that aren't drawn share one.
+    chosen = dict(zip(list(usual)[::2], list(usual.values())[1::2])) | dict.fromkeys(" ,=-", WHITE)
+    check("letters", "stack,turn,fold", 1, chosen=chosen)
+    check(DRAWINGS / "cat.txt", "stack,cut:1/7", chosen={"o": b"\xff\x80\0", "#": b"\0\0\0"})
 
 
 main()
