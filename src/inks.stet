@@ -40,6 +40,12 @@ spec fn are_different(colors: Map<u32, Rgb>) -> Bool {
   }
 }
 
+spec fn is_drawn(canvas: Canvas, letter: u32) -> Bool {
+  any y in 0..canvas.side {
+    any x in 0..canvas.side { code_of(canvas.color(x, y)) == letter }
+  }
+}
+
 pub fn recolor(picture: Picture, choices: Choices) -> Canvas {
   spec canvas = picture.canvas
   claim if succeeds { result.side == canvas.side }
@@ -53,6 +59,27 @@ pub fn recolor(picture: Picture, choices: Choices) -> Canvas {
       }
     }
   }
+
+  // A listed character has exactly the color that was chosen.
+  claim every y in 0..canvas.side {
+    every x in 0..canvas.side {
+      every letter, color in choices {
+        if succeeds and code_of(canvas.color(x, y)) == letter { result.color(x, y) == color }
+      }
+    }
+  }
+
+  // A text drawing is refused only if two of its own characters would share a color.
+  claim fails
+    == if picture.format is :ppm(_) {
+      not choices.is_empty()
+    } else {
+      any one, first in choices {
+        any other, second in choices {
+          one != other and first == second and is_drawn(canvas, one) and is_drawn(canvas, other)
+        }
+      }
+    }
 
   claim if succeeds and picture.format is :ppm(brightest) {
     every y in 0..canvas.side {
@@ -119,19 +146,41 @@ fn stretch(level: u8, brightest: Level) -> u8 {
 }
 
 fn commonest_first(canvas: Canvas) -> List<u32> {
+  claim every letter in result { is_drawn(canvas, letter) }
+
   var counts = Map<u32, Int>()
   for y in 0..canvas.side {
-    for letter in canvas.row(y) { counts.increment(letter) }
+    invariant every letter, _ in counts { is_drawn(canvas, letter) }
+
+    for x, letter in canvas.row(y) {
+      invariant every each, _ in counts { is_drawn(canvas, each) }
+
+      prove code_of(canvas.color(x, y)) == letter
+      counts.increment(letter)
+    }
   }
 
   // The map is in reading order, and the sort keeps that on a tie.
   counts.entry_list().sorted_by(entry => -entry.value).map(entry => entry.key)
 }
 
+spec fn keeps_choices(colors: Map<u32, Rgb>, choices: Choices) -> Bool {
+  every letter, color in colors { not choices.has(letter) or choices.get(letter) == color }
+}
+
+spec fn has_clash(letters: [u32], choices: Choices) -> Bool {
+  any one in letters {
+    any other in letters {
+      one != other and choices.has(one) and choices.get(one) == choices.get(other)
+    }
+  }
+}
+
 // A letter's usual color goes by its place among `letters`. It keeps that unless it's listed, or a
 // choice has taken the color, so that choosing one color doesn't change all the others.
 fn letter_colors(letters: [u32], choices: Choices) -> Map<u32, Rgb> {
-  claim if succeeds { are_different(result) }
+  claim if succeeds { are_different(result) and keeps_choices(result, choices) }
+  claim if fails { has_clash(letters, choices) }
 
   var found = chosen_colors(letters, choices)
   chosen = found.values()
@@ -140,13 +189,22 @@ fn letter_colors(letters: [u32], choices: Choices) -> Map<u32, Rgb> {
 
   usual = different_colors(letters.size + taken.size)
   for rank, letter in letters {
+    invariant are_different(found) and every _, color in found { taken.has(color) }
+    invariant keeps_choices(found, choices)
+    invariant every each in letters { found.has(each) or not choices.has(each) }
+
     if not found.has(letter) and taken.add(usual[rank]) { found[letter] = usual[rank] }
   }
 
   var spare = 0
   for letter in letters {
+    invariant are_different(found) and every _, color in found { taken.has(color) }
+    invariant keeps_choices(found, choices)
+    invariant every each in letters { found.has(each) or not choices.has(each) }
+
     if found.has(letter) { continue }
-    while not taken.add(usual[spare]) { spare += 1 }
+    while taken.has(usual[spare]) { spare += 1 }
+    taken.add(usual[spare])
     found[letter] = usual[spare]
   }
 
@@ -161,8 +219,22 @@ fn look_alike(one: Rgb, other: Rgb) -> Bool {
 
 // Returns the choices for just these letters. Any others may share a color.
 fn chosen_colors(letters: [u32], choices: Choices) -> Map<u32, Rgb> {
+  claim if succeeds { are_different(result) and keeps_choices(result, choices) }
+  claim if succeeds {
+    every letter in letters { result.has(letter) == choices.has(letter) }
+  }
+
+  claim if fails { has_clash(letters, choices) }
+
   var found = Map<u32, Rgb>(), owners = Map<Rgb, u32>()
-  for letter in letters {
+  for done, letter in letters {
+    invariant every each, color in found {
+      owners.get(color) == each and choices.get(each) == color
+    }
+
+    invariant every color, each in owners { letters.has(each) and choices.get(each) == color }
+    invariant every each in letters[..done] { found.has(each) or not choices.has(each) }
+
     color = choices.get(letter) else continue
     if owners.get(color) is some(owner) and owner != letter {
       fail Problem.shared_color(pictures.letters_of([owner]), pictures.letters_of([letter]))
