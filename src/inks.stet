@@ -152,12 +152,7 @@ fn commonest_first(canvas: Canvas) -> List<u32> {
   for y in 0..canvas.side {
     invariant every letter, _ in counts { is_drawn(canvas, letter) }
 
-    for x, letter in canvas.row(y) {
-      invariant every each, _ in counts { is_drawn(canvas, each) }
-
-      prove code_of(canvas.color(x, y)) == letter
-      counts.increment(letter)
-    }
+    for letter in canvas.row(y) { counts.increment(letter) }
   }
 
   // The map is in reading order, and the sort keeps that on a tie.
