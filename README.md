@@ -8,6 +8,7 @@ predicts when it will come back. It always does, because every step only rearran
     tmp/knead show drawings/cat.ppm fold -n 11          # watch the cat dissolve and return
     tmp/knead show drawings/cat.txt stack,cut:1/7 --return    # skip ahead to a return that's far off
     tmp/knead film drawings/cat.txt stack,cut:1/7 -o tmp/cat.png    # the same, to take home
+    tmp/knead film drawings/cat.txt fold --colors o=orange -o tmp/ginger.png
     tmp/knead chart drawings/cat.ppm stack,turn         # a recipe that never mixes, and where
     tmp/knead compare drawings/cat.ppm fold,cut:1/3     # folding beside stacking
     tmp/knead predict drawings/cat.txt stack,cut:1/7    # 65715300 rounds
@@ -60,8 +61,25 @@ prints a line such as `8 frames, 9233 rounds skipped`.
   the least that's 512 or more. So a drawing over 4,096 on a side can't be filmed.
 - A PPM keeps its colors, with its levels stretched to 255. Each character of text gets a color of its
   own: white for the commonest, then black, red, blue and six more that are easy to tell apart.
+  `--colors` chooses others.
 - The label is in a strip below the picture, with a fast-forward mark on the first frame after a skip.
 - Frames last 0.4 seconds. The first, the last and those on either side of a skip last 2.
+
+### Choosing the colors
+
+    tmp/knead film drawings/cat.txt fold --colors '#=black,o=orange,+=FF8FB0,.=cdeaff' -o tmp/cat.png
+
+Each entry is one character, then `=`, then a color. The character may be any that a drawing can have,
+even a space, a comma or `=`. A color is six hexadecimal digits in either case, or one of `white`,
+`black`, `red`, `blue`, `yellow`, `green`, `magenta`, `cyan`, `orange` and `gray`.
+
+- A character that you don't list keeps its usual color. If you chose that color for another, or one
+  very like it, the character gets a free one.
+- A listed character that isn't in the drawing is ignored, so one list can serve all day.
+- A malformed or empty list, an unknown color, a character that's listed twice and `--colors` with a
+  PPM are refused with exit 2, and nothing is saved.
+- So is one color for two characters that are both in the drawing, since no two colors may become one.
+  For nearly the same look, use two that are close, such as `000000` and `000001`.
 
 ## The measure of mixing
 
@@ -111,11 +129,14 @@ Proved:
   has every pixel where the recipe puts it, as a block of the chosen scale, with nothing over it. Two
   pixels have the same color in the film exactly when they do in the drawing, and a PPM's levels are
   rounded to the nearest, halves up. A scale is refused exactly when the width would be out of range.
+- **The chosen colors.** In each of those frames, a listed character has exactly its color. A list
+  that was read is refused exactly when the drawing is a PPM, or two of its characters would share a
+  color (src/inks.stet). Reading the list, and what the ten names stand for, are only tested.
 
 Only tested:
-- Turning a film's frames into a PNG's bytes, their durations, the strip, which color each character
-  gets, and a film's size and memory. test/film.py plays films with a decoder of its own, but none is
-  tried in a browser.
+- Turning a film's frames into a PNG's bytes, their durations, the strip, which color an unlisted
+  character gets, and a film's size and memory. test/film.py plays films with a decoder of its own, but
+  none is tried in a browser. It also checks that three films without `--colors` keep their bytes.
 - That the drawing's file is never changed, that a sound one is accepted, and that a damaged one is
   refused with the right reason.
 - Reading the recipe and the options, the limits on `--rounds` as the commands apply them, and
