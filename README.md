@@ -94,9 +94,11 @@ judges the recipe itself. Use it for a photograph too, whose colors may each be 
 
 ## How sure it is
 
-The proofs are about the tuned code that the commands run. They cover the calls that return, so that
-a command ends, and doesn't panic, is only tested. They all start from the steps as
-src/geometry.stet defines them. That those are the steps in the table above is only tested.
+The proofs are about the tuned code that the commands run. They all share two gaps:
+- They say that an answer is right if there is one. That a command finishes, and doesn't crash, is
+  only tested.
+- They take the steps as src/geometry.stet defines them. That those match the table above is only
+  tested.
 
 Proved:
 - **Kneading.** The picture that `run` passes on to be written has every pixel where the recipe puts
@@ -107,12 +109,13 @@ Proved:
   none is checked on every call, by adding up their lengths, and it panics if they fall short. Which
   of `compare`'s two counts is under which heading is only tested.
 - **The lookalike.** The round at which `predict` says that the drawing reappears is the first that
-  looks the same. `compare` uses the same sentence, and that it prints it is only tested.
-- **The measure.** Each reading's evenness and mixed regions are those of the measure above
-  (src/gauges.stet), for the picture after that many rounds. With a tolerance up to 50%, a region
-  that's all one color is never called mixed, unless the whole drawing is one color. One with just
-  its fair shares always is. A round is only marked as back if it is. That none is missed is only
-  tested.
+  looks the same. That `compare` prints it too is only tested.
+- **The measure.** Each round's evenness and mixed regions are those of the measure above
+  (src/gauges.stet). With a tolerance up to 50%, a region that's all one color is never called mixed,
+  unless the whole drawing is one color. One with just its fair share of each color always is.
+- **Rounds marked `back`.** In such a round the drawing looks as it did at first. But with
+  `--measure origins`, it's only proved that every pixel is in the region where it started, and the
+  drawing may still be scrambled. That no such round is missed is only tested.
 - **The verdict.** `chart` says UNMIXED exactly when the start and every charted round have an
   unmixed region. If it says MIXED, the round that it finds is the first with none. The map's regions
   are classed rightly as mixed, mixed only in other rounds, or never mixed. Printing the rounds, the
@@ -124,14 +127,15 @@ Proved:
   characters. PPM headers, P3's numbers and writing those rows out as lines are only tested.
 - **The rounds shown.** `show --return` and `film` choose just the rounds described above, and end at
   the first with every pixel home. The frames and the rounds skipped add up to H+1 (src/schedules.stet).
-  The labels, and printing those counts, are only tested.
+  That `show` then draws those rounds, the labels, and printing the counts are only tested.
 - **The film's frames.** `film` passes the PNG writer one frame for each of those rounds, in order. It
   has every pixel where the recipe puts it, as a block of the chosen scale, with nothing over it. Two
   pixels have the same color in the film exactly when they do in the drawing, and a PPM's levels are
   rounded to the nearest, halves up. A scale is refused exactly when the width would be out of range.
-- **The chosen colors.** In each of those frames, a listed character has exactly its color. A list
-  that was read is refused exactly when the drawing is a PPM, or two of its characters would share a
-  color (src/inks.stet). Reading the list, and what the ten names stand for, are only tested.
+- **The chosen colors.** In each of those frames, a listed character has exactly its color. A
+  well-formed list is refused exactly when the drawing is a PPM, or when the list gives one color to
+  two characters that are both in the drawing (src/inks.stet). Reading the list, refusing a malformed
+  one, and what the ten names stand for are only tested.
 
 Only tested:
 - Turning a film's frames into a PNG's bytes, their durations, the strip, which color an unlisted
@@ -139,11 +143,12 @@ Only tested:
   none is tried in a browser. It also checks that three films without `--colors` keep their bytes.
 - That the drawing's file is never changed, that a sound one is accepted, and that a damaged one is
   refused with the right reason.
+- That `--out` is saved whole or not at all, and that a refused film leaves an older file as it was.
 - Reading the recipe and the options, the limits on `--rounds` as the commands apply them, and
   getting the bytes to and from the disk or the terminal.
 - `predict`'s table of cycles and its waiting time, and all that `show` draws.
-- That the search does find every cycle. Its census, the lookalike count and the jumps are also
-  compared with those of src/plain_cycles.stet, which the commands don't use.
+- That the search does find every cycle. Its table of cycles, the lookalike's round and the jumps are
+  also compared with those of src/plain_cycles.stet, a simple version that the commands don't use.
 
 The lemmas are in src/proofs/. slow/largest.sh tries the largest picture, and isn't run by the gate.
 
