@@ -71,3 +71,54 @@ Each of these was seen, and may be what you want.
 - **`film` can exit with 3 after it has replaced an older film,** as with `-o old.png > /dev/full`.
 - **The largest picture can take far more than README.md's 3.3 GB,** which is for one recipe.
   `predict` with `flip,flip` took 9.3 GB.
+
+## 2027-01-08, a second look
+
+The code hasn't changed since the review above, so its two bugs and its questions are still open.
+
+### What was tried
+- About 3,400 random PPMs and recipes, with sides up to 2,500, on one, three and four cores, built with
+  and without AVX-512. `predict`, `run`'s jumps both ways, and every cell that `show --return` draws on
+  a full-color terminal 1 to 300 wide were compared with a separate model in C. None differed.
+- Giving `predict`'s count back to `run`, on sides of 1,000 to 32,766. That found the bug below.
+- Every code point as a pixel, a drawing of a million different characters, a byte order mark, CRLF,
+  odd PPM headers, and odd numbers for `--rounds` and `--scale`.
+- `--out` as a hard link, a dangling link, a loop of links, a named pipe or a standard stream, names that
+  aren't UTF-8, and closed standard streams.
+- About 2,200 recipes on a nearly blank page, in search of a slow one, and `show`, `chart` and `compare`
+  at their limits on rounds. Nothing panicked. The slowest `predict` took 22 s, on the largest side,
+  and the slowest command took 35 s, for a million rounds of `compare`.
+
+### Bugs
+
+**1. `run` refuses a count of more than 5,000 digits, even one that `predict` has just announced.**
+It takes a large picture. With plain `fold`, a side of 9,600 works, but 10,800, 12,000 and 20,000 don't.
+This count has 5,253 digits:
+
+    { printf 'P6\n10000 10000\n255\n'; head -c 300000000 /dev/zero; } > page.ppm
+    home=$(knead predict page.ppm fold,cut | sed -n 's/.*first home after \([0-9]*\) .*/\1/p')
+    knead run page.ppm fold,cut -n $home -o back.ppm
+
+It should save the drawing as it was. README.md says that `run` takes any number of rounds, and shows
+this very way to check a prediction. But it saves nothing, exits with 2, and gives a false reason:
+
+    knead: --rounds must be a whole number, 0 or more (see --help)
+
+Any drawing shows the limit: `knead run drawings/cat.txt fold -n $(printf '1%05000d' 0)` is refused,
+and one zero fewer works. The longest count seen had 16,636 digits, for `fold` on a side of 32,766.
+
+### For the owner to decide
+Each of these was seen, and may be what you want.
+
+- **A recipe that only slides the drawing can be called MIXED.** With 16 rows of `####....####....`,
+  `chart` with `cut:1/8` gives 100% and MIXED in round 1, though the stripes are as wide as ever. They
+  now straddle the regions, so that's right by the measure. `--measure origins` says UNMIXED.
+- **The limit of "about a gigabyte" can let through nearly three.** `show -n 1000000` took 3.0 GB on
+  16 x 16 emoji, and `compare drawings/cat.txt fold,cut:1/3 -n 1000000 --grid 32` took 2.7 GB.
+- **The count can end up in a film.** If `-o` is a link to /dev/stdout, or is /proc/self/fd/1, the line
+  `12 frames, 0 rounds skipped` follows the PNG's last chunk. `-o /dev/stdout` itself is fine.
+- **The shell has one more way to replace the drawing,** with no warning: `knead run - fold -o d <> d`.
+- **Three invisible characters are accepted,** though NOTES.md says that those are refused: the soft
+  hyphen, and the Hangul fillers U+3164 and U+FFA0.
+- **Two small slips in `chart`'s text.** A recipe of more than 50 characters pushes the headings `even`
+  and `unmixed` off their columns. And NO VERDICT says "Try --measure origins" when that's in use.
