@@ -261,6 +261,36 @@ test "show draws each round" with scenarios {
   })
 }
 
+test "frames stay under their labels when a picture is white at its right edge" with scenarios {
+  (black, white) = ("0 0 0  ", "1 1 1  ")
+  bar = "P3\n8 8\n1\n" + "{black}{white.repeat(7)}\n".repeat(8)
+  marks = "P3\n5 5\n1\n"
+    + [2, 1, 0, 0, 3].map(width => "{black.repeat(width)}{white.repeat(5 - width)}\n").join("")
+  with_tool(() => {
+    expect run_command("show - flip -n 2", input: bar) == printed("""
+      round 0   round 1   round 2
+      @                @  @
+      @                @  @
+      @                @  @
+      @                @  @
+      """)
+
+    expect run_command("show - fold --return -n 2", input: marks) == printed("""
+      round 0  round 1  round 2
+      @+                    +
+               @@@
+      @@@               @@@@@
+
+      115 rounds skipped
+
+      round 118  round 119  round 120
+      + @            +      @+
+                 @+  @
+      @@  @                 @@@
+      """)
+  })
+}
+
 const face = ".####.\n#o..o#\n#....#\n#+..+#\n#.++.#\n.####.\n"
 
 // Folding this takes a count of 13 digits to bring it home.
