@@ -1,6 +1,9 @@
 import sim
 import unicode
 import ./cycles
+import ./jumps
+import ./geometry { Side }
+import ./plain_kneading { Dough }
 
 test "frames wrap at the terminal's edge" {
   expect draw(pictures.decode("ab\ncd"), [:turn], 2, Display { columns: 16, palette: :plain })
@@ -87,6 +90,61 @@ test "whatever the characters, frames fit the terminal, and line up under their 
     headings = starts(lines[0]).filter(column => lines[0][column] == 'r')
     expect starts(lines[1]).chunks(side).map(frame => frame[0]) == headings
   }
+}
+
+// Returns what a terminal shows for the text, with a run for each character, by row and column.
+// Spaces are left out.
+fn on_screen(text: Str, columns: Columns) -> Map<(Int, Int), tui.Run> {
+  lines = text.lines()
+  var pane = tui.Pane.new(columns, lines.size, 0), cells = Map<(Int, Int), tui.Run>()
+  _ = pane.push(lines.join("\r\n"))
+  for y in 0..lines.size {
+    var x = 0
+    for run in pane.row(y) {
+      for letter in run.text.chars {
+        if letter is not ' ' | '\n' { cells[(y, x)] = tui.Run { ..run, text: "{letter}" } }
+        x += unicode.char_width(letter)
+      }
+    }
+  }
+
+  cells
+}
+
+// Most of the drawing is paper, so that frames have blank edges, lines and corners.
+fn sketch(side: Side, paper: u32, inks: [u32]) -> Canvas {
+  pixels = List.filled_by(side * side, _ => if Sim.below(4) > 0 { paper } else { sim.one_of(inks) })
+  Canvas.of(Dough { side, pixels })
+}
+
+test "on any terminal, each frame stands whole under its label, as it would by itself" (
+  side: SmallSide,
+  rounds: FewRounds,
+  columns: Columns,
+  step: Step,
+) {
+  picture = each(
+    Picture { format: :ppm(255), canvas: sketch(side, 0xffffff, [0, 0xd20000, 0xf0f0f0]) },
+    Picture { format: :text, canvas: sketch(side, ' ', ['#', 0xad, 0x3164, 0x1f7e5]) },
+  )
+
+  display = Display { columns, palette: sim.one_of(ColorSupport.all) }
+  strip = draw(picture, [step], rounds, display)
+  expect strip.lines().all(line => not line.ends_with(" "))
+
+  var expected = Map<(Int, Int), tui.Run>(), round = 0
+  for top, line in strip.lines() {
+    for left in starts(line).filter(column => line.starts_with("round") and line[column] == 'r') {
+      canvas = jumps.knead(picture.canvas, [step], round, :forward)
+      alone =
+        draw(Picture { ..picture, canvas }, [], 0, display).replace("round 0", "round {round}")
+      for (y, x), shown in on_screen(alone, columns) { expected[(top + y, left + x)] = shown }
+      round += 1
+    }
+  }
+
+  expect round == rounds + 1
+  expect on_screen(strip, columns) == expected
 }
 
 test "the frames before home are those that kneading all the way gives" (a: Step, b: Step) {
