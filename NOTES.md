@@ -19,6 +19,7 @@
    skipped add up to H+1, where H is that round.
 8. In every frame of my film, a character that I listed has exactly the color that I chose.
 9. Without `--colors`, my film is byte for byte what it was before that option existed.
+10. Every frame that `show` draws stands whole under its own label.
 
 ## Other rules
 - The visitor chooses the measure of mixing, and there's a default.
@@ -48,7 +49,7 @@
   is the side.
 - `show` averages a PPM down to 64 pixels or the terminal's width, and uses shades of text where
   there's no color. It never shrinks a text drawing. If one has a wide character, such as an emoji,
-  its narrow ones are each shown with a space after them.
+  its narrow ones are each shown with a space after them. No line ends with a space.
 - `show --return` and `film` show rounds 0 to N and H-N to H, or 0 to H if those meet or overlap. A
   round of more than 12 digits is labeled `home-K` or `home`.
 - `show --return` lays out each part by its own widest label, and says between them how many rounds

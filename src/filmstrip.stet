@@ -103,23 +103,25 @@ fn side_by_side(frames: [List<Text>]) -> Text {
   text
 }
 
-// A character is about twice as tall as it's wide, so each shows two pixels.
+// A character is about twice as tall as it's wide, so each shows two pixels. Every line has the
+// frame's full width, which is why shades avoid `format_runs`: it drops spaces at a line's end.
 fn block_lines(rows: [List<Rgb>], palette: ColorSupport) -> List<Text> {
-  rows.chunks(2).map(pair => {
-    runs = List.filled_by(rows.size, x => cell(pair.map(row => row[x]), palette))
-    tui.format_runs(runs, palette)
+  rows.chunks(2).map(pair => if palette is :plain | :no_color {
+    List.filled_by(rows.size, x => shade(pair.map(row => row[x]))).join("")
+  } else {
+    tui.format_runs(List.filled_by(rows.size, x => half_block(pair.map(row => row[x]))), palette)
   })
 }
 
 const dark_to_light = "@%#*+=-:. "
 
-// `pixels` has the upper one, and the lower one unless the picture ends first.
-fn cell(pixels: [Rgb], palette: ColorSupport) -> tui.Run {
-  if palette is :plain | :no_color {
-    shade = pixels.sum(pixel => brightness(pixel)) / pixels.size * dark_to_light.size / 256
-    return tui.Run { text: dark_to_light[shade..shade + 1] }
-  }
+fn shade(pixels: [Rgb]) -> Text {
+  level = pixels.sum(pixel => brightness(pixel)) / pixels.size * dark_to_light.size / 256
+  dark_to_light[level..level + 1]
+}
 
+// `pixels` has the upper one, and the lower one unless the picture ends first.
+fn half_block(pixels: [Rgb]) -> tui.Run {
   background: tui.Color = if pixels.get(1) is some(lower) { color_of(lower) } else { :usual }
   tui.Run { text: "▀", style: tui.Style { color: color_of(pixels[0]), background } }
 }
