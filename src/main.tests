@@ -77,6 +77,15 @@ test "run takes any number of rounds" with scenarios {
   })
 }
 
+test "run takes a count of more than 5,000 digits" with scenarios {
+  (count, mixed) = ("1" + "0".repeat(5000), ".##.#+\n##+.o#\n#.....\n#####.\n#..+o.\n.###+.\n")
+  with_tool(() => {
+    expect run_command("run - fold -n {count}", input: face) == CommandResult { stdout: mixed }
+    expect run_command("run - fold -n {count} --backward", input: mixed)
+      == CommandResult { stdout: face }
+  })
+}
+
 type SmallSide = Int where 2 <= it <= 9
 
 fn count_after(words: Str, report: Str) -> Text {

@@ -40,6 +40,16 @@ for side in 333 2048; do
   "$PROGRAM" run start $recipe -n "$home" | cmp - start
 done
 
+# This count has 5,253 digits.
+(
+  side=10000
+  make_picture > huge
+  home=$("$PROGRAM" predict huge fold,cut | sed -n 's/^Every pixel is first home after \([0-9]*\) .*/\1/p')
+  [ ${#home} = 5253 ] || fail "the prediction changed"
+  "$PROGRAM" run huge fold,cut -n "$home" | cmp - huge
+  rm huge
+)
+
 # This return is soon enough to check by kneading one round at a time.
 "$PROGRAM" predict start fold | grep -q 'first home after 23 rounds' || fail "the prediction changed"
 cp start dough
