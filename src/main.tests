@@ -1,5 +1,6 @@
 // These tests run the real main on a simulated machine.
 import codec
+import random
 import sim
 import server/scenarios {
   CommandResult, check_all_or_nothing, read_file, read_file_bytes, run_command, write_file,
@@ -83,6 +84,29 @@ test "run takes a count of more than 5,000 digits" with scenarios {
     expect run_command("run - fold -n {count}", input: face) == CommandResult { stdout: mixed }
     expect run_command("run - fold -n {count} --backward", input: mixed)
       == CommandResult { stdout: face }
+  })
+}
+
+// Linux passes no longer argument. The longest count that `predict` could announce, for cycles that
+// share 2^30 pixels, has under 70,000 digits.
+type Digits = Int where 1 <= it < 1 << 17
+
+test "a count of any length kneads as far as what's left after its whole returns" (
+  digits: Digits,
+  seed: u64,
+  is_backward: Bool,
+) with scenarios {
+  var rng = random.new(seed), count = "", left_over = 0
+  for _ in 0..digits {
+    digit = rng.below(10)
+    count.add_int(digit)
+    left_over = (10 * left_over + digit) % 9240  // That's when the face is first home.
+  }
+
+  command = if is_backward { "run - fold --backward" } else { "run - fold" }
+  with_tool(() => {
+    expect run_command("{command} -n {count}", input: face)
+      == CommandResult { stdout: run_command("{command} -n {left_over}", input: face).stdout }
   })
 }
 
