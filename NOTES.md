@@ -20,6 +20,7 @@
 8. In every frame of my film, a character that I listed has exactly the color that I chose.
 9. Without `--colors`, my film is byte for byte what it was before that option existed.
 10. Every frame that `show` draws stands whole under its own label.
+11. `run` accepts every count that `predict` announces, and gives me my drawing back.
 
 ## Other rules
 - The visitor chooses the measure of mixing, and there's a default.

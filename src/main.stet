@@ -59,10 +59,32 @@ FilmOptions is cli.Cli {
   rounds as "-n --rounds", colors as "--colors LIST", out as "-o --out"
 }
 
+// A Nat that's an option can only have 5,000 digits, and `predict` announces longer counts.
+data Count { number: Nat }
+
+Count is Shown {
+  fn text(self) -> Text { @number.decimal() }
+}
+
+Count is FromText {
+  misfit = "must be a whole number, 0 or more"
+
+  fn read(text: Str) -> Count? {
+    // Every count that can be printed is read as itself.
+    claim every count: Nat {
+      if text == decimal(count.value()) { result?.number == count }
+    }
+
+    Count { number: try Nat.parse_decimal(text, system.no_limit) }
+  }
+}
+
+const once = Count { number: Nat.from_u64(1) }
+
 data RunOptions {
-  rounds: Nat = Nat.from_u64(1),  // how many times to follow the recipe
-  backward: Bool,                 // undo the recipe
-  out: cli.File?,                 // save to this file instead of printing
+  rounds: Count = once,  // how many times to follow the recipe
+  backward: Bool,        // undo the recipe
+  out: cli.File?,        // save to this file instead of printing
 }
 
 RunOptions is cli.Cli { rounds as "-n --rounds", out as "-o --out" }
@@ -252,7 +274,7 @@ fn run(drawing: cli.FileOrDash, recipe: [Step], options: RunOptions) {
           written.canvas,
           picture.canvas,
           recipe,
-          options.rounds.value(),
+          options.rounds.number.value(),
           if options.backward { :backward } else { :forward },
         )
     }
@@ -260,7 +282,11 @@ fn run(drawing: cli.FileOrDash, recipe: [Step], options: RunOptions) {
 
   Picture { format, canvas } = read_drawing(drawing, options.out)
   direction: Direction = if options.backward { :backward } else { :forward }
-  kneaded = Picture { format, canvas: jumps.knead_far(canvas, recipe, options.rounds, direction) }
+  kneaded = Picture {
+    format,
+    canvas: jumps.knead_far(canvas, recipe, options.rounds.number, direction),
+  }
+
   io.save_or_print(options.out?.path(), add => pictures.write(kneaded, add)) catch e {
     fail Failure.output_lost("{e}")
   }

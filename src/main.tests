@@ -87,6 +87,14 @@ test "run takes a count of more than 5,000 digits" with scenarios {
   })
 }
 
+test "a count is nothing but digits" with scenarios {
+  count = each("", "+3", "-0", "1.0", "1_000", "1".repeat(6000) + "x")
+  with_tool(() => {
+    expect run_command("run letters fold -n '{count}'")
+      == refusal(2, "--rounds must be a whole number, 0 or more (see --help)")
+  })
+}
+
 // Linux passes no longer argument. The longest count that `predict` could announce, for cycles that
 // share 2^30 pixels, has under 70,000 digits.
 type Digits = Int where 1 <= it < 1 << 17
