@@ -290,6 +290,82 @@ test "compare sets folding beside stacking" with scenarios {
   })
 }
 
+test "with --measure origins, a chart loops, and isn't said to be back" with scenarios {
+  options = "--measure origins --grid 2"
+  with_tool(() => {
+    expect run_command("chart letters fold,turn,cut {options} -n 4") == printed("""
+      Spread of origins over 2 x 2 regions of a 4 x 4 drawing
+      A region is unmixed if it's more than 25% uneven.
+
+      round  fold,turn,cut                                      even unmixed
+          0  ··················································   0%       4
+          1  ████████████████▌·································  33%       4
+          2  ··················································   0%       4 loop
+          3  ████████████████▌·································  33%       4
+          4  ··················································   0%       4 loop
+
+      UNMIXED: at best, in round 1, it leaves 4 of 4 regions unmixed.
+          # #
+          # #
+      (. mixed, + mixed only in other rounds, # mixed in no round)
+      This chart loops after 2 rounds, so no more kneading could mix it.
+      """)
+
+    expect run_command("compare letters fold,turn,cut {options} -n 2") == printed("""
+      Spread of origins over 2 x 2 regions of a 4 x 4 drawing
+      A region is unmixed if it's more than 25% uneven.
+
+      round  folding           even unmixed       stacking          even unmixed
+          0  ·················   0%       4       ·················   0%       4
+          1  █████▌···········  33%       4       █████▌···········  33%       4
+          2  ·················   0%       4 loop  ·················   0%       4
+
+      Folding (fold,turn,cut)
+      UNMIXED: at best, in round 1, it leaves 4 of 4 regions unmixed.
+          # #
+          # #
+      (. mixed, + mixed only in other rounds, # mixed in no round)
+      This chart loops after 2 rounds, so no more kneading could mix it.
+      Every pixel is first home after 4 rounds.
+      The drawing doesn't reappear any sooner.
+
+      Stacking (stack,turn,cut)
+      UNMIXED: at best, in round 1, it leaves 4 of 4 regions unmixed.
+          # #
+          # #
+      (. mixed, + mixed only in other rounds, # mixed in no round)
+      That covers 2 rounds. More might still mix it.
+      Every pixel is first home after 4 rounds.
+      The drawing doesn't reappear any sooner.
+
+      Neither mixes every region in these rounds.
+      """)
+
+    expect run_command("chart letters flip,flip {options} -n 1").stdout
+      .ends_with("This chart loops after 1 round, so no more kneading could mix it.\n")
+  })
+}
+
+test "under the default measure, a drawing is said to be back" with scenarios {
+  with_tool(() => {
+    expect run_command("chart letters flip --grid 2 -n 2") == printed("""
+      Spread of colors over 2 x 2 regions of a 4 x 4 drawing
+      A region is unmixed if it's more than 25% uneven.
+
+      round  flip                                               even unmixed
+          0  ██████████········································  20%       4
+          1  ██████████········································  20%       4
+          2  ██████████········································  20%       4 back
+
+      UNMIXED: at best, in round 1, it leaves 4 of 4 regions unmixed.
+          # #
+          # #
+      (. mixed, + mixed only in other rounds, # mixed in no round)
+      It's back after 2 rounds, so no more kneading could mix it.
+      """)
+  })
+}
+
 test "show draws each round" with scenarios {
   with_tool(() => {
     expect run_command("show letters stack -n 1") == printed("""
