@@ -366,6 +366,46 @@ test "under the default measure, a drawing is said to be back" with scenarios {
   })
 }
 
+// Returns each recipe and round that a report calls "back", in a column or in a verdict.
+fn called_back(report: Str, charted: [Text]) -> List<(Text, Text)> {
+  var found = List<(Text, Text)>(), section = 0
+  for line in report.lines() {
+    if line.starts_with("Stacking (") { section = 1 }
+    if line.contains("back after ") { found.push((charted[section], count_after("after ", line))) }
+    for column, cell in line.split('%').list()[1..] {
+      if cell.contains("back") { found.push((charted[column], line.trim().cut(' ').0)) }
+    }
+  }
+
+  expect found.size == report.count("back")
+  found
+}
+
+test "a round is called back only if run gives the drawing as it was" (
+  side: SmallSide,
+  a: Step,
+  b: Step,
+  tracer: mixing.Tracer,
+) with scenarios {
+  inks = sim.one_of(["#.", "#...", "abcdefghijklmnop"]).char_list()
+  drawing = List
+    .filled_by(side, _ => List.filled_by(side, _ => "{sim.one_of(inks)}").join("") + "\n")
+    .join("")
+  options = "--measure {tracer} --grid {1 + Sim.below(side)} -n 8"
+  recipe = recipes.text([a, b])
+  layered =
+    [Step.fold, Step.stack].map(layer => recipes.text(recipes.layered_by([a, :fold], layer)))
+  with_tool(() => {
+    chart = run_command("chart - {recipe} {options}", input: drawing)
+    comparison = run_command("compare - {layered[0]} {options}", input: drawing)
+    expect (chart.exit_code, comparison.exit_code) == (0, 0)
+    for (steps, round) in called_back(chart.stdout, [recipe])
+        + called_back(comparison.stdout, layered) {
+      expect run_command("run - {steps} -n {round}", input: drawing).stdout == drawing
+    }
+  })
+}
+
 test "show draws each round" with scenarios {
   with_tool(() => {
     expect run_command("show letters stack -n 1") == printed("""
