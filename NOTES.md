@@ -21,6 +21,7 @@
 9. Without `--colors`, my film is byte for byte what it was before that option existed.
 10. Every frame that `show` draws stands whole under its own label.
 11. `run` accepts every count that `predict` announces, and gives me my drawing back.
+12. A round is called "back" only if my drawing looks as it did at first.
 
 ## Other rules
 - The visitor chooses the measure of mixing, and there's a default.
@@ -43,8 +44,8 @@
 - A drawing that's saved again while it's being read is read afresh, and refused if that keeps
   happening. The change is seen by the file's size and time, so a write already under way is missed.
 - If every region is even before kneading, as in a drawing of one color, there's no verdict.
-- An unmixed verdict is called final only if the drawing came back within the charted rounds. It
-  still exits with 0.
+- An unmixed verdict is called final only if a charted round is marked `back` or `loop`. It still
+  exits with 0.
 - A region that's exactly at the tolerance is mixed. Evenness is rounded down, so 100% is exact.
 - If the grid doesn't divide the side, regions differ by a pixel. On a side under 4, the default grid
   is the side.

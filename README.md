@@ -92,6 +92,10 @@ Otherwise you get a map of the regions that it missed.
 `--measure origins` ignores the drawing, and gives each region a color of its own at the start. That
 judges the recipe itself. Use it for a photograph too, whose colors may each be too rare to spread.
 
+A round is marked `back` if the drawing looks as it did at first. With `--measure origins` nothing is
+called back. A round is marked `loop` if every pixel is in the region where it started, so the chart
+repeats from there, though the drawing may still be scrambled.
+
 ## How sure it is
 
 The proofs are about the tuned code that the commands run. They all share two gaps:
@@ -113,9 +117,9 @@ Proved:
 - **The measure.** Each round's evenness and mixed regions are those of the measure above
   (src/gauges.stet). With a tolerance up to 50%, a region that's all one color is never called mixed,
   unless the whole drawing is one color. One with just its fair share of each color always is.
-- **Rounds marked `back`.** In such a round the drawing looks as it did at first. But with
-  `--measure origins`, it's only proved that every pixel is in the region where it started, and the
-  drawing may still be scrambled. That no such round is missed is only tested.
+- **Rounds that are marked.** In such a round the drawing looks as it did at first, or with
+  `--measure origins`, every pixel is in the region where it started. That only the first kind is
+  called `back`, and that no such round is missed, are only tested.
 - **The verdict.** `chart` says UNMIXED exactly when the start and every charted round have an
   unmixed region. If it says MIXED, the round that it finds is the first with none. The map's regions
   are classed rightly as mixed, mixed only in other rounds, or never mixed. Printing the rounds, the

@@ -1,7 +1,7 @@
 // Charts how evenly a recipe spreads the colors, and says what that shows.
 import ./canvases { Canvas }
 import ./cycles { Cycles }
-import ./mixing { Measure, Percent, Reading }
+import ./mixing { Measure, Percent, Reading, Tracer }
 import ./recipes { Step }
 import ./predictions
 import ./verdicts { RegionState, Verdict }
@@ -14,7 +14,10 @@ pub fn chart(drawing: Canvas, recipe: [Step], rounds: Rounds, measure: Measure) 
   readings = mixing.survey(drawing, recipe, rounds, measure)
   var report = heading(drawing, measure)
   report.add(line("round", [column_title(recipes.text(recipe), wide)]))
-  for round, reading in readings { report.add(line("{round}", [column(reading, wide)])) }
+  for round, reading in readings {
+    report.add(line("{round}", [column(reading, measure, wide)]))
+  }
+
   "{report}\n{verdict_text(readings, measure)}"
 }
 
@@ -30,7 +33,10 @@ pub fn comparison(drawing: Canvas, recipe: [Step], rounds: Rounds, measure: Meas
   var report = heading(drawing, measure)
   report.add(line("round", [column_title("folding", narrow), column_title("stacking", narrow)]))
   for round in 0..=rounds {
-    report.add(line("{round}", [column(folded[round], narrow), column(stacked[round], narrow)]))
+    report.add(line("{round}", [
+      column(folded[round], measure, narrow),
+      column(stacked[round], measure, narrow),
+    ]))
   }
 
   folds = outcome_text(drawing, folding, folded, measure)
@@ -90,10 +96,21 @@ fn line(round: Str, columns: [Text]) -> Text {
 
 fn column_title(title: Str, width: Int) -> Text { "{title.pad_end(width)} even unmixed     " }
 
-fn column(reading: Reading, width: Int) -> Text {
+// Only the drawing is ever "back". The origins can repeat while it's still scrambled.
+table repeat_mark(tracer: Tracer) -> Str {
+  :colors  => "back"
+  :origins => "loop"
+}
+
+table repeat_words(tracer: Tracer) -> Str {
+  :colors  => "It's back"
+  :origins => "This chart loops"
+}
+
+fn column(reading: Reading, measure: Measure, width: Int) -> Text {
   evenness = "{reading.evenness}%".pad_start(5)
   unmixed = "{reading.unmixed_count()}".pad_start(7)
-  note = if reading.is_back { "back" } else { "    " }
+  note = if reading.repeats_start { repeat_mark(measure.tracer) } else { "    " }
   "{bar(reading.evenness, width)}{evenness} {unmixed} {note}"
 }
 
@@ -143,8 +160,8 @@ fn unmixed_text(readings: [Reading], best_round: Int, measure: Measure) -> Text 
 
   text.add("(. mixed, + mixed only in other rounds, # mixed in no round)\n")
   text.add(
-    if readings.find_where(reading => reading.is_back) is some(period) {
-      "It's back after {rounds_text(period)}, so no more kneading could mix it.\n"
+    if readings.find_where(reading => reading.repeats_start) is some(period) {
+      "{repeat_words(measure.tracer)} after {rounds_text(period)}, so no more kneading could mix it.\n"
     } else {
       "That covers {rounds_text(readings.size - 1)}. More might still mix it.\n"
     }

@@ -33,7 +33,7 @@ test "the map tells a region that's mixed in another round from one that never i
   readings = ["xx..", ".xxx", "x.xx"].map(round => Reading {
     evenness: 0,
     is_mixed: round.bytes.map(mark => mark == '.'),
-    is_back: false,
+    repeats_start: false,
   })
 
   expect verdict_text(readings, quarters).lines()[1..3] == ["    . +", "    # #"]

@@ -158,7 +158,7 @@ spec fn Findings.are_of(self, gauge: Gauge, now: Tracing, first: Int, end: Int) 
 pub fn Meter.read(edit self, board: Board) -> (Reading, Int) {
   proved require board.side == @gauge().side,
     tracings.of_board(board).is_below(@gauge().colors, board.side)
-  claim @gauge() == (old self).gauge() and not result.0.is_back
+  claim @gauge() == (old self).gauge() and not result.0.repeats_start
   claim @gauge().gives(result.0.evenness, result.0.is_mixed, tracings.of_board(board))
 
   spec (gauge, now) = (@gauge(), tracings.of_board(board))
@@ -176,7 +176,7 @@ pub fn Meter.read(edit self, board: Board) -> (Reading, Int) {
   Findings { is_mixed, surplus } = take all
   pairs = @scale.unlike_pairs
   evenness = if pairs == 0 { 100 } else { Int(i128(pairs - surplus) * 100 / pairs) }
-  (Reading { evenness, is_mixed, is_back: false }, surplus)
+  (Reading { evenness, is_mixed, repeats_start: false }, surplus)
 }
 
 fn Scale.read_parts(self, board: Board, edit counts: [List<u32>]) -> List<Findings> {

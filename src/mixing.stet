@@ -18,8 +18,9 @@ pub type Percent = Int where 0 <= it <= 100
 // There are `grid` regions on a side, and one is mixed if its unevenness is at most `tolerance`.
 pub data Measure { tracer: Tracer, grid: Side, tolerance: Percent }
 
-// `is_mixed` has the regions row by row. `is_back` says that the tracer looks as it did at first.
-pub data Reading { evenness: Percent, is_mixed: List<Bool>, is_back: Bool }
+// `is_mixed` has the regions row by row. `repeats_start` says that the tracer looks as it did at
+// first. If that's the origins, the drawing itself may still be scrambled.
+pub data Reading { evenness: Percent, is_mixed: List<Bool>, repeats_start: Bool }
 
 pub fn Reading.unmixed_count(self) -> Int { @is_mixed.count(is_mixed => not is_mixed) }
 
@@ -67,13 +68,13 @@ pub fn survey(drawing: Canvas, recipe: [Step], rounds: Size, measure: Measure) -
   follow(start, colors, recipe, rounds, measure)
 }
 
-// Each reading is the gauge's, of the picture after that many rounds. One is only marked as back if
-// the picture is.
+// Each reading is the gauge's, of the picture after that many rounds. One is only said to repeat
+// the start if the picture does.
 pub spec fn are_readings(readings: [Reading], gauge: Gauge, recipe: [Step]) -> Bool {
   every round, reading in readings {
     now = gauge.start.kneaded(recipe, gauge.side, round)
     gauge.gives(reading.evenness, reading.is_mixed, now)
-      and (not reading.is_back or (round > 0 and now == gauge.start))
+      and (not reading.repeats_start or (round > 0 and now == gauge.start))
   }
 }
 
@@ -134,6 +135,6 @@ fn follow(
 // Once the start is back, every reading repeats an earlier one.
 fn repeated(lap: [Reading], rounds: Size) -> List<Reading> {
   List.filled_by(rounds + 1, round => {
-    Reading { ..lap[round % lap.size], is_back: round > 0 and round % lap.size == 0 }
+    Reading { ..lap[round % lap.size], repeats_start: round > 0 and round % lap.size == 0 }
   })
 }

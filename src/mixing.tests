@@ -12,7 +12,7 @@ test "stripes are even once they're thinner than the regions, until they thicken
   readings = survey(Canvas.of(left_and_right(4)), [:stack], 8, measure)
   expect readings.map(reading => reading.evenness) == [0, 0, 100, 100, 0, 0, 100, 100, 0]
   expect readings.map(reading => reading.unmixed_count()) == [4, 4, 0, 0, 4, 4, 0, 0, 4]
-  expect readings.find_where(reading => reading.is_back) == 8
+  expect readings.find_where(reading => reading.repeats_start) == 8
 }
 
 test "a region that's right at the tolerance is mixed" {
@@ -73,7 +73,7 @@ test "each reading matches a plain count" (
   for round, reading in readings {
     kneaded = plain_kneading.knead(start, [step], round)
     (evenness, is_mixed) = plain_reading(kneaded.pixels, side, measure)
-    expect reading == Reading { evenness, is_mixed, is_back: round > 0 and kneaded == start }
+    expect reading == Reading { evenness, is_mixed, repeats_start: round > 0 and kneaded == start }
   }
 }
 

@@ -3,7 +3,7 @@ fn readings(rounds: Str) -> List<Reading> {
   rounds.words().map(word => Reading {
     evenness: 0,
     is_mixed: word.bytes.map(mark => mark == '.'),
-    is_back: false,
+    repeats_start: false,
   })
 }
 
