@@ -73,5 +73,8 @@
   the fast-forward mark. That mark is only on the first frame after a skip.
 - A film's frames last 0.4 seconds. The first, the last and those on either side of a skip last 2.
 - `film -o /dev/stdout` prints its count on standard error, so that it doesn't end up in the film.
+- A command that a signal ends prints no message, and `film` no count, even if `--out` was saved. What
+  has already gone to a pipe or a device stays there. A signal that was ignored at the start, as
+  under `nohup`, stays ignored.
 - `film` prints its count after it has saved the film. If only that line is lost, it exits with 3, but
   the new film has already replaced any older file.

@@ -25,6 +25,12 @@ the machine's memory.
 `run` takes any number of rounds. `show`, `chart` and `compare` take up to 1,000,000, or fewer if
 the frames are large or the grid is fine. They refuse more, and say what the limit is.
 
+`--out` is saved whole or not at all, by way of a hidden file beside it, such as `.cat.png.….saving~`.
+After one Ctrl-C, or a signal to terminate or hang up, `run` and `film` remove that file, and end by
+the signal. The file can still be left by a forced kill (`kill -9`) or another signal such as Ctrl-\,
+a second Ctrl-C before it's removed, a crash, running out of memory, a power cut, or a disk that
+doesn't answer for 5 seconds. It's then safe to delete, and the next save to the same name does so.
+
 Three limits to know of:
 - A P3 file that's cut short inside its last number isn't noticed, so `255` may be read as `25`.
 - The shell can still overwrite a drawing, as `> drawing`, `>> drawing` and
@@ -147,7 +153,8 @@ Only tested:
   none is tried in a browser. It also checks that three films without `--colors` keep their bytes.
 - That the drawing's file is never changed, that a sound one is accepted, and that a damaged one is
   refused with the right reason.
-- That `--out` is saved whole or not at all, and that a refused film leaves an older file as it was.
+- That `--out` is saved whole or not at all, that a signal leaves no partial file, and that a refused
+  film leaves an older file as it was.
 - Reading the recipe and the options, the limits on `--rounds` as the commands apply them, and
   getting the bytes to and from the disk or the terminal.
 - `predict`'s table of cycles and its waiting time, and all that `show` draws.

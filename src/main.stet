@@ -3,8 +3,11 @@ import big { Nat }
 import cli
 import cores
 import io
+import sockets
 import system
+import tasks
 import terminal
+import unix { SignalKind }
 import ./charts
 import ./color_lists
 import ./cycles { Cycles }
@@ -160,8 +163,8 @@ fn refuse_above(limit: Int, rounds: Size) {
   }
 }
 
-// The ways that a command can fail. Each holds the message for the user.
-type Failure = bad_request(Text) | bad_drawing(Text) | output_lost(Text)
+// The ways that a command can fail. Each Text is the message for the user.
+type Failure = bad_request(Text) | bad_drawing(Text) | output_lost(Text) | interrupted(SignalKind)
 
 fn read_recipe(text: Str) -> List<Step> {
   recipes.parse(text) catch e { fail Failure.bad_request("{e}") }
@@ -199,8 +202,41 @@ fn refuse_to_overwrite(drawing: io.Stat, out: cli.File) {
   }
 }
 
-fn write(output: [u8]) {
-  io.save_or_print(none, add => add(output)) catch e { fail Failure.output_lost("{e}") }
+fn write(output: [u8]) { save_or_print(none, add => add(output)) }
+
+// Nothing else writes a file, so nothing else can leave a part of one.
+claim never uses files except [files.read, save_or_print]
+
+fn save_or_print(out: Path?, fill: fn(fn([u8]) fails io.Error) fails io.Error) {
+  if out is some(path) and not is_stream(path) { return save(path, fill) }
+  io.save_or_print(out, fill) catch e { fail Failure.output_lost("{e}") }
+}
+
+// A pipe or a device has no partial file, and a write that's stuck on one would hold up a signal.
+fn is_stream(path: Path) -> Bool {
+  existing = io.stat(path) catch _ { return false }  // The save will say what's wrong.
+  existing is some(stat) and stat.kind is not :file
+}
+
+// How long a save has to remove its partial file, before a signal ends the program anyway.
+const time_to_clean_up = 5s
+
+// A signal makes the save fail, which removes its partial file. It's only noticed when `fill` calls
+// `add`, so `fill` mustn't work for long between calls.
+fn save(path: Path, fill: fn(fn([u8]) fails io.Error) fails io.Error) {
+  (problem, received) = sockets.until_signal([:int, :term, :hup], time_to_clean_up, () => {
+    io.save_or_print(path, add => fill(piece => {
+      if not tasks.yield_now() { fail io.error(path, :canceled) }
+      add(piece)
+    })) catch e {
+      return some(e)
+    }
+
+    none
+  })
+
+  if received is some(signal) { fail Failure.interrupted(signal) }
+  if problem is some(e) { fail Failure.output_lost("{e}") }
 }
 
 // The schedule has the rounds that were asked for, and ends when every pixel is first home.
@@ -251,12 +287,7 @@ fn film(drawing: cli.FileOrDash, recipe: [Step], options: FilmOptions) {
   scale = films.choose_scale(side, options.scale) catch e { fail Failure.bad_request("{e}") }
   colored = inks.recolor(picture, choices) catch e { fail Failure.bad_request("{e}") }
   schedule = Schedule(Cycles.of(recipe, side).return_count(), options.rounds)
-  io.save_or_print(
-    options.out.path(),
-    add => films.write(colored, recipe, schedule, scale, add),
-  ) catch e {
-    fail Failure.output_lost("{e}")
-  }
+  save_or_print(options.out.path(), add => films.write(colored, recipe, schedule, scale, add))
 
   count = "{schedule.frame_count()} frames, {schedule.skip_text()}"
   if is_standard_output(options.out) { io.print_error(count) } else { write("{count}\n") }
@@ -287,9 +318,7 @@ fn run(drawing: cli.FileOrDash, recipe: [Step], options: RunOptions) {
     canvas: jumps.knead_far(canvas, recipe, options.rounds.number, direction),
   }
 
-  io.save_or_print(options.out?.path(), add => pictures.write(kneaded, add)) catch e {
-    fail Failure.output_lost("{e}")
-  }
+  save_or_print(options.out?.path(), add => pictures.write(kneaded, add))
 }
 
 fn predict(drawing: cli.FileOrDash, recipe: [Step]) {
@@ -362,6 +391,10 @@ fn main() -> u8 {
       :bad_drawing(message) => report_error(1, message)
       :bad_request(message) => report_error(2, message)
       :output_lost(message) => report_error(3, message)
+      :interrupted(signal) => {
+        Signals.exit_with_signal(signal)
+        signal.exit_code()
+      }
     }
   }
 

@@ -27,11 +27,11 @@ def start(*arguments):
     )
 
 
-def expect_end_by(number, child):
+def expect_end_by(number, child, seconds=10):
     child.send_signal(number)
     child.send_signal(signal.SIGCONT)
     try:
-        printed = child.communicate(timeout=10)
+        printed = child.communicate(timeout=seconds)
     finally:
         child.kill()
     assert (child.returncode, printed) == (-number, (b"", b"")), (child.returncode, printed)
@@ -70,5 +70,13 @@ def main():
         assert partial_files() == [], partial_files()
         assert OUT.read_bytes() in (OLDER, pathlib.Path(poster).read_bytes())
 
+    # A pipe has nothing to clean up, so one that's full doesn't delay the end.
+    os.mkfifo("pipe")
+    child = start("run", photo, "fold", "-o", "pipe")
+    with open("pipe", "rb") as pipe:
+        pipe.read(1)
+        expect_end_by(signal.SIGINT, child, seconds=4)
 
-main()
+
+if __name__ == "__main__":
+    main()
