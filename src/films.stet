@@ -4,11 +4,11 @@ part proofs/films
 import parallel
 import ./apng
 import ./canvases { Canvas, color_among }
-import ./geometry { Side, Spot, after_rounds, are_all_home }
+import ./geometry { Side, Spot, after_rounds, after_steps, are_all_home }
 import ./jumps
 import ./kneadings { is_kneading_of }
 import ./recipes { Step }
-import ./schedules { Schedule }
+import ./schedules { Part, Schedule }
 import ./strips { Strip }
 
 pub type Rounds = Int where 0 <= it <= 100
@@ -72,53 +72,72 @@ spec fn shows(
   }
 }
 
-// Passes the film to `add` a piece at a time. The drawing has the colors that it's filmed in.
-pub fn write<E: Copy>(
-  drawing: Canvas,
+// The drawing has the colors that it's filmed in. `closing` is how it starts the schedule's last
+// part. That can take long to work out, so it's done before anything is written.
+pub type Film {
+  pub readonly drawing: Canvas,
+  pub readonly recipe: List<Step>,
+  pub readonly schedule: Schedule,
+  pub readonly scale: Scale,
+  closing: Canvas,
+}
+  claim is_kneading_of(@closing, @drawing, @recipe, last_part(@schedule).first.value(), :forward)
+
+fn last_part(schedule: Schedule) -> Part { schedule.parts[schedule.parts.size - 1] }
+
+pub fn Film.new(
+  take drawing: Canvas,
   recipe: [Step],
-  schedule: Schedule,
+  take schedule: Schedule,
   scale: Scale,
-  add: fn([u8]) fails E,
-) {
+) -> Film {
   proved require are_all_home(recipe, drawing.side, schedule.home())
 
+  closing = last_part(schedule).start(drawing, recipe)
+  Film { drawing, recipe, schedule, scale, closing }
+}
+
+// Passes the film to `add` a piece at a time, and never works for long between pieces, so that
+// `add` can stop it by failing.
+pub fn Film.write<E: Copy>(self, add: fn([u8]) fails E) {
   // The frames are the schedule's rounds, in order, and none is left out.
   claim before apng.Writer.add_frame(writer, rows, _, _) {
-    number = schedule.frame_count() - writer.frames_left
-    shows(rows, drawing, recipe, schedule.round_of(number), scale)
+    number = @schedule.frame_count() - writer.frames_left
+    shows(rows, @drawing, @recipe, @schedule.round_of(number), @scale)
   }
 
-  claim if succeeds { apng.Writer.add_frame.calls.size == schedule.frame_count() }
+  claim if succeeds { apng.Writer.add_frame.calls.size == @schedule.frame_count() }
 
-  width = drawing.side * scale
-  labels = schedule.parts.flat_map(part => part.labels())
+  width = @drawing.side * @scale
+  labels = @schedule.parts.flat_map(part => part.labels())
   strip = Strip { width, longest_label: schedules.longest(labels) }
   height = width + strip.height()
-  var writer = apng.Writer.start(u32(width), u32(height), schedule.frame_count(), add)
-  for number, part in schedule.parts {
-    invariant schedule.frame_count() - writer.frames_left == schedule.frames_before(number)
-    invariant apng.Writer.add_frame.calls.size == schedule.frames_before(number)
+  var writer = apng.Writer.start(u32(width), u32(height), @schedule.frame_count(), add)
+  for number, part in @schedule.parts {
+    invariant @schedule.frame_count() - writer.frames_left == @schedule.frames_before(number)
+    invariant apng.Writer.add_frame.calls.size == @schedule.frames_before(number)
 
-    var canvas = part.start(drawing, recipe)
+    var canvas = if part.follows_skip() { @closing } else { @drawing }
     for step, label in part.labels() {
-      invariant schedule.frame_count() - writer.frames_left == schedule.frames_before(number) + step
-      invariant apng.Writer.add_frame.calls.size == schedule.frames_before(number) + step
+      invariant @schedule.frame_count() - writer.frames_left
+        == @schedule.frames_before(number) + step
+      invariant apng.Writer.add_frame.calls.size == @schedule.frames_before(number) + step
       invariant is_kneading_of(
         canvas,
-        drawing,
-        recipe,
+        @drawing,
+        @recipe,
         part.first.value() + max(step - 1, 0),
         :forward,
       )
 
       if step > 0 {
         spec before = canvas
-        canvas = jumps.knead(canvas, recipe, 1, :forward)
-        proof one_more_round(drawing, before, canvas, recipe, part.first.value() + step - 1)
+        canvas = knead_round(canvas, @recipe, add)
+        proof one_more_round(@drawing, before, canvas, @recipe, part.first.value() + step - 1)
       }
 
-      rows = frame(canvas, scale, strip.draw(label, step == 0 and part.follows_skip()))
-      proof frame_shows_round(rows, drawing, canvas, recipe, part.first.value() + step, scale)
+      rows = frame(canvas, @scale, strip.draw(label, step == 0 and part.follows_skip()))
+      proof frame_shows_round(rows, @drawing, canvas, @recipe, part.first.value() + step, @scale)
       duration = if step == 0 or step == part.rounds { long_duration } else { usual_duration }
 
       // allow(slow-guard): It only looks at the size of each row.
@@ -127,6 +146,30 @@ pub fn write<E: Copy>(
   }
 
   writer.finish(add)
+}
+
+// On the widest film, this many steps take well under a second.
+const steps_at_once = 128
+
+// Passes `add` an empty piece every so often, since a recipe can have thousands of steps.
+fn knead_round<E>(take canvas: Canvas, recipe: [Step], add: fn([u8]) fails E) -> Canvas {
+  claim if succeeds { is_kneading_of(result, old canvas, recipe, 1, :forward) }
+
+  spec start = canvas
+  var done = 0
+  while done < recipe.size {
+    invariant 0 <= done <= recipe.size
+      and is_kneading_of(canvas, start, recipe[..done], 1, :forward)
+
+    add([])
+    end = min(done + steps_at_once, recipe.size)
+    spec before = canvas
+    canvas = jumps.knead(canvas, recipe[done..end], 1, :forward)
+    proof more_steps(start, before, canvas, recipe[..end], done)
+    done = end
+  }
+
+  canvas
 }
 
 spec fn starts_with_enlarged(rows: [List<u8>], canvas: Canvas, scale: Scale) -> Bool {

@@ -1,3 +1,5 @@
+import ./plain_kneading { Dough }
+
 test "the default scale is the least that makes 512" {
   (side, scale) = each((1, 512), (6, 86), (32, 16), (511, 2), (512, 1), (4096, 1))
   expect choose_scale(side, none) == scale
@@ -11,4 +13,14 @@ test "a film is 128 to 4,096 wide" {
     682,
   )
   expect choose_scale(4097, each(none, 0, 1)) fails :too_large
+}
+
+test "a round of a long recipe is kneaded in several goes, with a chance to stop before each" {
+  (steps, goes) = each((1, 1), (128, 1), (129, 2), (300, 3))
+  recipe = List.filled_by(steps, at => [Step.fold, :turn, :stack, :flip, :fold][at % 5])
+  dough = Dough.numbered(7)
+  var pieces = List<List<u8>>()
+  kneaded = knead_round(Canvas.of(dough), recipe, piece => pieces.push(copy piece))
+  expect kneaded.dough() == plain_kneading.knead(dough, recipe, 1)
+  expect pieces == List.filled(goes, List<u8>())
 }

@@ -11,7 +11,7 @@ import unix { SignalKind }
 import ./charts
 import ./color_lists
 import ./cycles { Cycles }
-import ./films
+import ./films { Film }
 import ./filmstrip
 import ./geometry { Side, is_first_return }
 import ./inks { Choices }
@@ -268,14 +268,14 @@ fn show(drawing: cli.FileOrDash, recipe: [Step], options: ShowOptions) {
 
 fn film(drawing: cli.FileOrDash, recipe: [Step], options: FilmOptions) {
   // What's filmed is the drawing that was read, as the options ask for it.
-  claim before films.write(filmed, steps, schedule, scale, _) {
+  claim before Film.write(filmed, _) {
     any read_drawing(_, _) returned picture {
-      steps == recipe
-        and is_way_home(schedule, recipe, picture.canvas.side, options.rounds)
-        and scale == (options.scale else 512.ceil_div(picture.canvas.side))
+      filmed.recipe == recipe
+        and is_way_home(filmed.schedule, recipe, picture.canvas.side, options.rounds)
+        and filmed.scale == (options.scale else 512.ceil_div(picture.canvas.side))
         and any read_colors(list) returned choices {
           any inks.recolor(given, used) returned colored {
-            (list, given, used, filmed) == (options.colors, picture, choices, colored)
+            (list, given, used, filmed.drawing) == (options.colors, picture, choices, colored)
           }
         }
     }
@@ -287,7 +287,8 @@ fn film(drawing: cli.FileOrDash, recipe: [Step], options: FilmOptions) {
   scale = films.choose_scale(side, options.scale) catch e { fail Failure.bad_request("{e}") }
   colored = inks.recolor(picture, choices) catch e { fail Failure.bad_request("{e}") }
   schedule = Schedule(Cycles.of(recipe, side).return_count(), options.rounds)
-  save_or_print(options.out.path(), add => films.write(colored, recipe, schedule, scale, add))
+  reel = Film(colored, recipe, schedule, scale)
+  save_or_print(options.out.path(), add => reel.write(add))
 
   count = "{schedule.frame_count()} frames, {schedule.skip_text()}"
   if is_standard_output(options.out) { io.print_error(count) } else { write("{count}\n") }
