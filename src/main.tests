@@ -176,6 +176,15 @@ test "each exit code" with scenarios {
   })
 }
 
+test "an empty line is named, and no sound line is blamed" with scenarios {
+  (arguments, drawing, line) =
+    each(("predict - fold", "{face}\n", 7), ("run - flip", "abc\r\n\r\ndef\r\n\r\nghi\r\n", 2))
+
+  with_tool(() => {
+    expect run_command(arguments, input: drawing) == refusal(1, "-: line {line} is empty")
+  })
+}
+
 test "an accent isn't kneaded off its letter, and a square of hearts isn't called uneven"
     with scenarios {
   drawing = each("e\u{301}a\nabc\nabc\n", "❤\u{fe0f}⬛\n⬛❤\u{fe0f}\n")
