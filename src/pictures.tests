@@ -46,6 +46,35 @@ test "each kind of damage" {
   expect decode("P6 1 1 255 abcd") fails :left_over
 }
 
+type Width = Int where 0 <= it <= 4
+
+test "a text that isn't square is refused for its first empty line, or else its first uneven one" (
+  widths: List<Width>,
+  has_crlf: Bool,
+) {
+  (letter, ending) = (each("#", " ", "é"), if has_crlf { "\r\n" } else { "\n" })
+  text = widths.map(width => letter.repeat(width) + ending).join("")
+  if widths.find(0) is some(y) {
+    expect refusal_of(text) == "line {y + 1} is empty"
+  } else if widths.find_where(width => width != widths.size) is some(y) {
+    expect refusal_of(text) == "{Problem.uneven_line(y + 1, widths[y], widths.size)}"
+  } else if not widths.is_empty() {
+    expect decode(text).canvas.side == widths.size
+  }
+}
+
+fn refusal_of(text: Str) -> Text? {
+  _ = decode(text) catch problem { return "{problem}" }
+  none
+}
+
+test "an empty line changes no other refusal" {
+  expect decode("a\t\n\n") fails :control_character(1)
+  expect decode("a\u{301}\n\n") fails :joining_character(1)
+  expect decode("\n".repeat(32_769)) fails :too_large
+  expect decode("P3\n\n2 1\n1\n0 0 0  1 1 1\n") fails :not_square(2, 1)
+}
+
 test "what's written reads back the same" (side: SmallSide, is_text: Bool) {
   letters = "P36 1#é🥨".char_list()
   pixels = List.filled_by(
