@@ -38,7 +38,11 @@
 - `run` writes the format that it read, except that a PPM is always binary and loses its comments,
   and text always ends its lines with LF. `--out` replaces any file but the drawing itself.
 - Text with short lines, tabs or other control characters is refused, and not padded. A file that's a
-  square of text is read as text, even if it starts like a PPM.
+  square of text is read as text, even if it starts like a PPM. Any other file that starts with `P3`
+  or `P6` is judged as a PPM, where empty lines are no fault.
+- A text that isn't square is refused for its first empty line, if it has one, as in `line 33 is empty`.
+  A line of spaces isn't empty. A bad character is named instead if it's in or above the first line
+  whose width isn't the text's height.
 - A character that's invisible or joins its neighbor is refused: a loose accent, a skin tone, half of
   a flag, or the selector that makes a heart red.
 - A drawing that's saved again while it's being read is read afresh, and refused if that keeps

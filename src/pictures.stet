@@ -13,6 +13,7 @@ pub data Picture { format: Format, canvas: Canvas }
 pub type Problem =
   | empty
   | unknown_format
+  | empty_line(line: Int)
   | uneven_line(line: Int, width: Int, height: Int)
   | control_character(line: Int)
   | joining_character(line: Int)
@@ -29,6 +30,7 @@ pub Problem is Shown {
     match self {
       :empty => "the drawing is empty"
       :unknown_format => "a drawing has to be a square of UTF-8 text, or a PPM picture"
+      :empty_line(line) => "line {line} is empty"
       :uneven_line(line, width, height) =>
         "the drawing isn't square: it's {height} high, but line {line} is {width} wide"
       :control_character(line) => "line {line} has a tab or another control character"
@@ -112,7 +114,12 @@ fn decode_text(file: [u8]) -> Picture {
 
     check_letters(line, y + 1, edit checked)
     width = line.char_count()
-    if width != side { fail Problem.uneven_line(y + 1, width, side) }
+    if width != side {
+      // An empty line adds to the height, which makes the sound lines look too short.
+      if lines.find_where(other => other.is_empty()) is some(at) { fail Problem.empty_line(at + 1) }
+      fail Problem.uneven_line(y + 1, width, side)
+    }
+
     add_letters(edit levels, line, proof_only(y * side))
   }
 
