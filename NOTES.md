@@ -1,10 +1,7 @@
 # Notes
 
 ## Open questions
-- The ticket doesn't say what happens if `--colors` gives one color to two characters of the drawing,
-  as in `#=black,o=000000`. They can't both have it without becoming one, which rule 6 forbids, and
-  changing either would break rule 8. So that film is refused with exit 2. Should a visitor be allowed
-  to merge colors on purpose?
+None.
 
 ## Rules that must always hold
 1. Kneading never changes how many pixels of each color my drawing has.
@@ -29,7 +26,8 @@
 - Drawings are squares of text or PPM pictures, and PNG isn't read. A side is at most 32,768.
 - A pixel of text is one code point.
 - `show`, `chart` and `compare` hold every round until they print, so they refuse more than a million,
-  or than fit in about a gigabyte. One round is always allowed.
+  or than would fit in a gigabyte by a rough count, which can let through about 3 GB. One round is
+  always allowed.
 - A P3 file needs no blank after its last number.
 - If the side is odd, the bottom row has no partner to be stretched with. `fold` and `stack` put it
   between the two layers as it is.
@@ -44,7 +42,8 @@
   A line of spaces isn't empty. A bad character is named instead if it's in or above the first line
   whose width isn't the text's height.
 - A character that's invisible or joins its neighbor is refused: a loose accent, a skin tone, half of
-  a flag, or the selector that makes a heart red.
+  a flag, or the selector that makes a heart red. But the soft hyphen and the Hangul fillers U+3164
+  and U+FFA0 are accepted.
 - A drawing that's saved again while it's being read is read afresh, and refused if that keeps
   happening. The change is seen by the file's size and time, so a write already under way is missed.
 - If every region is even before kneading, as in a drawing of one color, there's no verdict.
@@ -69,6 +68,8 @@
 - A character that `--colors` doesn't list keeps its usual color, unless that's taken. Then it gets the
   first that's free, commonest character first. A chosen color takes itself, and any of the ten named
   ones that's less than 50 from it in every channel. Two chosen colors may be as close as you like.
+- One color for two characters that are both in the drawing, as in `#=black,o=000000`, is refused with
+  exit 2.
 - An entry whose character isn't in the drawing takes no color and clashes with none, but it still has
   to be sound. One whose character no drawing can have, such as a tab, is malformed.
 - Nothing in a list of colors is trimmed, and it can't end with a comma. If `--colors` is given twice,
@@ -77,6 +78,8 @@
   the fast-forward mark. That mark is only on the first frame after a skip.
 - A film's frames last 0.4 seconds. The first, the last and those on either side of a skip last 2.
 - `film -o /dev/stdout` prints its count on standard error, so that it doesn't end up in the film.
+  So does `-o /dev/fd/1`. A film that's saved through any other link to standard output is followed
+  by its count.
 - A command that a signal ends prints no message, and `film` no count, even if `--out` was saved. What
   has already gone to a pipe or a device stays there. A signal that was ignored at the start, as
   under `nohup`, stays ignored.

@@ -22,8 +22,9 @@ up to 8 bits a channel). `-` reads standard input. The exit code is 1 for a draw
 read, 2 for a wrong recipe or option, 3 if output was lost, and 102 if a drawing is too large for
 the machine's memory.
 
-`run` takes any number of rounds. `show`, `chart` and `compare` take up to 1,000,000, or fewer if
-the frames are large or the grid is fine. They refuse more, and say what the limit is.
+`run` takes any number of rounds, however many digits it has. `show`, `chart` and `compare` take up to
+1,000,000, or fewer if the frames are large or the grid is fine. They refuse more, and say what the
+limit is. Within it, the rounds can still take about 3 GB of memory.
 
 `--out` is saved whole or not at all, by way of a hidden file beside it, such as `.cat.png.….saving~`.
 After one Ctrl-C, or a signal to terminate or hang up, `run` and `film` remove that file, and end by
@@ -79,8 +80,9 @@ Each entry is one character, then `=`, then a color. The character may be any th
 even a space, a comma or `=`. A color is six hexadecimal digits in either case, or one of `white`,
 `black`, `red`, `blue`, `yellow`, `green`, `magenta`, `cyan`, `orange` and `gray`.
 
-- A character that you don't list keeps its usual color. If you chose that color for another, or one
-  very like it, the character gets a free one.
+- A character that you don't list keeps its usual color. If you chose that color for another, the
+  character gets a free one. The ten named colors also give way to a chosen one that's very like them,
+  but no others do. So with more than ten characters, an unlisted one may look like a listed one.
 - A listed character that isn't in the drawing is ignored, so one list can serve all day.
 - A malformed or empty list, an unknown color, a character that's listed twice and `--colors` with a
   PPM are refused with exit 2, and nothing is saved.
@@ -118,6 +120,8 @@ Proved:
   home, however large. The search is proved to find only true cycles, and none twice. That it missed
   none is checked on every call, by adding up their lengths, and it panics if they fall short. Which
   of `compare`'s two counts is under which heading is only tested.
+- **Long counts.** The parser for `run --rounds` reads the digits of any count as that count, however
+  long. That the command line reaches it whole is only tested.
 - **The lookalike.** The round at which `predict` says that the drawing reappears is the first that
   looks the same. That `compare` prints it too is only tested.
 - **The measure.** Each round's evenness and mixed regions are those of the measure above
@@ -161,7 +165,8 @@ Only tested:
 - That the search does find every cycle. Its table of cycles, the lookalike's round and the jumps are
   also compared with those of src/plain_cycles.stet, a simple version that the commands don't use.
 
-The lemmas are in src/proofs/. slow/largest.sh tries the largest picture, and isn't run by the gate.
+The lemmas are in src/proofs/. The gate doesn't run slow/largest.sh, which tries the largest picture,
+or slow/interrupt.py, which interrupts films of very long recipes.
 
 ## Speed
 
@@ -181,7 +186,8 @@ These times are for `fold,cut:1/3,flip` on a painting, on four cores of a Xeon w
 
 They leave out the time that a disk takes to store `run`'s picture. Text, and a picture that comes
 through a pipe, are read whole on one core. `predict` can take several times as long on a page that's
-nearly blank, since it has to search the cycles for the paint.
+nearly blank, since it has to search the cycles for the paint. Some recipes take far more memory: on
+the largest picture, `predict` with `flip,flip` has taken 9.3 GB.
 
 `film` compresses on one core. The sample cat takes 20 ms and under 100 KB. A painting of 4,096 on a
 side takes 5 s, or 35 s with `--rounds 100`, and 150 MB of memory either way. `show --return` keeps a

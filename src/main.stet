@@ -119,7 +119,8 @@ fn ChartOptions.measure_for(self, side: Side) -> Measure {
   Measure { tracer: @measure, grid, tolerance: @tolerance }
 }
 
-// `show`, `chart` and `compare` hold every round until they print, so they limit the rounds.
+// `show`, `chart` and `compare` hold every round until they print, so they limit the rounds. Their
+// estimates are rough, and what's really held can be three times as much.
 const most_rounds = 1_000_000
 const most_bytes_held = 1 << 30
 
