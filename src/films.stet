@@ -158,6 +158,7 @@ fn knead_round<E>(take canvas: Canvas, recipe: [Step], add: fn([u8]) fails E) ->
   spec start = canvas
   var done = 0
   while done < recipe.size {
+    // The canvas has had just the steps before `done`.
     invariant 0 <= done <= recipe.size
       and is_kneading_of(canvas, start, recipe[..done], 1, :forward)
 
