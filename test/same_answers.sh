@@ -1,7 +1,7 @@
 #!/bin/sh
 # Checks every command on pictures that are large enough for all cores and whole vectors. The
 # checksums are of what the program printed before it was tuned, when it kneaded 32-bit pixels on one
-# core and followed the cycles through a table.
+# core and followed the cycles through a table, but with today's words for a chart that loops.
 set -eu
 
 digits() { seq 1 99999999 | head -c "$1"; }
@@ -48,7 +48,7 @@ check() {
   [ "$actual" = "$3" ] || { echo "$1 $side: expected $3, but got $actual"; exit 1; }
 }
 
-check painting 1080 '461835868 42086683'
-check painting 1024 '3830476251 37841575'
+check painting 1080 '2344438386 42086711'
+check painting 1024 '2148567880 37841582'
 check photograph 1101 '328824883 43734403'
 check poster 641 '3818328467 14886789'
