@@ -18,9 +18,9 @@ predicts when it will come back. It always does, because every step only rearran
     tmp/knead run tmp/mixed.txt fold,cut:1/3 -n 20 --backward
 
 A drawing is a square of text, where each character is a color, or a square PPM picture (P3 or P6,
-up to 8 bits a channel). `-` reads standard input. The exit code is 1 for a drawing that can't be
-read, 2 for a wrong recipe or option, 3 if output was lost, and 102 if a drawing is too large for
-the machine's memory.
+up to 8 bits a channel). PNG isn't read, and a side is at most 32,768. `-` reads standard input. The
+exit code is 1 for a drawing that can't be read, 2 for a wrong recipe or option, 3 if output was lost,
+and 102 if a drawing is too large for the machine's memory.
 
 `run` takes any number of rounds, however many digits it has. `show`, `chart` and `compare` take up to
 1,000,000, or fewer if the frames are large or the grid is fine. They refuse more, and say what the
