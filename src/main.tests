@@ -33,6 +33,14 @@ test "run kneads a drawing, and --backward restores it" with scenarios {
   })
 }
 
+test "run undoes a recipe with spaces in it, on an odd side with CR LF" with scenarios {
+  mixed = "dajcv\r\nmgtih\r\nfupnw\r\neqxsr\r\nklboy\r\n"
+  with_tool(() => {
+    expect run_command("run - 'stack, cut:2/5 turn,fold' -n 3 --backward", input: mixed)
+      == printed("abcde\nfghij\nklmno\npqrst\nuvwxy")
+  })
+}
+
 test "a large picture is read in bands, and written as it was" with scenarios {
   // With 300, each band has a palette, but there are too many colors for the whole to have one.
   (side, colors) = (210, each(2, 17, 300, 44_100))
@@ -185,6 +193,16 @@ test "an empty line is named, and no sound line is blamed" with scenarios {
   })
 }
 
+test "a wrong recipe is named before an empty line, and that before a later tab" with scenarios {
+  with_tool(() => {
+    write_file("bad.txt", "ab\ncd\ne\t\n\n")
+    expect run_command("run bad.txt fold") == refusal(1, "bad.txt: line 4 is empty")
+
+    outcome = run_command("run bad.txt fold,knit")
+    expect (outcome.exit_code, outcome.stdout) == (2, "") and outcome.stderr.contains("knit")
+  })
+}
+
 test "an accent isn't kneaded off its letter, and a square of hearts isn't called uneven"
     with scenarios {
   drawing = each("e\u{301}a\nabc\nabc\n", "❤\u{fe0f}⬛\n⬛❤\u{fe0f}\n")
@@ -216,6 +234,35 @@ test "predict tells every pixel's return from the drawing's" with scenarios {
   })
 }
 
+// A blank page with a dot in the fourth column of its third row.
+fn dot_on_page(side: Int) -> Text {
+  blank = ".".repeat(side) + "\n"
+  blank.repeat(2) + "...#{blank[4..]}" + blank.repeat(side - 3)
+}
+
+test "predict lists the longest cycles, and says how long the wait would be" with scenarios {
+  with_tool(() => {
+    expect run_command("predict - fold", input: dot_on_page(12)) == printed("""
+      Recipe fold on 12 x 12 pixels
+
+      cycle length      cycles
+                40           1
+                23           1
+                17           1
+                13           1
+                12           1
+                11           1
+                 7           2
+                 5           1
+      and 3 shorter lengths
+
+      Every pixel is first home after 46966920 rounds.
+      At a round a second, that's at least 1 year.
+      The drawing reappears after 40 rounds, with pixels of one color swapped.
+      """)
+  })
+}
+
 test "chart judges by the measure that's chosen" with scenarios {
   checkers = "#.#.\n.#.#\n#.#.\n.#.#\n"
   (arguments, verdict) = each(
@@ -234,6 +281,28 @@ test "chart judges by the measure that's chosen" with scenarios {
 
   with_tool(() => {
     expect run_command("chart - {arguments}", input: checkers).stdout.contains("\n{verdict}")
+  })
+}
+
+test "chart maps the regions of a grid that doesn't divide the side" with scenarios {
+  drawing = "###....\n".repeat(7)
+  with_tool(() => {
+    expect run_command("chart - stack --grid 3 --tolerance 25 -n 2", input: drawing) == printed("""
+      Spread of colors over 3 x 3 regions of a 7 x 7 drawing
+      A region is unmixed if it's more than 25% uneven.
+
+      round  stack                                              even unmixed
+          0  ████████████▌·····································  25%       6
+          1  ███████████·······································  22%       8
+          2  █████████████████████████·························  50%       5
+
+      UNMIXED: at best, in round 2, it leaves 5 of 9 regions unmixed.
+          # # #
+          + # .
+          . . .
+      (. mixed, + mixed only in other rounds, # mixed in no round)
+      That covers 2 rounds. More might still mix it.
+      """)
   })
 }
 
@@ -298,6 +367,39 @@ test "compare sets folding beside stacking" with scenarios {
 
     expect run_command("compare letters turn")
       == refusal(2, "the recipe has no fold or stack to compare")
+  })
+}
+
+test "compare says which mixes sooner" with scenarios {
+  (halves, options) = ("######......\n".repeat(12), "--grid 3 --tolerance 25 -n 6")
+  with_tool(() => {
+    expect run_command("compare - stack,cut:1/3 {options}", input: halves) == printed("""
+      Spread of colors over 3 x 3 regions of a 12 x 12 drawing
+      A region is unmixed if it's more than 25% uneven.
+
+      round  folding           even unmixed       stacking          even unmixed
+          0  █████▌···········  33%       6       █████▌···········  33%       6
+          1  █████▌···········  33%       6       █████▌···········  33%       6
+          2  █████▌···········  33%       9       ███████████▏·····  66%       6
+          3  ███████████▏·····  66%       3       ██████████████···  83%       0
+          4  ██████████████···  83%       0       ███████████████▍·  91%       0
+          5  ███████████████▍·  91%       0       █████████████▌···  80%       2
+          6  ███████████▋·····  69%       6       ██████████████···  83%       1
+
+      Folding (fold,cut:1/3)
+      MIXED: all regions are first mixed in round 4, and are so in 2 of 6 rounds.
+      Every pixel is first home after 2280 rounds.
+      At a round a second, that's at least 38 minutes.
+      The drawing doesn't reappear any sooner.
+
+      Stacking (stack,cut:1/3)
+      MIXED: all regions are first mixed in round 3, and are so in 2 of 6 rounds.
+      Every pixel is first home after 240240 rounds.
+      At a round a second, that's at least 2 days.
+      The drawing doesn't reappear any sooner.
+
+      Stacking mixes 1 round sooner.
+      """)
   })
 }
 
@@ -425,6 +527,18 @@ test "show draws each round" with scenarios {
       efgh     kolp
       ijkl     aebf
       mnop     imjn
+      """)
+  })
+}
+
+test "show widens the narrow characters of a drawing that has a wide one" with scenarios {
+  with_tool(() => {
+    expect run_command("show - fold -n 2", input: "🟥🟥..\n🟥...\n....\n...o\n") == printed("""
+      round 0   round 1   round 2
+      🟥🟥. .   o . . .   . . . 🟥
+      🟥. . .   . . . .   . . . .
+      . . . .   🟥🟥🟥.   o . . .
+      . . . o   . . . .   🟥. 🟥.
       """)
   })
 }
@@ -575,6 +689,7 @@ test "show --return counts down to a home that's far off" with scenarios {
 test "the limit on rounds counts both parts" with scenarios {
   (input, limit) = each(
     (letter_f, 335_544),
+    (dot_on_page(24), 233_016),
     ("P6 20 20 255\n" + "a".repeat(3 * 20 * 20), 20_971),
     (letters, 1_000_000),
   )
