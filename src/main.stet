@@ -7,10 +7,10 @@ import sockets
 import system
 import tasks
 import terminal
-import unix { SignalKind }
 import ./charts
 import ./color_lists
 import ./cycles { Cycles }
+import ./failures { Failure }
 import ./films { Film }
 import ./filmstrip
 import ./geometry { Side, is_first_return }
@@ -21,6 +21,7 @@ import ./mixing { Measure }
 import ./pictures { Picture }
 import ./predictions { announces_return }
 import ./recipes { Direction, Step }
+import ./round_limits
 import ./schedules { Schedule }
 import ./sources
 
@@ -115,57 +116,9 @@ fn ChartOptions.measure_for(self, side: Side) -> Measure {
     fail Failure.bad_request("--grid can be at most the drawing's side, {side}")
   }
 
-  check_rounds(@rounds, grid * grid)
+  round_limits.check_from_start(@rounds, grid * grid)
   Measure { tracer: @measure, grid, tolerance: @tolerance }
 }
-
-// `show`, `chart` and `compare` hold every round until they print, so they limit the rounds. Their
-// estimates are rough, and what's really held can be three times as much.
-const most_rounds = 1_000_000
-const most_bytes_held = 1 << 30
-
-fn check_rounds(rounds: Size, bytes_per_round: Int) {
-  require bytes_per_round > 0
-
-  claim fails
-    == (rounds > most_rounds or (rounds > 1 and rounds * bytes_per_round > most_bytes_held))
-
-  refuse_above(rounds_that_fit(bytes_per_round), rounds)
-}
-
-// The two parts of `show --return` share the limit, unless the whole way home is within it.
-fn check_rounds_to(home: Nat, rounds: Size, bytes_per_round: Int) {
-  require bytes_per_round > 0
-
-  // Unless it's the one round that's always allowed, what's held is within both limits.
-  spec held = min(home.value(), 2 * rounds)
-  claim if succeeds and rounds > 1 and held > 1 {
-    held <= most_rounds and held * bytes_per_round <= most_bytes_held
-  }
-
-  claim if 2 * rounds <= most_rounds and 2 * rounds * bytes_per_round <= most_bytes_held {
-    succeeds
-  }
-
-  limit = rounds_that_fit(bytes_per_round)
-  is_near = home.compare(Nat.from_u64(u64(limit))) <= 0
-  refuse_above(if is_near { limit } else { max(limit / 2, 1) }, rounds)
-}
-
-fn rounds_that_fit(bytes_per_round: Int) -> Int {
-  require bytes_per_round > 0
-
-  (most_bytes_held / bytes_per_round).clamp(1, most_rounds)
-}
-
-fn refuse_above(limit: Int, rounds: Size) {
-  if rounds > limit {
-    fail Failure.bad_request("--rounds can be at most {limit} here")
-  }
-}
-
-// The ways that a command can fail. Each Text is the message for the user.
-type Failure = bad_request(Text) | bad_drawing(Text) | output_lost(Text) | interrupted(SignalKind)
 
 fn read_recipe(text: Str) -> List<Step> {
   recipes.parse(text) catch e { fail Failure.bad_request("{e}") }
@@ -259,10 +212,10 @@ fn show(drawing: cli.FileOrDash, recipe: [Step], options: ShowOptions) {
   frame_bytes = filmstrip.frame_bytes(picture, display)
   if options.with_return {
     home = Cycles.of(recipe, picture.canvas.side).return_count()
-    check_rounds_to(home, options.rounds, frame_bytes)
+    round_limits.check_at_both_ends(home, options.rounds, frame_bytes)
     write(filmstrip.draw_return(picture, recipe, Schedule(home, options.rounds), display))
   } else {
-    check_rounds(options.rounds, frame_bytes)
+    round_limits.check_from_start(options.rounds, frame_bytes)
     write(filmstrip.draw(picture, recipe, options.rounds, display))
   }
 }
