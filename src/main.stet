@@ -1,11 +1,10 @@
-// The command line. Only this module writes anything, and only `sources` reads.
+// The command line: each command's options, and what it does. Only `sources` reads a file, and only
+// `outputs` saves one.
 import big { Nat }
 import cli
 import cores
 import io
-import sockets
 import system
-import tasks
 import terminal
 import ./charts
 import ./color_lists
@@ -18,12 +17,16 @@ import ./inks { Choices }
 import ./jumps
 import ./kneadings { is_kneading_of }
 import ./mixing { Measure }
+import ./outputs { Target }
 import ./pictures { Picture }
 import ./predictions { announces_return }
 import ./recipes { Direction, Step }
 import ./round_limits
 import ./schedules { Schedule }
 import ./sources
+
+// Nothing else writes a file, so nothing else can leave a part of one.
+claim never uses files except [files.read, Target.save]
 
 // Kneads a square drawing like dough, and predicts when it will come back.
 //
@@ -142,55 +145,11 @@ fn read_drawing(source: cli.FileOrDash, out: cli.File? = none) -> Picture {
   }
 
   (contents, stat) = sources.read(source.path()) catch e { fail Failure.bad_drawing("{e}") }
-  if stat is some(drawing) and out is some(file) { refuse_to_overwrite(drawing, file) }
+  if stat is some(drawing) and out is some(file) { Target(file).refuse_to_overwrite(drawing) }
   match take contents {
     :decoded(picture) => picture
     :bytes(bytes) => pictures.decode(bytes) catch e { fail Failure.bad_drawing("{source}: {e}") }
   }
-}
-
-fn refuse_to_overwrite(drawing: io.Stat, out: cli.File) {
-  existing = io.stat(out.path()) catch e { fail Failure.output_lost("{e}") }
-  if existing is some(stat) and stat.is_same_file(drawing) {
-    fail Failure.bad_request("--out would overwrite the drawing")
-  }
-}
-
-fn write(output: [u8]) { save_or_print(none, add => add(output)) }
-
-// Nothing else writes a file, so nothing else can leave a part of one.
-claim never uses files except [files.read, save_or_print]
-
-fn save_or_print(out: Path?, fill: fn(fn([u8]) fails io.Error) fails io.Error) {
-  if out is some(path) and not is_stream(path) { return save(path, fill) }
-  io.save_or_print(out, fill) catch e { fail Failure.output_lost("{e}") }
-}
-
-// A pipe or a device has no partial file, and a write that's stuck on one would hold up a signal.
-fn is_stream(path: Path) -> Bool {
-  existing = io.stat(path) catch _ { return false }  // The save will say what's wrong.
-  existing is some(stat) and stat.kind is not :file
-}
-
-// How long a save has to remove its partial file, before a signal ends the program anyway.
-const time_to_clean_up = 5s
-
-// A signal makes the save fail, which removes its partial file. It's only noticed when `fill` calls
-// `add`, so `fill` mustn't work for long between calls.
-fn save(path: Path, fill: fn(fn([u8]) fails io.Error) fails io.Error) {
-  (problem, received) = sockets.until_signal([:int, :term, :hup], time_to_clean_up, () => {
-    io.save_or_print(path, add => fill(piece => {
-      if not tasks.yield_now() { fail io.error(path, :canceled) }
-      add(piece)
-    })) catch e {
-      return some(e)
-    }
-
-    none
-  })
-
-  if received is some(signal) { fail Failure.interrupted(signal) }
-  if problem is some(e) { fail Failure.output_lost("{e}") }
 }
 
 // The schedule has the rounds that were asked for, and ends when every pixel is first home.
@@ -213,10 +172,10 @@ fn show(drawing: cli.FileOrDash, recipe: [Step], options: ShowOptions) {
   if options.with_return {
     home = Cycles.of(recipe, picture.canvas.side).return_count()
     round_limits.check_at_both_ends(home, options.rounds, frame_bytes)
-    write(filmstrip.draw_return(picture, recipe, Schedule(home, options.rounds), display))
+    outputs.print(filmstrip.draw_return(picture, recipe, Schedule(home, options.rounds), display))
   } else {
     round_limits.check_from_start(options.rounds, frame_bytes)
-    write(filmstrip.draw(picture, recipe, options.rounds, display))
+    outputs.print(filmstrip.draw(picture, recipe, options.rounds, display))
   }
 }
 
@@ -242,14 +201,11 @@ fn film(drawing: cli.FileOrDash, recipe: [Step], options: FilmOptions) {
   colored = inks.recolor(picture, choices) catch e { fail Failure.bad_request("{e}") }
   schedule = Schedule(Cycles.of(recipe, side).return_count(), options.rounds)
   reel = Film(colored, recipe, schedule, scale)
-  save_or_print(options.out.path(), add => reel.write(add))
 
-  count = "{schedule.frame_count()} frames, {schedule.skip_text()}"
-  if is_standard_output(options.out) { io.print_error(count) } else { write("{count}\n") }
+  target = Target(options.out)
+  target.save(add => reel.write(add))
+  target.print_summary("{schedule.frame_count()} frames, {schedule.skip_text()}")
 }
-
-// `io.save_or_print` prints for these names, so anything else that's printed would join the film.
-fn is_standard_output(out: cli.File) -> Bool { out.text() is "/dev/stdout" | "/dev/fd/1" }
 
 fn run(drawing: cli.FileOrDash, recipe: [Step], options: RunOptions) {
   // What's written is the drawing that was read, kneaded as the options ask.
@@ -273,11 +229,14 @@ fn run(drawing: cli.FileOrDash, recipe: [Step], options: RunOptions) {
     canvas: jumps.knead_far(canvas, recipe, options.rounds.number, direction),
   }
 
-  save_or_print(options.out?.path(), add => pictures.write(kneaded, add))
+  match options.out {
+    some(file) => Target(file).save(add => pictures.write(kneaded, add))
+    none => outputs.print_pieces(add => pictures.write(kneaded, add))
+  }
 }
 
 fn predict(drawing: cli.FileOrDash, recipe: [Step]) {
-  claim before write(text) {
+  claim before outputs.print(text) {
     any read_drawing(_, _) returned picture {
       announces_return(text, recipe, picture.canvas.side)
         and any predictions.report(dough, steps) returned report {
@@ -286,12 +245,12 @@ fn predict(drawing: cli.FileOrDash, recipe: [Step]) {
     }
   }
 
-  write(predictions.report(read_drawing(drawing).canvas, recipe))
+  outputs.print(predictions.report(read_drawing(drawing).canvas, recipe))
 }
 
 fn chart(drawing: cli.FileOrDash, recipe: [Step], options: ChartOptions) {
   // What's printed is the chart of the drawing that was read, as the options ask for it.
-  claim before write(text) {
+  claim before outputs.print(text) {
     any read_drawing(_, _) returned picture {
       any ChartOptions.measure_for(asked, _) returned measure {
         any charts.chart(dough, steps, rounds, used) returned report {
@@ -304,11 +263,11 @@ fn chart(drawing: cli.FileOrDash, recipe: [Step], options: ChartOptions) {
   }
 
   canvas = read_drawing(drawing).canvas
-  write(charts.chart(canvas, recipe, options.rounds, options.measure_for(canvas.side)))
+  outputs.print(charts.chart(canvas, recipe, options.rounds, options.measure_for(canvas.side)))
 }
 
 fn compare(drawing: cli.FileOrDash, recipe: [Step], options: ChartOptions) {
-  claim before write(text) {
+  claim before outputs.print(text) {
     any read_drawing(_, _) returned picture {
       announces_return(text, recipes.layered_by(recipe, :fold), picture.canvas.side)
         and announces_return(text, recipes.layered_by(recipe, :stack), picture.canvas.side)
@@ -320,7 +279,7 @@ fn compare(drawing: cli.FileOrDash, recipe: [Step], options: ChartOptions) {
   }
 
   canvas = read_drawing(drawing).canvas
-  write(charts.comparison(canvas, recipe, options.rounds, options.measure_for(canvas.side)))
+  outputs.print(charts.comparison(canvas, recipe, options.rounds, options.measure_for(canvas.side)))
 }
 
 fn perform(command: Command) {
