@@ -97,9 +97,9 @@ pub fn Film.new(
   Film { drawing, recipe, schedule, scale, closing }
 }
 
-// Passes the film to `add` a piece at a time, and never works for long between pieces, so that
-// `add` can stop it by failing.
-pub fn Film.write<E: Copy>(self, add: fn([u8]) fails E) {
+// Passes the film to `add` a piece at a time. It never works for long without calling `add` or
+// `stop_if_asked`, and either can stop it by failing.
+pub fn Film.write<E: Copy>(self, add: fn([u8]) fails E, stop_if_asked: fn() fails E) {
   // The frames are the schedule's rounds, in order, and none is left out.
   claim before apng.Writer.add_frame(writer, rows, _, _) {
     number = @schedule.frame_count() - writer.frames_left
@@ -132,7 +132,7 @@ pub fn Film.write<E: Copy>(self, add: fn([u8]) fails E) {
 
       if step > 0 {
         spec before = canvas
-        canvas = knead_round(canvas, @recipe, add)
+        canvas = knead_round(canvas, @recipe, stop_if_asked)
         proof one_more_round(@drawing, before, canvas, @recipe, part.first.value() + step - 1)
       }
 
@@ -151,8 +151,8 @@ pub fn Film.write<E: Copy>(self, add: fn([u8]) fails E) {
 // On the widest film, this many steps take well under a second.
 const steps_at_once = 128
 
-// Passes `add` an empty piece every so often, since a recipe can have thousands of steps.
-fn knead_round<E>(take canvas: Canvas, recipe: [Step], add: fn([u8]) fails E) -> Canvas {
+// Calls `stop_if_asked` every so often, since a recipe can have thousands of steps.
+fn knead_round<E>(take canvas: Canvas, recipe: [Step], stop_if_asked: fn() fails E) -> Canvas {
   claim if succeeds { is_kneading_of(result, old canvas, recipe, 1, :forward) }
 
   spec start = canvas
@@ -162,7 +162,7 @@ fn knead_round<E>(take canvas: Canvas, recipe: [Step], add: fn([u8]) fails E) ->
     invariant 0 <= done <= recipe.size
       and is_kneading_of(canvas, start, recipe[..done], 1, :forward)
 
-    add([])
+    stop_if_asked()
     end = min(done + steps_at_once, recipe.size)
     spec before = canvas
     canvas = jumps.knead(canvas, recipe[done..end], 1, :forward)

@@ -19,8 +19,8 @@ test "a round of a long recipe is kneaded in several goes, with a chance to stop
   (steps, goes) = each((1, 1), (128, 1), (129, 2), (300, 3))
   recipe = List.filled_by(steps, at => [Step.fold, :turn, :stack, :flip, :fold][at % 5])
   dough = Dough.numbered(7)
-  var pieces = List<List<u8>>()
-  kneaded = knead_round(Canvas.of(dough), recipe, piece => pieces.push(copy piece))
+  var chances = 0
+  kneaded = knead_round(Canvas.of(dough), recipe, () => { chances += 1 })
   expect kneaded.dough() == plain_kneading.knead(dough, recipe, 1)
-  expect pieces == List.filled(goes, List<u8>())
+  expect chances == goes
 }

@@ -181,7 +181,7 @@ fn show(drawing: cli.FileOrDash, recipe: [Step], options: ShowOptions) {
 
 fn film(drawing: cli.FileOrDash, recipe: [Step], options: FilmOptions) {
   // What's filmed is the drawing that was read, as the options ask for it.
-  claim before Film.write(filmed, _) {
+  claim before Film.write(filmed, _, _) {
     any read_drawing(_, _) returned picture {
       filmed.recipe == recipe
         and is_way_home(filmed.schedule, recipe, picture.canvas.side, options.rounds)
@@ -203,7 +203,7 @@ fn film(drawing: cli.FileOrDash, recipe: [Step], options: FilmOptions) {
   reel = Film(colored, recipe, schedule, scale)
 
   target = Target(options.out)
-  target.save(add => reel.write(add))
+  target.save(add => reel.write(add, () => target.stop_if_signaled()))
   target.print_summary("{schedule.frame_count()} frames, {schedule.skip_text()}")
 }
 

@@ -43,7 +43,7 @@ pub fn Target.refuse_to_overwrite(self, drawing: io.Stat) {
 const time_to_clean_up = 5s
 
 // A signal makes the save fail, which removes its partial file. It's only noticed when `fill` calls
-// `add`, so `fill` mustn't work for long between calls.
+// `add` or `stop_if_signaled`, so `fill` mustn't work for long between those calls.
 pub fn Target.save(self, fill: fn(fn([u8]) fails io.Error) fails io.Error) {
   // A stream has no partial file, and a write that's stuck on one would hold up a signal.
   if @occupant is :stream(_) {
@@ -53,7 +53,7 @@ pub fn Target.save(self, fill: fn(fn([u8]) fails io.Error) fails io.Error) {
 
   (problem, received) = sockets.until_signal([:int, :term, :hup], time_to_clean_up, () => {
     io.save_or_print(@path, add => fill(piece => {
-      if not tasks.yield_now() { fail io.error(@path, :canceled) }
+      @stop_if_signaled()
       add(piece)
     })) catch e {
       return some(e)
@@ -64,6 +64,11 @@ pub fn Target.save(self, fill: fn(fn([u8]) fails io.Error) fails io.Error) {
 
   if received is some(signal) { fail Failure.interrupted(signal) }
   if problem is some(e) { fail Failure.output_lost("{e}") }
+}
+
+// Fails if a signal has come during the save.
+pub fn Target.stop_if_signaled(self) {
+  if not tasks.yield_now() { fail io.error(@path, :canceled) }
 }
 
 // Prints a line about what was saved, where it can't become a part of it.
