@@ -50,6 +50,10 @@ const usual_duration = 400ms
 // For the frames at each end of a part: the first, the last, and those on either side of a skip.
 const long_duration = 2s
 
+fn duration_of(part: Part, step: Int) -> Duration {
+  if step == 0 or step == part.rounds { long_duration } else { usual_duration }
+}
+
 // The frame starts with the drawing after these rounds, where each pixel is a block.
 spec fn shows(
   rows: [List<u8>],
@@ -72,18 +76,20 @@ spec fn shows(
   }
 }
 
-// The drawing has the colors that it's filmed in. `closing` is how it starts the schedule's last
-// part. That can take long to work out, so it's done before anything is written.
+// The drawing has the colors that it's filmed in. If the schedule skips rounds, `after_skip` is the
+// drawing in the first round after them. That can take long to work out, and can't be stopped, so
+// it's done before anything is written.
 pub type Film {
   pub readonly drawing: Canvas,
   pub readonly recipe: List<Step>,
   pub readonly schedule: Schedule,
   pub readonly scale: Scale,
-  closing: Canvas,
+  after_skip: Canvas?,
 }
-  claim is_kneading_of(@closing, @drawing, @recipe, last_part(@schedule).first.value(), :forward)
-
-fn last_part(schedule: Schedule) -> Part { schedule.parts[schedule.parts.size - 1] }
+  claim if @schedule.parts.get(1) is some(part) {
+    @after_skip is some(canvas)
+      and is_kneading_of(canvas, @drawing, @recipe, part.first.value(), :forward)
+  }
 
 pub fn Film.new(
   take drawing: Canvas,
@@ -93,8 +99,19 @@ pub fn Film.new(
 ) -> Film {
   proved require are_all_home(recipe, drawing.side, schedule.home())
 
-  closing = last_part(schedule).start(drawing, recipe)
-  Film { drawing, recipe, schedule, scale, closing }
+  after_skip = schedule.parts.get(1).map(part => part.start(drawing, recipe))
+  Film { drawing, recipe, schedule, scale, after_skip }
+}
+
+// The canvas is the drawing as it is `step` rounds into the part.
+spec fn Film.is_at(self, canvas: Canvas, part: Part, step: Int) -> Bool {
+  opaque
+
+  step >= 0 and is_kneading_of(canvas, @drawing, @recipe, part.first.value() + step, :forward)
+}
+
+spec fn Film.frames_written(self, writer: apng.Writer) -> Int {
+  @schedule.frames_before(@schedule.parts.size) - writer.frames_left
 }
 
 // Passes the film to `add` a piece at a time. It never works for long without calling `add` or
@@ -113,39 +130,68 @@ pub fn Film.write<E: Copy>(self, add: fn([u8]) fails E, stop_if_asked: fn() fail
   strip = Strip { width, longest_label: schedules.longest(labels) }
   height = width + strip.height()
   var writer = apng.Writer.start(u32(width), u32(height), @schedule.frame_count(), add)
-  for number, part in @schedule.parts {
-    invariant @schedule.frame_count() - writer.frames_left == @schedule.frames_before(number)
+  for number in 0..@schedule.parts.size {
+    invariant @frames_written(writer) == @schedule.frames_before(number)
     invariant apng.Writer.add_frame.calls.size == @schedule.frames_before(number)
 
-    var canvas = if part.follows_skip() { @closing } else { @drawing }
-    for step, label in part.labels() {
-      invariant @schedule.frame_count() - writer.frames_left
-        == @schedule.frames_before(number) + step
-      invariant apng.Writer.add_frame.calls.size == @schedule.frames_before(number) + step
-      invariant is_kneading_of(
-        canvas,
-        @drawing,
-        @recipe,
-        part.first.value() + max(step - 1, 0),
-        :forward,
-      )
-
-      if step > 0 {
-        spec before = canvas
-        canvas = knead_round(canvas, @recipe, stop_if_asked)
-        proof one_more_round(@drawing, before, canvas, @recipe, part.first.value() + step - 1)
-      }
-
-      rows = frame(canvas, @scale, strip.draw(label, step == 0 and part.follows_skip()))
-      proof frame_shows_round(rows, @drawing, canvas, @recipe, part.first.value() + step, @scale)
-      duration = if step == 0 or step == part.rounds { long_duration } else { usual_duration }
-
-      // allow(slow-guard): It only looks at the size of each row.
-      writer.add_frame(rows, duration, add)
-    }
+    @write_part(number, strip, edit writer, add, stop_if_asked)
   }
 
   writer.finish(add)
+}
+
+// Adds a frame for each round of the schedule's part that has this number.
+fn Film.write_part<E: Copy>(
+  self,
+  number: Size,
+  strip: Strip,
+  edit writer: apng.Writer,
+  add: fn([u8]) fails E,
+  stop_if_asked: fn() fails E,
+) {
+  proved require number < @schedule.parts.size,
+    @frames_written(writer) == @schedule.frames_before(number)
+
+  claim if succeeds {
+    @frames_written(writer) == @schedule.frames_before(number + 1)
+      and apng.Writer.add_frame.calls.size == @schedule.parts[number].rounds + 1
+  }
+
+  part = @schedule.parts[number]
+  var canvas = @start_of(part)
+  for step, label in part.labels() {
+    invariant @frames_written(writer) == @schedule.frames_before(number) + step
+    invariant apng.Writer.add_frame.calls.size == step
+    invariant @is_at(canvas, part, max(step - 1, 0))
+
+    if step > 0 { canvas = @next_round(canvas, stop_if_asked) }
+    rows = @frame(canvas, strip.draw(label, step == 0 and part.follows_skip()))
+
+    // allow(slow-guard): It only looks at the size of each row.
+    writer.add_frame(rows, duration_of(part, step), add)
+  }
+}
+
+fn Film.start_of(self, part: Part) -> Canvas {
+  claim if @schedule.parts.has(part) { @is_at(result, part, 0) }
+
+  if not part.follows_skip() { return @drawing }
+  @after_skip else panic("a film that skips has the drawing after the skip")
+}
+
+// Wherever the canvas is in the film, this takes it one round further.
+fn Film.next_round<E>(self, take canvas: Canvas, stop_if_asked: fn() fails E) -> Canvas {
+  claim every part: Part {
+    every step: Int {
+      if succeeds and @is_at(old canvas, part, step) { @is_at(result, part, step + 1) }
+    }
+  } by {
+    if succeeds and @is_at(old canvas, part, step) {
+      one_more_round(@drawing, old canvas, result, @recipe, part.first.value() + step)
+    }
+  }
+
+  knead_round(canvas, @recipe, stop_if_asked)
 }
 
 // On the widest film, this many steps take well under a second.
@@ -185,10 +231,21 @@ spec fn starts_with_enlarged(rows: [List<u8>], canvas: Canvas, scale: Scale) -> 
 }
 
 // Returns the enlarged canvas above the strip, as rows of red, green and blue.
-fn frame(canvas: Canvas, scale: Scale, take strip: List<List<u8>>) -> List<List<u8>> {
-  claim starts_with_enlarged(result, canvas, scale)
+fn Film.frame(self, canvas: Canvas, take strip: List<List<u8>>) -> List<List<u8>> {
+  claim starts_with_enlarged(result, canvas, @scale)
+  claim every part: Part {
+    every step: Int {
+      if @is_at(canvas, part, step) {
+        shows(result, @drawing, @recipe, part.first.value() + step, @scale)
+      }
+    }
+  } by {
+    if @is_at(canvas, part, step) {
+      frame_shows_round(result, @drawing, canvas, @recipe, part.first.value() + step, @scale)
+    }
+  }
 
-  var rows = parallel.filled_by(canvas.side * scale, y => enlarged_row(canvas, y / scale, scale))
+  var rows = parallel.filled_by(canvas.side * @scale, y => enlarged_row(canvas, y / @scale, @scale))
   rows.append(strip)
   rows
 }
