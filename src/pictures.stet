@@ -89,9 +89,6 @@ pub fn decode(file: [u8]) -> Picture {
   decode_text(file)
 }
 
-// This would vanish from a file if it were kneaded to the top left corner.
-const byte_order_mark = '\u{feff}'
-
 fn decode_text(file: [u8]) -> Picture {
   claim if succeeds {
     result.format is :text and file.utf8() is some(text) and has_lines(result.canvas, text.lines())
@@ -103,7 +100,9 @@ fn decode_text(file: [u8]) -> Picture {
   if file.count(byte => byte == '\n') > geometry.max_side { fail Problem.too_large }
   lines = text.lines()
   side = checked_side(lines.size)
-  var levels = List<u8>(), checked = Set<Char>()
+  check_lines(lines)
+
+  var levels = List<u8>()
   for y, line in lines {
     invariant every done in 0..y {
       letters = utf8_chars(lines[done])
@@ -112,38 +111,45 @@ fn decode_text(file: [u8]) -> Picture {
       }
     }
 
-    check_letters(line, y + 1, edit checked)
-    width = line.char_count()
-    if width != side {
-      // An empty line adds to the height, which makes the sound lines look too short.
-      if lines.find_where(other => other.is_empty()) is some(at) { fail Problem.empty_line(at + 1) }
-      fail Problem.uneven_line(y + 1, width, side)
-    }
-
     add_letters(edit levels, line, proof_only(y * side))
   }
 
   Picture { format: :text, canvas: Canvas.of_levels(side, levels) }
 }
 
-// `checked` has the letters beyond ASCII that have been seen already, as they're slow to look up.
-fn check_letters(line: Str, line_number: Int, edit checked: Set<Char>) {
-  for letter in line.chars {
-    if letter.is_unsafe_to_print() or letter == byte_order_mark {
-      fail Problem.control_character(line_number)
-    }
+// The refusals are in the order that they win. An empty line adds to the height, which makes the
+// sound lines look too short, so it's blamed before an uneven one.
+fn check_lines(lines: [Str]) {
+  claim if succeeds {
+    every line in lines { utf8_chars(line).size == lines.size }
+  }
 
-    if letter > '~' and checked.add(letter) and not stands_alone(letter) {
-      fail Problem.joining_character(line_number)
+  first_uneven = lines.find_where(line => line.char_count() != lines.size)
+  check_letters(if first_uneven is some(y) { lines[..y + 1] } else { lines })
+  if lines.find_where(line => line.is_empty()) is some(y) { fail Problem.empty_line(y + 1) }
+  if first_uneven is some(y) {
+    fail Problem.uneven_line(y + 1, lines[y].char_count(), lines.size)
+  }
+}
+
+// Letters are slow to look up, so printable ASCII never is, and any other only once.
+fn check_letters(lines: [Str]) {
+  var checked = Set<Char>()
+  for y, line in lines {
+    for letter in line.chars {
+      if letter is ' '..='~' or not checked.add(letter) or can_be_pixel(letter) { continue }
+      if is_control(letter) { fail Problem.control_character(y + 1) }
+      fail Problem.joining_character(y + 1)
     }
   }
 }
 
-pub fn can_be_pixel(letter: Char) -> Bool {
-  var checked = Set<Char>()
-  check_letters("{letter}", 1, edit checked) catch _ { return false }
-  true
-}
+pub fn can_be_pixel(letter: Char) -> Bool { not is_control(letter) and stands_alone(letter) }
+
+// This would vanish from a file if it were kneaded to the top left corner.
+const byte_order_mark = '\u{feff}'
+
+fn is_control(letter: Char) -> Bool { letter.is_unsafe_to_print() or letter == byte_order_mark }
 
 // Kneading can put any two pixels side by side. Whatever joins its neighbor joins itself too.
 fn stands_alone(letter: Char) -> Bool {

@@ -75,6 +75,11 @@ test "an empty line changes no other refusal" {
   expect decode("P3\n\n2 1\n1\n0 0 0  1 1 1\n") fails :not_square(2, 1)
 }
 
+test "a bad character is named only if it's in or above the first uneven line" {
+  expect decode("abc\na\t\nabc\n") fails :control_character(2)
+  expect decode("abc\nab\na\tc\n") fails :uneven_line(2, 2, 3)
+}
+
 test "what's written reads back the same" (side: SmallSide, is_text: Bool) {
   letters = "P36 1#é🥨".char_list()
   pixels = List.filled_by(
@@ -103,6 +108,12 @@ test "wherever they're kneaded to, the characters that are accepted can be seen 
       expect unicode.grapheme_count("{neighbor}{letter}{neighbor}") == 3
       expect unicode.display_width("{neighbor}{letter}") > unicode.display_width("{neighbor}")
     }
+  }
+}
+
+test "a character can be a pixel just if a drawing may have it" (other: Char) {
+  for letter in List.filled_by(256, code => Char(u8(code))) + [other] {
+    expect can_be_pixel(letter) == (refusal_of("a{letter}a\naaa\naaa\n") is none)
   }
 }
 
