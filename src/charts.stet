@@ -96,21 +96,19 @@ fn line(round: Str, columns: [Text]) -> Text {
 
 fn column_title(title: Str, width: Int) -> Text { "{title.pad_end(width)} even unmixed     " }
 
-// Only the drawing is ever "back". The origins can repeat while it's still scrambled.
-table repeat_mark(tracer: Tracer) -> Str {
-  :colors  => "back"
-  :origins => "loop"
-}
+// What a chart says of a round that repeats the start, in that round's line and in the verdict.
+data RepeatWording { mark: Str, verdict: Str }
 
-table repeat_words(tracer: Tracer) -> Str {
-  :colors  => "It's back"
-  :origins => "This chart loops"
+// Only the drawing is ever "back". The origins can repeat while it's still scrambled.
+table repeat_wording(tracer: Tracer) -> RepeatWording {
+  :colors  => RepeatWording { mark: "back", verdict: "It's back" }
+  :origins => RepeatWording { mark: "loop", verdict: "This chart loops" }
 }
 
 fn column(reading: Reading, measure: Measure, width: Int) -> Text {
   evenness = "{reading.evenness}%".pad_start(5)
   unmixed = "{reading.unmixed_count()}".pad_start(7)
-  note = if reading.repeats_start { repeat_mark(measure.tracer) } else { "    " }
+  note = if reading.repeats_start { repeat_wording(measure.tracer).mark } else { "    " }
   "{bar(reading.evenness, width)}{evenness} {unmixed} {note}"
 }
 
@@ -161,7 +159,7 @@ fn unmixed_text(readings: [Reading], best_round: Int, measure: Measure) -> Text 
   text.add("(. mixed, + mixed only in other rounds, # mixed in no round)\n")
   text.add(
     if readings.find_where(reading => reading.repeats_start) is some(period) {
-      "{repeat_words(measure.tracer)} after {rounds_text(period)}, so no more kneading could mix it.\n"
+      "{repeat_wording(measure.tracer).verdict} after {rounds_text(period)}, so no more kneading could mix it.\n"
     } else {
       "That covers {rounds_text(readings.size - 1)}. More might still mix it.\n"
     }
