@@ -1,5 +1,5 @@
-// What it means for planes to have been kneaded, and why that keeps the first two rules. None of
-// this is compiled.
+// What it means for planes to have been kneaded, and why kneading never changes a color's count and
+// can always be undone. None of this is compiled.
 part proofs/kneadings
 
 import ./canvases { Canvas, Plane, Rgb, is_numbered_by }

@@ -135,7 +135,7 @@ fn count_after(words: Str, report: Str) -> Text {
   (rest else panic("the report has no count")).cut(' ').0
 }
 
-test "the first three rules hold through the commands" (
+test "run keeps each color's count, can be undone, and is first home when predict says" (
   side: SmallSide,
   a: Step,
   b: Step,

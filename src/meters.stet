@@ -153,8 +153,8 @@ spec fn Findings.are_of(self, gauge: Gauge, now: Tracing, first: Int, end: Int) 
     }
 }
 
-// Returns a reading that isn't marked as back, and the sum of the scaled surpluses. The arithmetic
-// is exact, so a region that's right at the tolerance is mixed on every machine.
+// Returns a reading whose `repeats_start` is false, and the sum of the scaled surpluses. The
+// arithmetic is exact, so a region that's right at the tolerance is mixed on every machine.
 pub fn Meter.read(edit self, board: Board) -> (Reading, Int) {
   proved require board.side == @gauge().side,
     tracings.of_board(board).is_below(@gauge().colors, board.side)

@@ -132,7 +132,7 @@ fn follow(
   readings
 }
 
-// Once the start is back, every reading repeats an earlier one.
+// Once a round repeats the start, every reading repeats an earlier one.
 fn repeated(lap: [Reading], rounds: Size) -> List<Reading> {
   List.filled_by(rounds + 1, round => {
     Reading { ..lap[round % lap.size], repeats_start: round > 0 and round % lap.size == 0 }
