@@ -11,7 +11,7 @@ import ./color_lists
 import ./cycles { Cycles }
 import ./failures { Failure }
 import ./films { Film }
-import ./filmstrip
+import ./displays
 import ./geometry { Side, is_first_return }
 import ./inks { Choices }
 import ./jumps
@@ -158,7 +158,7 @@ spec fn is_way_home(schedule: Schedule, recipe: [Step], side: Side, rounds: Int)
 }
 
 fn show(drawing: cli.FileOrDash, recipe: [Step], options: ShowOptions) {
-  claim before filmstrip.draw_return(shown, steps, schedule, _) {
+  claim before displays.draw_return(shown, steps, schedule, _) {
     any read_drawing(_, _) returned picture {
       (shown, steps) == (picture, recipe)
         and is_way_home(schedule, recipe, picture.canvas.side, options.rounds)
@@ -166,16 +166,16 @@ fn show(drawing: cli.FileOrDash, recipe: [Step], options: ShowOptions) {
   }
 
   columns = if Terminal.size(:output) is :ok(width, _) and width > 0 { width } else { 80 }
-  display = filmstrip.Display { columns, palette: terminal.palette(:output) }
+  display = displays.Display { columns, palette: terminal.palette(:output) }
   picture = read_drawing(drawing)
-  frame_bytes = filmstrip.frame_bytes(picture, display)
+  frame_bytes = displays.frame_bytes(picture, display)
   if options.with_return {
     home = Cycles.of(recipe, picture.canvas.side).return_count()
     round_limits.check_at_both_ends(home, options.rounds, frame_bytes)
-    outputs.print(filmstrip.draw_return(picture, recipe, Schedule(home, options.rounds), display))
+    outputs.print(displays.draw_return(picture, recipe, Schedule(home, options.rounds), display))
   } else {
     round_limits.check_from_start(options.rounds, frame_bytes)
-    outputs.print(filmstrip.draw(picture, recipe, options.rounds, display))
+    outputs.print(displays.draw(picture, recipe, options.rounds, display))
   }
 }
 

@@ -1,4 +1,5 @@
-// Draws a picture after each round, with as many frames in a row as the terminal has room for.
+// Draws what `show` prints: a picture after each round, with as many frames in a row as the
+// terminal has room for.
 import colors { ColorSupport }
 import unicode
 import extra/tui
