@@ -138,6 +138,7 @@ fn verdict_text(readings: [Reading], measure: Measure) -> Text {
   }
 }
 
+// Unlike the count for a return, this has commas, as in "1,200 rounds".
 fn rounds_text(count: Int) -> Text { count.with_noun("round", "rounds") }
 
 table symbol(state: RegionState) -> Str {

@@ -45,6 +45,7 @@ test "a verdict isn't final until the drawing is back" {
 }
 
 expect winner_text(:mixed(3), :mixed(5)) == "Folding mixes 2 rounds sooner."
+expect winner_text(:mixed(3), :mixed(1203)) == "Folding mixes 1,200 rounds sooner."
 expect winner_text(:mixed(3), :mixed(2)) == "Stacking mixes 1 round sooner."
 expect winner_text(:mixed(3), :unmixed(2)).starts_with("Only folding")
 expect winner_text(:unmixed(1), :mixed(2)).starts_with("Only stacking")

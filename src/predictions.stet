@@ -5,6 +5,7 @@ import ./cycles { Cycles }
 import ./geometry { Side, is_first_return }
 import ./lookalikes
 import ./multiples { AnyCount }
+import ./quantities { quantity }
 import ./recipes { Step }
 
 const cycle_lengths_listed = 8
@@ -61,7 +62,6 @@ pub fn report(drawing: Canvas, recipe: [Step]) -> Text {
   cycles_text + forecast
 }
 
-// The counts have no commas, so that they can be pasted after `run --rounds`.
 pub fn return_text(drawing: Canvas, found: Cycles) -> Text {
   claim announces_return(result, found.route.recipe, found.route.side)
   claim result.bytes.ends_with(
@@ -70,7 +70,7 @@ pub fn return_text(drawing: Canvas, found: Cycles) -> Text {
 
   home = found.return_count()
   lookalike = lookalikes.first_round(found, drawing)
-  var text = "Every pixel is first home after {rounds_text(home)}.\n"
+  var text = "Every pixel is first home after {quantity(home, "round")}.\n"
   if waiting_time(home) is some(wait) { text.add("At a round a second, that's at least {wait}.\n") }
 
   text.add(lookalike_text(lookalike, home))
@@ -82,7 +82,7 @@ fn lookalike_text(lookalike: Nat, home: Nat) -> Text {
   claim result.bytes == reappearance(lookalike.value(), home.value())
 
   if lookalike.compare(home) == 0 { return "The drawing doesn't reappear any sooner.\n" }
-  "The drawing reappears after {rounds_text(lookalike)}, with pixels of one color swapped.\n"
+  "The drawing reappears after {quantity(lookalike, "round")}, with pixels of one color swapped.\n"
 }
 
 fn census_table(census: Map<Int, Int>) -> Text {
@@ -98,18 +98,6 @@ fn census_table(census: Map<Int, Int>) -> Text {
   }
 
   table
-}
-
-pub fn rounds_text(count: Nat) -> Text { quantity(count, "round") }
-
-fn quantity(count: Nat, unit: Str) -> Text {
-  claim result.bytes
-    == decimal(count.value())
-      + " ".bytes
-      + unit.bytes
-      + if count.value() == 1 { "".bytes } else { "s".bytes }
-
-  if count.to_u64() == 1 { "1 {unit}" } else { "{count.decimal()} {unit}s" }
 }
 
 table TimeUnit | seconds: u64 {

@@ -7,7 +7,7 @@ import ./geometry { Side, Spot, after_rounds, are_all_home, is_inside }
 import ./jumps
 import ./kneadings { is_kneading_of }
 import ./multiples { AnyCount }
-import ./predictions
+import ./quantities { quantity }
 import ./recipes { Step }
 
 // The round `first`, and the `rounds` that follow it.
@@ -68,7 +68,7 @@ pub fn Schedule.frame_count(self) -> Int {
   @parts.sum(part => part.rounds + 1)
 }
 
-pub fn Schedule.skip_text(self) -> Text { "{predictions.rounds_text(@skipped)} skipped" }
+pub fn Schedule.skip_text(self) -> Text { "{quantity(@skipped, "round")} skipped" }
 
 pub fn Part.follows_skip(self) -> Bool { not @first.is_zero() }
 
