@@ -474,16 +474,6 @@ simd fn paint(palette: [Rgb], numbers: [u8], edit levels: [u8]) {
   }
 }
 
-// Each of the dough's pixels has to fit in three bytes.
-pub fn Canvas.of(dough: Dough) -> Canvas {
-  var levels = List<u8>()
-  for pixel in dough.pixels {
-    levels.extend([u8(pixel >> 16), u8.wrap(pixel >> 8), u8.wrap(pixel)])
-  }
-
-  Canvas.of_levels(dough.side, levels)
-}
-
 pub spec fn code_of(color: Rgb) -> Int { color[0] * 65_536 + color[1] * 256 + color[2] }
 
 pub fn rgb(code: u32) -> Rgb {
@@ -506,6 +496,19 @@ pub fn colors_in_row(planes: [Plane], palette: List<Rgb>?, y: Size) -> List<u32>
     [red, green, blue] = colors[number]
     (u32(red) << 16) | (u32(green) << 8) | u32(blue)
   })
+}
+
+// Only tests call `Canvas.of` and `Canvas.dough`, to compare a canvas with the slow models' dough.
+// They're here because a method in canvases.tests would be hidden from other modules' tests.
+
+// Each of the dough's pixels has to fit in three bytes.
+pub fn Canvas.of(dough: Dough) -> Canvas {
+  var levels = List<u8>()
+  for pixel in dough.pixels {
+    levels.extend([u8(pixel >> 16), u8.wrap(pixel >> 8), u8.wrap(pixel)])
+  }
+
+  Canvas.of_levels(dough.side, levels)
 }
 
 pub fn Canvas.dough(self) -> Dough {
