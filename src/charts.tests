@@ -1,4 +1,5 @@
 import ./plain_kneading { Dough }
+import ./verdicts { readings }
 
 expect bar(0, 4) == "····"
 expect bar(40, 4) == "█▌··"
@@ -30,13 +31,7 @@ test "the unmixed regions are mapped" {
 }
 
 test "the map tells a region that's mixed in another round from one that never is" {
-  readings = ["xx..", ".xxx", "x.xx"].map(round => Reading {
-    evenness: 0,
-    is_mixed: round.bytes.map(mark => mark == '.'),
-    repeats_start: false,
-  })
-
-  expect verdict_text(readings, quarters).lines()[1..3] == ["    . +", "    # #"]
+  expect verdict_text(readings("xx.. .xxx x.xx"), quarters).lines()[1..3] == ["    . +", "    # #"]
 }
 
 test "a verdict isn't final until the drawing is back" {

@@ -1,5 +1,5 @@
 // Each word is a round, with a dot for each mixed region.
-fn readings(rounds: Str) -> List<Reading> {
+pub fn readings(rounds: Str) -> List<Reading> {
   rounds.words().map(word => Reading {
     evenness: 0,
     is_mixed: word.bytes.map(mark => mark == '.'),
