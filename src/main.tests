@@ -10,15 +10,24 @@ import server/scenarios {
 import ./multiples
 import ./playback { Frame }
 import ./strips
+import ./commands/drawings { dot_on_page, face, flat_ppm, letter_f, letters, smile }
 
-const letters = "abcd\nefgh\nijkl\nmnop\n"
-
-fn with_tool(scene: fn()) {
+// The machine starts with one file, "letters".
+pub fn with_tool(scene: fn()) {
   scenarios.run(main, autostart: false, files: [("letters", letters)], scene)
 }
 
-fn refusal(exit_code: u8, message: Str) -> CommandResult {
+pub fn printed(lines: Str) -> CommandResult { CommandResult { stdout: "{lines}\n" } }
+
+pub fn refusal(exit_code: u8, message: Str) -> CommandResult {
   CommandResult { exit_code, stderr: "knead: {message}\n" }
+}
+
+pub type SmallSide = Int where 2 <= it <= 9
+
+pub fn count_after(words: Str, report: Str) -> Text {
+  (_, rest) = report.cut_text(words)
+  (rest else panic("the report has no count")).cut(' ').0
 }
 
 test "run kneads a drawing, and --backward restores it" with scenarios {
@@ -54,10 +63,6 @@ test "a large picture is read in bands, and written as it was" with scenarios {
     expect run_command("run large flip,flip -o same") == CommandResult {}
     expect read_file_bytes("same") == file
   })
-}
-
-fn flat_ppm(side: Int, level: Str) -> Text {
-  "P6\n{side} {side}\n255\n" + level.repeat(3 * side * side)
 }
 
 test "a drawing that's saved again while it's read isn't half old and half new" with scenarios {
@@ -126,13 +131,6 @@ test "a count of any length kneads as far as what's left after its whole returns
     expect run_command("{command} -n {count}", input: face)
       == CommandResult { stdout: run_command("{command} -n {left_over}", input: face).stdout }
   })
-}
-
-type SmallSide = Int where 2 <= it <= 9
-
-fn count_after(words: Str, report: Str) -> Text {
-  (_, rest) = report.cut_text(words)
-  (rest else panic("the report has no count")).cut(' ').0
 }
 
 test "run keeps each color's count, can be undone, and is first home when predict says" (
@@ -214,8 +212,6 @@ test "an accent isn't kneaded off its letter, and a square of hearts isn't calle
   })
 }
 
-fn printed(lines: Str) -> CommandResult { CommandResult { stdout: "{lines}\n" } }
-
 test "predict tells every pixel's return from the drawing's" with scenarios {
   with_tool(() => {
     expect run_command("predict - turn", input: "#..\n.#.\n..#\n") == printed("""
@@ -232,12 +228,6 @@ test "predict tells every pixel's return from the drawing's" with scenarios {
     expect run_command("predict letters stack").stdout
       .ends_with("home after 8 rounds.\nThe drawing doesn't reappear any sooner.\n")
   })
-}
-
-// A blank page with a dot in the fourth column of its third row.
-fn dot_on_page(side: Int) -> Text {
-  blank = ".".repeat(side) + "\n"
-  blank.repeat(2) + "...#{blank[4..]}" + blank.repeat(side - 3)
 }
 
 test "predict lists the longest cycles, and says how long the wait would be" with scenarios {
@@ -325,7 +315,7 @@ test "more rounds than memory could hold are refused" with scenarios {
 }
 
 test "large frames and fine grids allow fewer rounds" with scenarios {
-  (text, ppm) = (("a".repeat(64) + "\n").repeat(64), "P6 64 64 255\n" + "a".repeat(3 * 64 * 64))
+  (text, ppm) = (("a".repeat(64) + "\n").repeat(64), flat_ppm(64, "a"))
   (arguments, input, limit) = each(
     ("show - fold", text, 65_536),
     ("show - fold", ppm, 4096),
@@ -573,14 +563,6 @@ test "frames stay under their labels when a picture is white at its right edge" 
   })
 }
 
-const face = ".####.\n#o..o#\n#....#\n#+..+#\n#.++.#\n.####.\n"
-
-// Folding this takes a count of 13 digits to bring it home.
-const letter_f = "################....\n".repeat(3)
-  + "###.................\n".repeat(5)
-  + "############........\n".repeat(3)
-  + "###.................\n".repeat(9)
-
 test "show --return skips to the last rounds, and lays out each part by itself" with scenarios {
   with_tool(() => {
     expect run_command("show - fold --return -n 1", input: face) == printed("""
@@ -690,7 +672,7 @@ test "the limit on rounds counts both parts" with scenarios {
   (input, limit) = each(
     (letter_f, 335_544),
     (dot_on_page(24), 233_016),
-    ("P6 20 20 255\n" + "a".repeat(3 * 20 * 20), 20_971),
+    (flat_ppm(20, "a"), 20_971),
     (letters, 1_000_000),
   )
 
@@ -751,8 +733,6 @@ test "each frame is what run gives, enlarged, above its label" with scenarios {
     })
   })
 }
-
-const smile = "......\n.#..#.\n......\n.o..o.\n.oooo.\n......\n"
 
 test "in every frame, a listed character has the color that was chosen" with scenarios {
   // The colors are those of the drawing's characters, in the order that they first appear.
