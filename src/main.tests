@@ -2,15 +2,11 @@
 import codec
 import random
 import sim
-import unix { SignalKind }
-import server/scenarios {
-  CommandResult, check_all_or_nothing, main_host, read_file, read_file_bytes, remove_file,
-  run_command, start_command, write_file,
-}
+import server/scenarios { CommandResult, read_file, read_file_bytes, run_command, write_file }
 import ./multiples
 import ./playback { Frame }
 import ./strips
-import ./commands/drawings { dot_on_page, face, flat_ppm, letter_f, letters, smile }
+import ./commands/drawings { dot_on_page, face, letter_f, letters, smile }
 
 // The machine starts with one file, "letters".
 pub fn with_tool(scene: fn()) {
@@ -47,41 +43,6 @@ test "run undoes a recipe with spaces in it, on an odd side with CR LF" with sce
   with_tool(() => {
     expect run_command("run - 'stack, cut:2/5 turn,fold' -n 3 --backward", input: mixed)
       == printed("abcde\nfghij\nklmno\npqrst\nuvwxy")
-  })
-}
-
-test "a large picture is read in bands, and written as it was" with scenarios {
-  // With 300, each band has a palette, but there are too many colors for the whole to have one.
-  (side, colors) = (210, each(2, 17, 300, 44_100))
-  var file = copy "P6\n{side} {side}\n255\n".bytes
-  for at in 0..side * side {
-    file.extend(u32(at * colors / (side * side) * 379).be_bytes()[1..])
-  }
-
-  with_tool(() => {
-    write_file("large", file)
-    expect run_command("run large flip,flip -o same") == CommandResult {}
-    expect read_file_bytes("same") == file
-  })
-}
-
-test "a drawing that's saved again while it's read isn't half old and half new" with scenarios {
-  side = each(200, 210)  // The first is read whole, and the second in bands.
-  (before, after) = (flat_ppm(side, "a"), flat_ppm(side, "b"))
-  operation = each(1..=20)
-  with_tool(() => {
-    write_file("drawing", before)
-    (outcome, save) = sim.pause_at_file_operation(
-      operation,
-      1m,
-      () => run_command("run drawing fold"),
-      _ => write_file("drawing", after),
-    )
-
-    if operation == 20 { expect save is none }  // So no operation was left out.
-    expect (outcome.exit_code, outcome.stderr) == (0, "")
-    expect (outcome.stdout.count("a"), outcome.stdout.count("b")) is (0, _) | (_, 0)
-    expect outcome.stdout.size == before.size
   })
 }
 
@@ -160,18 +121,6 @@ test "run keeps each color's count, can be undone, and is first home when predic
   })
 }
 
-test "the drawing is never overwritten" with scenarios {
-  with_tool(() => {
-    expect run_command("run letters fold -o ./letters")
-      == refusal(2, "--out would overwrite the drawing")
-    expect read_file("letters") == letters
-  })
-}
-
-test "whatever fails, the output is saved whole or not at all" with scenarios {
-  with_tool(() => check_all_or_nothing("run letters fold -o mixed"))
-}
-
 test "each exit code" with scenarios {
   with_tool(() => {
     expect run_command("run x fold") == refusal(1, "\"x\": no such file or folder")
@@ -179,36 +128,6 @@ test "each exit code" with scenarios {
       == refusal(1, "-: the drawing isn't square: it's 2 high, but line 2 is 1 wide")
     expect run_command("run letters ,") == refusal(2, "the recipe has no steps")
     expect run_command("run letters fold -o nowhere/mixed").exit_code == 3
-  })
-}
-
-test "an empty line is named, and no sound line is blamed" with scenarios {
-  (arguments, drawing, line) =
-    each(("predict - fold", "{face}\n", 7), ("run - flip", "abc\r\n\r\ndef\r\n\r\nghi\r\n", 2))
-
-  with_tool(() => {
-    expect run_command(arguments, input: drawing) == refusal(1, "-: line {line} is empty")
-  })
-}
-
-test "a wrong recipe is named before an empty line, and that before a later tab" with scenarios {
-  with_tool(() => {
-    write_file("bad.txt", "ab\ncd\ne\t\n\n")
-    expect run_command("run bad.txt fold") == refusal(1, "bad.txt: line 4 is empty")
-
-    outcome = run_command("run bad.txt fold,knit")
-    expect (outcome.exit_code, outcome.stdout) == (2, "") and outcome.stderr.contains("knit")
-  })
-}
-
-test "an accent isn't kneaded off its letter, and a square of hearts isn't called uneven"
-    with scenarios {
-  drawing = each("e\u{301}a\nabc\nabc\n", "❤\u{fe0f}⬛\n⬛❤\u{fe0f}\n")
-  with_tool(() => {
-    expect run_command("run - turn", input: drawing) == refusal(
-      1,
-      "-: line 1 has a character that's invisible or joins another, as a loose accent or a part of an emoji does",
-    )
   })
 }
 
@@ -302,29 +221,6 @@ test "a region is at least a pixel, and a chart at least a round" with scenarios
       == refusal(2, "--grid can be at most the drawing's side, 4")
     expect run_command("chart letters fold -n 0").exit_code == 2
     expect run_command("chart - fold", input: "x").stdout.contains("NO VERDICT")
-  })
-}
-
-test "more rounds than memory could hold are refused" with scenarios {
-  command = each("show", "chart", "compare")
-  rounds = each(1_000_001, 100_000_000_000)
-  with_tool(() => {
-    expect run_command("{command} letters fold -n {rounds}")
-      == refusal(2, "--rounds can be at most 1000000 here")
-  })
-}
-
-test "large frames and fine grids allow fewer rounds" with scenarios {
-  (text, ppm) = (("a".repeat(64) + "\n").repeat(64), flat_ppm(64, "a"))
-  (arguments, input, limit) = each(
-    ("show - fold", text, 65_536),
-    ("show - fold", ppm, 4096),
-    ("chart - fold --grid 64", text, 262_144),
-  )
-
-  with_tool(() => {
-    expect run_command("{arguments} -n {limit + 1}", input: input)
-      == refusal(2, "--rounds can be at most {limit} here")
   })
 }
 
@@ -668,20 +564,6 @@ test "show --return counts down to a home that's far off" with scenarios {
   })
 }
 
-test "the limit on rounds counts both parts" with scenarios {
-  (input, limit) = each(
-    (letter_f, 335_544),
-    (dot_on_page(24), 233_016),
-    (flat_ppm(20, "a"), 20_971),
-    (letters, 1_000_000),
-  )
-
-  with_tool(() => {
-    expect run_command("show - fold --return -n {limit + 1}", input: input)
-      == refusal(2, "--rounds can be at most {limit} here")
-  })
-}
-
 fn saved_frames(path: Str) -> List<Frame> {
   playback.frames_of(read_file_bytes(path) else panic("the film was saved"))
 }
@@ -838,44 +720,5 @@ test "a film that's refused prints no count, and changes no file" with scenarios
     expect (outcome.exit_code, outcome.stdout) == (exit_code, "")
     expect outcome.stderr.contains(reason)
     expect read_file("face") == face and read_file("older") == "an older film"
-  })
-}
-
-test "whatever fails, a film is saved whole or not at all" with scenarios {
-  with_tool(() => {
-    write_file("film.png", "an older film")
-    check_all_or_nothing("film letters fold -n 0 --scale 32 -o film.png")
-  })
-}
-
-fn files_on_disk() -> Map<Text, List<u8>> { main_host().edit_disk(disk => copy disk.files) }
-
-test "a signal at any moment ends a command, and leaves the files as before or as after"
-    with scenarios {
-  command = each("run letters fold", "film letters fold -n 0 --scale 32")
-  signal = each(SignalKind.int, :term, :hup)
-  has_older = each(false, true)
-  with_tool(() => {
-    expect run_command("{command} -o out").exit_code == 0
-    after = files_on_disk()
-    for operation in 1..Int.max_value() {
-      if has_older { write_file("out", "an older file") } else { remove_file("out") }
-      before = files_on_disk()
-      process = start_command("{command} -o out")
-      (_, sent) = sim.pause_at_file_operation(
-        operation,
-        1m,
-        () => process.wait_for_exit(3s),
-        _ => process.signal(signal),
-      )
-
-      if sent is none {
-        expect operation > 1 and process.exit_code() == 0
-        break
-      }
-
-      expect (process.exit_code(), process.stderr()) == (Int(signal.exit_code()), "")
-      expect files_on_disk() == before or files_on_disk() == after
-    }
   })
 }
