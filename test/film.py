@@ -7,16 +7,12 @@ import pathlib
 import random
 import re
 import struct
-import subprocess
 import zlib
 
-PROGRAM = os.environ["PROGRAM"]
+from harness import knead, save_ppm, usage_of
+
 DRAWINGS = pathlib.Path(__file__).resolve().parent.parent / "drawings"
 WHITE = b"\xff\xff\xff"
-
-
-def knead(*arguments):
-    return subprocess.run([PROGRAM, *map(str, arguments)], check=True, stdout=subprocess.PIPE).stdout
 
 
 def chunks(film):
@@ -108,11 +104,9 @@ def check(drawing, recipe, rounds=None, scale=None, chosen={}):
     return colors
 
 
-def save_ppm(name, side, brightest, kinds):
+def save_speckles(name, side, brightest, kinds):
     palette = [bytes(random.choices(range(brightest + 1), k=3)) for _ in range(kinds)]
-    levels = b"".join(random.choices(palette, k=side * side))
-    pathlib.Path(name).write_bytes(b"P6\n%d %d\n%d\n" % (side, side, brightest) + levels)
-    return name
+    return save_ppm(name, side, b"".join(random.choices(palette, k=side * side)), brightest)
 
 
 def check_usual_films():
@@ -128,20 +122,13 @@ def check_usual_films():
         assert hashlib.sha256(pathlib.Path("film.png").read_bytes()).hexdigest()[:16] == checksum
 
 
-def peak_memory(*arguments):
-    child = subprocess.Popen([PROGRAM, *map(str, arguments)], stdout=subprocess.DEVNULL)
-    _, status, usage = os.wait4(child.pid, 0)
-    assert status == 0
-    return usage.ru_maxrss
-
-
 def main():
     random.seed(1)
 
     # This comes first, since a child's peak includes what this script held when it started it.
-    photo = save_ppm("photo", 300, 255, 50_000)
+    photo = save_speckles("photo", 300, 255, 50_000)
     few, many = (
-        peak_memory("film", photo, "fold,cut:1/7", "--scale", 6, "-n", n, "-o", "film.png")
+        usage_of("film", photo, "fold,cut:1/7", "--scale", 6, "-n", n, "-o", "film.png").ru_maxrss
         for n in (3, 100)
     )
     assert many < 1.5 * few, (few, many)
@@ -155,9 +142,9 @@ def main():
     check(DRAWINGS / "cat.txt", "stack,cut:1/7", 100, 4)
     check(DRAWINGS / "cat.ppm", "fold,cut:1/3", 1, 128)
     check(photo, "fold,turn,cut:1/3,flip", 2)
-    check(save_ppm("dim", 129, 6, 200), "turn,stack,cut:2/5", 3, 1)
-    check(save_ppm("painting", 1080, 99, 8), "fold,cut:1/3,flip", 1)
-    check(save_ppm("dot", 1, 1, 1), "fold")
+    check(save_speckles("dim", 129, 6, 200), "turn,stack,cut:2/5", 3, 1)
+    check(save_speckles("painting", 1080, 99, 8), "fold,cut:1/3,flip", 1)
+    check(save_speckles("dot", 1, 1, 1), "fold")
 
     letters = [chr(0x4E00 + random.randrange(1000)) for _ in range(45 * 45)]
     pathlib.Path("letters").write_bytes("\n".join(map("".join, split(letters, 45))).encode())

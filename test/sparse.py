@@ -4,11 +4,9 @@
 A far `run` follows the same cycles and also moves every pixel, so it's the yardstick. CPU times are
 compared, which a busy or a slow machine changes alike.
 """
-import os
-import subprocess
+from harness import save_ppm, usage_of
 
 SIDE = 4096
-HEADER = b"P6\n%d %d\n255\n" % (SIDE, SIDE)
 MOST_TIMES_SLOWER = 10
 
 # Each gives the column, the row and the color of the pixels that aren't black.
@@ -26,18 +24,15 @@ RECIPES = ["cut:1/3,turn,flip", "fold,cut:1/3,flip", "stack,cut:1/7", "fold,turn
 
 
 def draw(paint):
-    with open("page", "wb") as page:
-        page.write(HEADER)
-        page.truncate(len(HEADER) + 3 * SIDE * SIDE)
-        for x, y, color in paint:
-            page.seek(len(HEADER) + 3 * (y * SIDE + x))
-            page.write(color.to_bytes(3, "big"))
+    levels = bytearray(3 * SIDE * SIDE)
+    for x, y, color in paint:
+        at = 3 * (y * SIDE + x)
+        levels[at : at + 3] = color.to_bytes(3, "big")
+    save_ppm("page", SIDE, levels)
 
 
 def cpu_seconds(*arguments):
-    command = [os.environ["PROGRAM"], *arguments]
-    _, status, usage = os.wait4(subprocess.Popen(command, stdout=subprocess.DEVNULL).pid, 0)
-    assert status == 0, f"{arguments} failed"
+    usage = usage_of(*arguments)
     return usage.ru_utime + usage.ru_stime
 
 
