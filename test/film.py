@@ -2,6 +2,7 @@
 """Plays the built program's films with Python's zlib, and compares each frame with `run`'s picture."""
 import collections
 import hashlib
+import math
 import os
 import pathlib
 import random
@@ -66,41 +67,71 @@ def pixels_of(still):
     return split(still[header.end() :].translate(stretched), 3)
 
 
-def check(drawing, recipe, rounds=None, scale=None, chosen={}):
-    """Returns each pixel's color in the film. `chosen` has the colors to ask for."""
+def rounds_to_show(drawing, recipe, rounds):
+    """Returns the rounds that a film should have, which end at the one that `predict` announces."""
+    home = int(re.search(rb"first home after (\d+)", knead("predict", drawing, recipe))[1])
+    return sorted({r for k in range(rounds + 1) for r in (k, home - k) if 0 <= r <= home})
+
+
+def colors_in(picture, still, scale):
+    """Returns the color that a frame's picture has for each kind of pixel in the still."""
+    corners = (color for row in picture[::scale] for color in split(row, 3)[::scale])
+    return dict(zip(still, corners, strict=True))
+
+
+def check_count(printed, shown):
+    skipped = shown[-1] + 1 - len(shown)
+    assert printed == f"{len(shown)} frames, {skipped} round{'s' * (skipped != 1)} skipped\n"
+
+
+def check_timing(durations, shown):
+    assert durations == [0.4 if number - 1 in shown and number + 1 in shown else 2 for number in shown]
+
+
+def check_pixels(pictures, stills, colors, scale):
+    """Each frame's picture is its still, enlarged, and the last is the drawing again."""
+    assert stills[-1] == stills[0]
+    for frame, (picture, still) in enumerate(zip(pictures, stills, strict=True)):
+        for y, pixels in enumerate(split(still, math.isqrt(len(still)))):
+            row = b"".join(colors[pixel] * scale for pixel in pixels)
+            assert picture[y * scale : (y + 1) * scale] == [row] * scale, (frame, y)
+
+
+def check_strips(strips):
+    """Each frame has a label of its own."""
+    assert len({b"".join(strip) for strip in strips}) == len(strips)
+
+
+def check_colors(colors, still, chosen):
+    assert len(set(colors.values())) == len(colors)
+    if chosen:
+        assert all(colors[letter] == chosen[letter] for letter in colors.keys() & chosen.keys())
+    elif isinstance(still[0], str):
+        assert colors[collections.Counter(still).most_common(1)[0][0]] == WHITE
+    else:
+        assert all(pixel == color for pixel, color in colors.items())
+
+
+def check_film(drawing, recipe, rounds=None, scale=None, chosen={}):
+    """Saves film.png, checks it, and returns each pixel's color. `chosen` has the colors to ask for."""
     options = ["-n", rounds] * (rounds is not None) + ["--scale", scale] * (scale is not None)
     if chosen:
         options += ["--colors", ",".join(f"{letter}={color.hex()}" for letter, color in chosen.items())]
     printed = knead("film", drawing, recipe, "-o", "film.png", *options).decode()
+    frames = list(play(pathlib.Path("film.png").read_bytes()))
 
-    start = pixels_of(knead("run", drawing, recipe, "-n", 0))
-    side = round(len(start) ** 0.5)
-    scale = scale or -(-512 // side)
-    rounds = 12 if rounds is None else rounds
-    home = int(re.search(rb"first home after (\d+)", knead("predict", drawing, recipe))[1])
-    shown = sorted({r for k in range(rounds + 1) for r in (k, home - k) if 0 <= r <= home})
-    skipped = home + 1 - len(shown)
-    assert printed == f"{len(shown)} frames, {skipped} round{'s' * (skipped != 1)} skipped\n"
+    shown = rounds_to_show(drawing, recipe, 12 if rounds is None else rounds)
+    stills = [pixels_of(knead("run", drawing, recipe, "-n", number)) for number in shown]
+    side = math.isqrt(len(stills[0]))
+    scale = scale or math.ceil(512 / side)
+    pictures = [rows[: side * scale] for rows, _ in frames]
+    colors = colors_in(pictures[0], stills[0], scale)
 
-    colors, strips = {}, set()
-    for (rows, seconds), number in zip(play(pathlib.Path("film.png").read_bytes()), shown, strict=True):
-        assert seconds == (0.4 if number - 1 in shown and number + 1 in shown else 2)
-        still = pixels_of(knead("run", drawing, recipe, "-n", number))
-        for y, pixels in enumerate(split(still, side)):
-            if number == 0:
-                colors.update(zip(pixels, split(rows[y * scale], 3)[::scale]))
-            row = b"".join(colors[pixel] * scale for pixel in pixels)
-            assert rows[y * scale : (y + 1) * scale] == [row] * scale, (drawing, number, y)
-        strips.add(b"".join(rows[side * scale :]))
-
-    assert still == start and len(strips) == len(shown)
-    assert len(set(colors.values())) == len(colors)
-    if chosen:
-        assert all(colors[letter] == chosen[letter] for letter in colors.keys() & chosen.keys())
-    elif isinstance(start[0], str):
-        assert colors[collections.Counter(start).most_common(1)[0][0]] == WHITE
-    else:
-        assert all(pixel == color for pixel, color in colors.items())
+    check_count(printed, shown)
+    check_timing([seconds for _, seconds in frames], shown)
+    check_pixels(pictures, stills, colors, scale)
+    check_strips([rows[side * scale :] for rows, _ in frames])
+    check_colors(colors, stills[0], chosen)
     return colors
 
 
@@ -136,26 +167,26 @@ def main():
     check_usual_films()
     for cat in DRAWINGS / "cat.ppm", DRAWINGS / "cat.txt":
         for recipe in "fold", "stack,cut:1/7":
-            check(cat, recipe)
+            check_film(cat, recipe)
             assert os.path.getsize("film.png") < 1_000_000
 
-    check(DRAWINGS / "cat.txt", "stack,cut:1/7", 100, 4)
-    check(DRAWINGS / "cat.ppm", "fold,cut:1/3", 1, 128)
-    check(photo, "fold,turn,cut:1/3,flip", 2)
-    check(save_speckles("dim", 129, 6, 200), "turn,stack,cut:2/5", 3, 1)
-    check(save_speckles("painting", 1080, 99, 8), "fold,cut:1/3,flip", 1)
-    check(save_speckles("dot", 1, 1, 1), "fold")
+    check_film(DRAWINGS / "cat.txt", "stack,cut:1/7", 100, 4)
+    check_film(DRAWINGS / "cat.ppm", "fold,cut:1/3", 1, 128)
+    check_film(photo, "fold,turn,cut:1/3,flip", 2)
+    check_film(save_speckles("dim", 129, 6, 200), "turn,stack,cut:2/5", 3, 1)
+    check_film(save_speckles("painting", 1080, 99, 8), "fold,cut:1/3,flip", 1)
+    check_film(save_speckles("dot", 1, 1, 1), "fold")
 
     letters = [chr(0x4E00 + random.randrange(1000)) for _ in range(45 * 45)]
     pathlib.Path("letters").write_bytes("\n".join(map("".join, split(letters, 45))).encode())
-    usual = check("letters", "stack,turn,fold", 0)
+    usual = check_film("letters", "stack,turn,fold", 0)
     piped = knead("film", "letters", "stack,turn,fold", "-n", 0, "-o", "/dev/stdout")
     assert piped == pathlib.Path("film.png").read_bytes()
 
     # Half of the characters take the usual colors of the other half, and those that aren't drawn share one.
     chosen = dict(zip(list(usual)[::2], list(usual.values())[1::2])) | dict.fromkeys(" ,=-", WHITE)
-    check("letters", "stack,turn,fold", 1, chosen=chosen)
-    check(DRAWINGS / "cat.txt", "stack,cut:1/7", chosen={"o": b"\xff\x80\0", "#": b"\0\0\0"})
+    check_film("letters", "stack,turn,fold", 1, chosen=chosen)
+    check_film(DRAWINGS / "cat.txt", "stack,cut:1/7", chosen={"o": b"\xff\x80\0", "#": b"\0\0\0"})
 
 
 main()
