@@ -185,10 +185,6 @@ fn Film.next_round<E>(self, take canvas: Canvas, stop_if_asked: fn() fails E) ->
     every step: Int {
       if succeeds and @is_at(old canvas, part, step) { @is_at(result, part, step + 1) }
     }
-  } by {
-    if succeeds and @is_at(old canvas, part, step) {
-      one_more_round(@drawing, old canvas, result, @recipe, part.first.value() + step)
-    }
   }
 
   knead_round(canvas, @recipe, stop_if_asked)
