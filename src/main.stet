@@ -9,9 +9,9 @@ import terminal
 import ./charts
 import ./color_lists
 import ./cycles { Cycles }
+import ./displays
 import ./failures { Failure }
 import ./films { Film }
-import ./displays
 import ./geometry { Side, is_first_return }
 import ./inks { Choices }
 import ./jumps
