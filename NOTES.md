@@ -59,9 +59,8 @@
 
 ### Films
 - Characters that are equally common get their usual colors in reading order.
-- A chosen color takes itself, and any of the ten named ones that's less than 50 from it in every
-  channel. The unlisted characters whose usual colors are taken get the first that are free, commonest
-  character first.
+- A named color gives way to a chosen one that's less than 50 from it in every channel. The unlisted
+  characters that lose their usual colors get the first that are free, commonest character first.
 - An entry of `--colors` whose character isn't in the drawing still has to be sound. One whose character
   no drawing can have, such as a tab, is malformed.
 - Nothing in a list of colors is trimmed, and it can't end with a comma. If `--colors` is given twice,

@@ -202,8 +202,8 @@ src/geometry.stet defines them, match the table of steps above.
 
 ### Only tested
 - A film's frames become a sound PNG, with the right durations and labels, and the right colors for
-  unlisted characters. Its file stays small, and more rounds take little more memory. The tests play
-  films with a decoder of their own, but never in a browser.
+  unlisted characters. The sample cat's films stay under a megabyte, and more rounds take little more
+  memory. The tests play films with a decoder of their own, but never in a browser.
 - The drawing's file is never changed, a sound one is accepted, and a damaged one is refused with the
   right reason.
 - `--out` is saved whole or not at all, a signal leaves no partial file, and a refused film leaves an
